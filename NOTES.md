@@ -1,0 +1,13 @@
+# Notes
+
+## Open questions
+- **What should happen when another exit has exactly the route's heading,** as with stairs beside a ramp? No word about direction can tell them apart. The route's way is picked out by its name, and if that can't be done the route is refused, since a guess could send someone the wrong way.
+- **Does "two exits on the same side" mean at one junction, or one after another along a corridor?** Both are told apart: the first by their angles, and the second by counting.
+
+## Rules that must always hold
+1. No part of my route is left out, told twice or told out of order.
+2. I'm told to turn only where I have a choice, and I'm never left to guess where I do.
+3. The wording fits the exit that I should take, and no other.
+4. If I count side passages as I'm told to, I end up at the right one.
+5. A landmark that's said to be on my left is on my left, whichever way I'm walking.
+6. A distance is the true length of the whole stretch, rounded once.

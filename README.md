@@ -1,0 +1,3 @@
+# directions
+
+A Stet package that turns a route and its surrounding junctions into short written directions.
