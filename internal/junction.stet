@@ -1,0 +1,91 @@
+// Chooses the words that pick out one way from all those that leave a junction.
+import ./angles { Angle, Position, Side, side_of, straight_limit }
+import ./names { is_named, is_same_name }
+
+// A way out of a junction, as it looks to someone who has just arrived.
+pub data Way { angle: Angle, name: Text = "" }
+
+pub type Sharpness = slight | square | sharp
+
+// A way's place among several, counting from 1 at the left.
+pub data Rank { from_left: Int, among: Int }
+
+pub type Choice =
+  | straight
+  | turn(Side, Sharpness)  // The only way on that side.
+  | turn_at_end(Side)      // The same, where there's no way ahead.
+  | fork(Side)             // One of two ways ahead.
+  | gentler(Side)          // One of two ways on that side.
+  | sharper(Side)
+  | ranked(Rank)  // One of all the ways out, where nothing shorter is clear.
+  | around
+  | named(Position)  // Another way has the same heading, so only the name tells them apart.
+
+// Any way at less than this angle could be taken for the way ahead.
+pub const ahead_limit = 45
+
+// Two ways that are less than this far apart are easily confused.
+pub const clear_gap = 30
+
+// Returns none if nothing tells the way apart from one of the others.
+pub fn choose(way: Way, others: [Way]) -> Choice? {
+  if others.any(other => other.angle == way.angle) { return choose_by_name(way, others) }
+  if way.angle == 180 { return :around }
+
+  is_contested_ahead = is_ahead(way) and others.any(other => is_ahead(other))
+  choice = if is_contested_ahead { choose_at_fork(way, others) } else { choose_turn(way, others) }
+  choice else :ranked(rank(way, others))
+}
+
+pub fn rank(way: Way, others: [Way]) -> Rank {
+  Rank { from_left: others.count(other => other.angle < way.angle) + 1, among: others.size + 1 }
+}
+
+fn choose_at_fork(way: Way, others: [Way]) -> Choice? {
+  // A third way just outside the fork would look like part of it.
+  if others.count(other => other.angle.abs() < ahead_limit + clear_gap) != 1 { return none }
+  rival = try others.first_where(other => is_ahead(other))
+  :fork(if way.angle < rival.angle { :left } else { :right })
+}
+
+fn choose_turn(way: Way, others: [Way]) -> Choice? {
+  :beside(side) = position(way) else return :straight
+  if others.any(other => not is_on(other, side) and is_close(other, way)) { return none }
+
+  if others.first_where(other => is_on(other, side)) is some(rival) {
+    if others.count(other => is_on(other, side)) > 1 { return none }
+    return if way.angle.abs() < rival.angle.abs() { :gentler(side) } else { :sharper(side) }
+  }
+
+  sharpness = sharpness_of(way.angle)
+  is_end = sharpness == :square and others.all(other => sharpness_of(other.angle) != :slight)
+  if is_end { :turn_at_end(side) } else { :turn(side, sharpness) }
+}
+
+fn choose_by_name(way: Way, others: [Way]) -> Choice? {
+  has_namesake = others.any(other => {
+    is_same_name(way.name, other.name) and could_be_at(other, position(way))
+  })
+
+  if has_namesake or not is_named(way.name) { none } else { :named(position(way)) }
+}
+
+fn could_be_at(way: Way, place: Position) -> Bool {
+  if place == :ahead { is_ahead(way) } else { position(way) == place }
+}
+
+// Even a very sharp turn leaves on one side of the way in, so only 180 is behind.
+fn position(way: Way) -> Position {
+  if way.angle.abs() <= straight_limit { return :ahead }
+  if way.angle == 180 { :behind } else { :beside(side_of(way.angle)) }
+}
+
+fn sharpness_of(angle: Angle) -> Sharpness {
+  if angle.abs() < 60 { :slight } else if angle.abs() <= 120 { :square } else { :sharp }
+}
+
+fn is_on(way: Way, side: Side) -> Bool { position(way) == :beside(side) }
+
+pub fn is_ahead(way: Way) -> Bool { way.angle.abs() < ahead_limit }
+
+pub fn is_close(a: Way, b: Way) -> Bool { (a.angle - b.angle).abs() < clear_gap }
