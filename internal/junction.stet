@@ -29,6 +29,17 @@ pub const clear_gap = 30
 
 // Returns none if nothing tells the way apart from one of the others.
 pub fn choose(way: Way, others: [Way]) -> Choice? {
+  spec ways = others + [way]
+
+  claim if result is some(choice) { fits(choice, way.name, way, ways) }
+  claim if result is some(choice) {
+    every other in others { not fits(choice, way.name, other, ways) }
+  }
+
+  claim if result is none {
+    any other in others { other.angle == way.angle }
+  }
+
   if others.any(other => other.angle == way.angle) { return choose_by_name(way, others) }
   if way.angle == 180 { return :around }
 
@@ -89,3 +100,39 @@ fn is_on(way: Way, side: Side) -> Bool { position(way) == :beside(side) }
 pub fn is_ahead(way: Way) -> Bool { way.angle.abs() < ahead_limit }
 
 pub fn is_close(a: Way, b: Way) -> Bool { (a.angle - b.angle).abs() < clear_gap }
+
+// Says whether a traveler who hears a choice and a name could take a way, out of all those that
+// they see. It reads the words loosely: "bear left" and "turn sharp left" both fit any way on the
+// left.
+pub spec fn fits(choice: Choice, name: Str, way: Way, ways: [Way]) -> Bool {
+  match choice {
+    :straight => looks_ahead(way)
+    :turn(side, _) | :turn_at_end(side) => looks_on(side, way)
+    :fork(side) => looks_ahead(way) and every other in ways {
+      if looks_ahead(other) {
+        if side == :left { way.angle <= other.angle } else { way.angle >= other.angle }
+      }
+    }
+
+    :gentler(side) => looks_on(side, way) and every other in ways {
+      if looks_on(side, other) { way.angle.abs() <= other.angle.abs() }
+    }
+
+    :sharper(side) => looks_on(side, way) and every other in ways {
+      if looks_on(side, other) { way.angle.abs() >= other.angle.abs() }
+    }
+
+    :ranked(place) => place.among == ways.size
+      and place.from_left == ways.count(other => other.angle < way.angle) + 1
+    :around => way.angle == 180
+    :named(:ahead) => looks_ahead(way) and is_same_name(name, way.name)
+    :named(:beside(side)) => looks_on(side, way) and is_same_name(name, way.name)
+    :named(:behind) => way.angle == 180 and is_same_name(name, way.name)
+  }
+}
+
+spec fn looks_ahead(way: Way) -> Bool { -45 < way.angle < 45 }
+
+spec fn looks_on(side: Side, way: Way) -> Bool {
+  if side == :left { way.angle < -20 } else { 20 < way.angle < 180 }
+}
