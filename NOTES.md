@@ -11,3 +11,10 @@
 4. If I count side passages as I'm told to, I end up at the right one.
 5. A landmark that's said to be on my left is on my left, whichever way I'm walking.
 6. A distance is the true length of the whole stretch, rounded once.
+
+## Other rules
+- A way within 20° of straight ahead is straight. It's passed without a word unless another way is less than 45° from straight ahead, or the name being followed turns off there.
+- A turn of less than 60° is slight, and one of more than 120° is sharp.
+- An exit that leads straight back is taken to be the way in, and ignored, unless the route leads straight back too.
+- Names are compared without regard to case or surrounding spaces. A blank name is no name.
+- A segment of no length is accepted, and its heading counts like any other.
