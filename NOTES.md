@@ -18,3 +18,4 @@
 - An exit that leads straight back is taken to be the way in, and ignored, unless the route leads straight back too.
 - Names are compared without regard to case or surrounding spaces. A blank name is no name.
 - A segment of no length is accepted, and its heading counts like any other.
+- If a phrase is given twice, the later template is used. A template can't hold a brace that isn't part of a placeholder.
