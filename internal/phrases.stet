@@ -32,7 +32,7 @@ pub table Phrase   | english: Str {
   double_back      | "Double back"
 
   // The other sentences.
-  arrive           | "You have arrived."
+  arrive           | "That brings you to your destination."
 
   // An {ordinal}.
   first            | "first"

@@ -1,12 +1,13 @@
 // Splits a route into stretches, each of which a traveler can follow without deciding anything.
 import ./angles { angle_between, straight_limit }
+import ./departure { Departure }
 import ./distance { Meters }
 import ./junction { Choice, Way }
 import ./names { is_same_name }
 import ./route { RouteError, Segment }
 
 // What the traveler does at the start of a stretch.
-pub type Action = depart | choose(Choice) | double_back
+pub type Action = depart(Departure) | choose(Choice) | double_back
 
 // Covers the segments from `first` up to `end`, which isn't included.
 pub data Stretch { action: Action, first: Size, end: Size, length: Meters }
@@ -38,7 +39,7 @@ fn stretch_from(segments: [Segment], first: Size) -> Stretch fails RouteError {
 fn action_at(segments: [Segment], at: Size) -> Action? {
   require at < segments.size
 
-  if at == 0 { return :depart }
+  if at == 0 { return :depart(departure.depart(segments[0].heading)) }
   (previous, next) = (segments[at - 1], segments[at])
   others = other_ways(previous, next)
   if others.is_empty() { return :double_back }

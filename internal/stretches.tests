@@ -1,5 +1,7 @@
 import ./route { Exit }
 
+const north: Action = :depart(Departure { toward: :north })
+
 fn segment(heading: Int, exits: [Int] = []) -> Segment {
   Segment { length: 10.4, heading, exits: exits.map(exit => Exit { heading: exit }) }
 }
@@ -10,33 +12,32 @@ expect split([]).is_empty()
 
 test "bends and side passages are merged into one stretch" {
   segments = [segment(0), segment(90), segment(95, [0, 180]), segment(265)]
-  expect split(segments) == [Stretch { action: :depart, first: 0, end: 4, length: 41.6 }]
+  expect split(segments) == [Stretch { action: north, first: 0, end: 4, length: 41.6 }]
 }
 
 test "the same corner is a turn if there's another way to go" {
   expect split([segment(0), segment(0), segment(90, [0])]) == [
-    Stretch { action: :depart, first: 0, end: 2, length: 20.8 },
+    Stretch { action: north, first: 0, end: 2, length: 20.8 },
     Stretch { action: :choose(:turn(:right, :square)), first: 2, end: 3, length: 10.4 },
   ]
 }
 
 test "listing the way in as an exit doesn't make a bend a turn" {
-  expect actions([segment(0), segment(90, [180])]) == [Action.depart]
+  expect actions([segment(0), segment(90, [180])]) == [north]
 }
 
 test "going straight is mentioned at a fork, and where the named way turns off" {
-  expect actions([segment(0), segment(0, [30])]) == [Action.depart, :choose(:fork(:left))]
+  expect actions([segment(0), segment(0, [30])]) == [north, :choose(:fork(:left))]
 
   mill_lane = Segment { ..segment(0), name: "Mill Lane" }
   exits: List<Exit> = [Exit { name: "Mill Lane", heading: 90 }]
-  expect actions([mill_lane, Segment { ..segment(0), exits }])
-    == [Action.depart, :choose(:straight)]
-  expect actions([mill_lane, Segment { ..mill_lane, exits }]) == [Action.depart]
+  expect actions([mill_lane, Segment { ..segment(0), exits }]) == [north, :choose(:straight)]
+  expect actions([mill_lane, Segment { ..mill_lane, exits }]) == [north]
 }
 
 test "a route that reverses starts a new stretch" {
-  expect actions([segment(0), segment(180)]) == [Action.depart, :double_back]
-  expect actions([segment(0), segment(180, [0])]) == [Action.depart, :choose(:around)]
+  expect actions([segment(0), segment(180)]) == [north, :double_back]
+  expect actions([segment(0), segment(180, [0])]) == [north, :choose(:around)]
 }
 
 test "an exit that can't be told from the route is refused" {

@@ -1,0 +1,107 @@
+// Puts a stretch into sentences.
+import unicode
+
+import ./angles { Side }
+import ./departure { Compass, Departure }
+import ./distance { Distance, Units }
+import ./junction { Choice, Sharpness }
+import ./names { is_named, is_same_name }
+import ./phrases { Phrase, Phrases, say }
+import ./route { Segment }
+import ./stretches { Stretch }
+
+const ordinals: [Phrase; 5] = [:first, :second, :third, :fourth, :fifth]
+
+// Returns the sentence that says how to get onto a stretch, and how long it is.
+pub fn opening(words: Phrases, segments: [Segment], stretch: Stretch, units: Units) -> Text {
+  name = unicode.trim(segments[stretch.first].name)
+  how_far = distance_text(words, distance.round(stretch.length, units))
+  action = match stretch.action {
+    :depart(start) => return departure_text(words, start, name, how_far)
+    :choose(choice) => choice_text(words, choice)
+    :double_back => say(words, :double_back)
+  }
+
+  is_staying = is_same_name(name, segments[stretch.first - 1].name)
+  frame: Phrase = if is_staying { :go_staying_on } else if is_named(name) { :go_onto } else { :go }
+  say(words, frame, [("action", action), ("name", name), ("distance", how_far)])
+}
+
+fn departure_text(words: Phrases, start: Departure, name: Str, how_far: Str) -> Text {
+  direction = say(words, compass_phrase(start.toward))
+  frame: Phrase = if is_named(name) { :depart_on } else { :depart }
+  say(words, frame, [("direction", direction), ("name", name), ("distance", how_far)])
+}
+
+fn choice_text(words: Phrases, choice: Choice) -> Text {
+  phrase: Phrase = match choice {
+    :straight | :named(:ahead) => :straight
+    :around | :named(:behind) => :turn_around
+    :turn(side, sharpness) => turn_phrase(side, sharpness)
+    :named(:beside(side)) => turn_phrase(side, :square)
+    :turn_at_end(side) => by_side(side, :end_left, :end_right)
+    :fork(side) => by_side(side, :fork_left, :fork_right)
+    :gentler(side) => by_side(side, :gentler_left, :gentler_right)
+    :sharper(side) => by_side(side, :sharper_left, :sharper_right)
+    :ranked(rank) => {
+      among = "{rank.among}"
+      return say_nth(words, rank.from_left, :ranked, :ranked_by_number, [("count", among)])
+    }
+  }
+
+  say(words, phrase)
+}
+
+// A phrase set has only a few ordinals, so a larger number takes another phrase, with digits.
+fn say_nth(
+  words: Phrases,
+  number: Int,
+  in_words: Phrase,
+  in_digits: Phrase,
+  values: [(Str, Str)] = [],
+) -> Text {
+  if ordinals.get(number - 1) is some(ordinal) {
+    say(words, in_words, values + [("ordinal", say(words, ordinal)[..])])
+  } else {
+    say(words, in_digits, values + [("number", "{number}"[..])])
+  }
+}
+
+fn distance_text(words: Phrases, rounded: Distance) -> Text {
+  match rounded {
+    :meters(0) => say(words, :under_a_meter)
+    :meters(number) => say(words, :meters, [("number", "{number}")])
+    :tenths_of_km(tenths) => say_tenths(words, :kilometers, tenths)
+    :feet(0) => say(words, :under_a_foot)
+    :feet(number) => say(words, :feet, [("number", "{number}")])
+    :tenths_of_mile(tenths) => say_tenths(words, :miles, tenths)
+  }
+}
+
+fn say_tenths(words: Phrases, phrase: Phrase, tenths: Int) -> Text {
+  say(words, phrase, [("whole", "{tenths / 10}"), ("tenths", "{tenths % 10}")])
+}
+
+fn by_side(side: Side, left: Phrase, right: Phrase) -> Phrase {
+  if side == :left { left } else { right }
+}
+
+table turn_phrase(side: Side, sharpness: Sharpness) -> Phrase {
+  :left  | :slight => :slight_left
+  :left  | :square => :turn_left
+  :left  | :sharp  => :sharp_left
+  :right | :slight => :slight_right
+  :right | :square => :turn_right
+  :right | :sharp  => :sharp_right
+}
+
+table compass_phrase(point: Compass) -> Phrase {
+  :north     => :north
+  :northeast => :northeast
+  :east      => :east
+  :southeast => :southeast
+  :south     => :south
+  :southwest => :southwest
+  :west      => :west
+  :northwest => :northwest
+}
