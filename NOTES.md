@@ -19,3 +19,5 @@
 - Names are compared without regard to case or surrounding spaces. A blank name is no name.
 - A segment of no length is accepted, and its heading counts like any other.
 - If a phrase is given twice, the later template is used. A template can't hold a brace that isn't part of a placeholder.
+- Side passages are counted from the start of the instruction before, leaving out the exits of the junction where that starts. Two on one side of a junction count as two.
+- The count is left out where none was passed on that side, at a fork, where the way ends, and after more than four if the turn's name is one that no passage had.

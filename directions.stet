@@ -19,8 +19,7 @@ pub type RouteError = route.RouteError
 pub type Phrase = phrases.Phrase
 pub type Phrases = phrases.Phrases
 pub type PhraseError = phrases.PhraseError
-
-pub data Options { units: Units = :metric }
+pub type Options = wording.Options
 
 // What to do along the segments from `first` up to `end`, which isn't included. The length is their
 // exact total.
@@ -33,11 +32,11 @@ pub fn describe(
   options: Options = Options {},
 ) -> List<Instruction> fails RouteError {
   route.check(segments)
-  stretches.split(segments).map(stretch => {
-    var sentences: List<Text> = [wording.opening(words, segments, stretch, options.units)]
-    if stretch.end == segments.size { sentences.push(phrases.say(words, :arrive)) }
-
-    text = sentences.join(phrases.say(words, :separator))
-    Instruction { text, first: stretch.first, end: stretch.end, length: stretch.length }
+  all = stretches.split(segments)
+  List.filled_by(all.size, at => Instruction {
+    text: wording.text_for(words, segments, all, at, options),
+    first: all[at].first,
+    end: all[at].end,
+    length: all[at].length,
   })
 }

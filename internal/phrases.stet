@@ -22,6 +22,8 @@ pub table Phrase   | english: Str {
   end_right        | "At the end, turn right"
   fork_left        | "Keep left at the fork"
   fork_right       | "Keep right at the fork"
+  nth_left         | `Take the {ordinal} left`
+  nth_right        | `Take the {ordinal} right`
   gentler_left     | "Take the gentler of the two lefts"
   gentler_right    | "Take the gentler of the two rights"
   sharper_left     | "Take the sharper of the two lefts"
@@ -32,6 +34,10 @@ pub table Phrase   | english: Str {
   double_back      | "Double back"
 
   // The other sentences.
+  pass_nth_left    | `Go past the {ordinal} opening on your left.`
+  pass_nth_right   | `Go past the {ordinal} opening on your right.`
+  pass_many_left   | `Go past {number} openings on your left.`
+  pass_many_right  | `Go past {number} openings on your right.`
   arrive           | "That brings you to your destination."
 
   // An {ordinal}.

@@ -1,5 +1,6 @@
 // Splits a route into stretches, each of which a traveler can follow without deciding anything.
 import ./angles { angle_between, straight_limit }
+import ./counting { Count }
 import ./departure { Departure }
 import ./distance { Meters }
 import ./junction { Choice, Way }
@@ -34,6 +35,18 @@ fn stretch_from(segments: [Segment], first: Size) -> Stretch fails RouteError {
   }
 
   Stretch { action, first, end, length }
+}
+
+// Returns what to count along a stretch, in order to find where the next one starts.
+pub fn count_along(segments: [Segment], stretch: Stretch, next: Stretch) -> Count? {
+  :choose(choice) = next.action else return none
+
+  var passages = List<Way>()
+  for at in stretch.first + 1..stretch.end {
+    passages.append(other_ways(segments[at - 1], segments[at]))
+  }
+
+  counting.count_before(choice, segments[next.first].name, passages)
 }
 
 fn action_at(segments: [Segment], at: Size) -> Action? {

@@ -1,24 +1,56 @@
-// Puts a stretch into sentences.
+// Puts stretches into sentences.
 import unicode
 
 import ./angles { Side }
+import ./counting { Count }
 import ./departure { Compass, Departure }
 import ./distance { Distance, Units }
 import ./junction { Choice, Sharpness }
 import ./names { is_named, is_same_name }
 import ./phrases { Phrase, Phrases, say }
 import ./route { Segment }
-import ./stretches { Stretch }
+import ./stretches { Action, Stretch }
 
 const ordinals: [Phrase; 5] = [:first, :second, :third, :fourth, :fifth]
 
+pub data Options { units: Units = :metric }
+
+// Returns the text for one of a route's stretches.
+pub fn text_for(
+  words: Phrases,
+  segments: [Segment],
+  all: [Stretch],
+  at: Size,
+  options: Options,
+) -> Text {
+  stretch = all[at]
+  count = if at > 0 { stretches.count_along(segments, all[at - 1], stretch) } else { none }
+  var sentences: List<Text> = [opening(words, segments, stretch, count, options.units)]
+
+  if all.get(at + 1) is some(next) {
+    if stretches.count_along(segments, stretch, next) is some(ahead) {
+      if nth_turn(words, next.action, ahead) is none { sentences.push(passing_text(words, ahead)) }
+    }
+  } else {
+    sentences.push(say(words, :arrive))
+  }
+
+  sentences.join(say(words, :separator))
+}
+
 // Returns the sentence that says how to get onto a stretch, and how long it is.
-pub fn opening(words: Phrases, segments: [Segment], stretch: Stretch, units: Units) -> Text {
+fn opening(
+  words: Phrases,
+  segments: [Segment],
+  stretch: Stretch,
+  count: Count?,
+  units: Units,
+) -> Text {
   name = unicode.trim(segments[stretch.first].name)
   how_far = distance_text(words, distance.round(stretch.length, units))
   action = match stretch.action {
     :depart(start) => return departure_text(words, start, name, how_far)
-    :choose(choice) => choice_text(words, choice)
+    :choose(choice) => nth_turn(words, stretch.action, count) else choice_text(words, choice)
     :double_back => say(words, :double_back)
   }
 
@@ -31,6 +63,20 @@ fn departure_text(words: Phrases, start: Departure, name: Str, how_far: Str) -> 
   direction = say(words, compass_phrase(start.toward))
   frame: Phrase = if is_named(name) { :depart_on } else { :depart }
   say(words, frame, [("direction", direction), ("name", name), ("distance", how_far)])
+}
+
+// Returns words such as "Take the third left", if the count fits into the turn itself. Any other
+// count is a sentence of the stretch before.
+fn nth_turn(words: Phrases, action: Action, count: Count?) -> Text? {
+  :choose(:turn(side, _)) = action else return none
+  ordinal = try ordinals.get(try count?.passed)
+  say(words, by_side(side, :nth_left, :nth_right), [("ordinal", say(words, ordinal))])
+}
+
+fn passing_text(words: Phrases, count: Count) -> Text {
+  in_words = by_side(count.side, :pass_nth_left, :pass_nth_right)
+  in_digits = by_side(count.side, :pass_many_left, :pass_many_right)
+  say_nth(words, count.passed, in_words, in_digits)
 }
 
 fn choice_text(words: Phrases, choice: Choice) -> Text {

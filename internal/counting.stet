@@ -1,0 +1,34 @@
+// Decides when counting side passages helps a traveler to find the junction where they turn.
+import ./angles { Side, side_of }
+import ./junction { Choice, Way }
+import ./names { is_named, is_same_name }
+
+// How many side passages go by on one side, between the last instruction and this one.
+pub data Count { side: Side, passed: Int }
+
+// People lose count beyond this, so a name is the better guide if there's one to go by.
+const easy_count = 4
+
+// Takes the choice ahead, the name of the way that it leads onto, and the side passages that come
+// before it, in travel order. Returns none if the traveler can't mistake the place anyway.
+pub fn count_before(choice: Choice, name: Str, passages: [Way]) -> Count? {
+  side = try side_to_count(choice, passages)
+  passed = passages.count(passage => side_of(passage.angle) == side)
+  if passed == 0 { return none }
+
+  is_known_by_name = is_named(name) and not passages.any(other => is_same_name(name, other.name))
+  if choice is :turn(_, _) and passed > easy_count and is_known_by_name { return none }
+  Count { side, passed }
+}
+
+fn side_to_count(choice: Choice, passages: [Way]) -> Side? {
+  match choice {
+    // No junction that's passed without a word looks like these.
+    :turn_at_end(_) | :fork(_) => none
+    :turn(side, _) | :gentler(side) | :sharper(side) | :named(:beside(side)) => side
+
+    // These could apply at any junction, so the count has to reach the last one that's passed.
+    :straight | :around | :ranked(_) | :named(:ahead | :behind) =>
+      passages.last().map(last => side_of(last.angle))
+  }
+}

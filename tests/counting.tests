@@ -1,0 +1,66 @@
+import directions { Exit, Heading, Segment }
+
+import ./helpers { segment, texts }
+
+// Returns a corridor that runs north, past a junction for each list of exits.
+fn corridor(junctions: [List<Heading>]) -> List<Segment> {
+  [segment("", 1, 0)] + junctions.map(exits => segment("", 1, 0, exits))
+}
+
+test "only the passages on the side of the turn are counted" {
+  passed = corridor([[-90], [90], [-90, 90], [90]])
+  expect texts(passed + [segment("", 1, -90, [0])])
+    == ["Head north and go 5 m.", "Take the third left and go 1 m."]
+  expect texts(passed + [segment("", 1, 90, [0])])[1] == "Take the fourth right and go 1 m."
+}
+
+test "there's no count for the first turn on a side, at the end or at a fork" {
+  expect texts(corridor([[90]]) + [segment("", 1, -90, [0])])[1] == "Turn left and go 1 m."
+  expect texts(corridor([[-90]]) + [segment("", 1, -90, [90])])
+    == ["Head north and go 2 m.", "At the end, turn left and go 1 m."]
+  expect texts(corridor([[-90]]) + [segment("", 1, -20, [20])])
+    == ["Head north and go 2 m.", "Keep left at the fork and go 1 m."]
+}
+
+test "the count starts again after each turn, and leaves out that junction's own exits" {
+  route = corridor([[90]]) + [segment("", 1, 90, [0, -90]), segment("", 1, 0, [90])]
+  expect texts(route)[2] == "Turn left and go 1 m."
+}
+
+test "a count carries on around a bend, on the traveler's side" {
+  route = corridor([[-90]]) + [segment("", 1, 90), segment("", 1, 90, [0]), segment("", 1, 0, [90])]
+
+  expect texts(route)[1] == "Take the third left and go 1 m."
+}
+
+test "a long count gives way to a name, unless a passage has that name too" {
+  var passed = corridor(List.filled(7, [90]))
+  expect texts(passed + [segment("", 1, 90, [0])])
+    == ["Head north and go 8 m. Go past 7 openings on your right.", "Turn right and go 1 m."]
+
+  crescent = segment("Elm Crescent", 1, 90, [0])
+  expect texts(passed + [crescent])
+    == ["Head north and go 8 m.", "Turn right onto Elm Crescent and go 1 m."]
+
+  passed[2].exits[0].name = "Elm Crescent"
+  expect texts(passed + [crescent])[0] == "Head north and go 8 m. Go past 7 openings on your right."
+}
+
+test "the fifth turn is the last that's counted in the turn itself" {
+  left = segment("", 1, -90, [0])
+  expect texts(corridor(List.filled(4, [-90])) + [left])[1] == "Take the fifth left and go 1 m."
+  expect texts(corridor(List.filled(5, [-90])) + [left])
+    == ["Head north and go 6 m. Go past the fifth opening on your left.", "Turn left and go 1 m."]
+}
+
+test "a junction that needs more words is found by the openings before it" {
+  expect texts(corridor([[-60, -120], [90]]) + [segment("", 1, -120, [-60])]) == [
+    "Head north and go 3 m. Go past the second opening on your left.",
+    "Take the sharper of the two lefts and go 1 m.",
+  ]
+
+  expect texts(corridor([[-90], [90]]) + [segment("", 1, 180, [0])]) == [
+    "Head north and go 3 m. Go past the first opening on your right.",
+    "Turn around and go 1 m.",
+  ]
+}
