@@ -21,3 +21,5 @@
 - If a phrase is given twice, the later template is used. A template can't hold a brace that isn't part of a placeholder.
 - Side passages are counted from the start of the instruction before, leaving out the exits of the junction where that starts. Two on one side of a junction count as two.
 - The count is left out where none was passed on that side, at a fork, where the way ends, and after more than four if the turn's name is one that no passage had.
+- A bend is a swing of 45° or more, at once or little by little. Swings to the same side in a row are one bend, and a stretch with more than two is just said to wind.
+- A change of name doesn't start an instruction, and a segment with no name doesn't change it.

@@ -34,6 +34,10 @@ pub table Phrase   | english: Str {
   double_back      | "Double back"
 
   // The other sentences.
+  bend_left        | "The way bends left."
+  bend_right       | "The way bends right."
+  winding          | "The way winds."
+  new_name         | `On the way it becomes {name}.`
   pass_nth_left    | `Go past the {ordinal} opening on your left.`
   pass_nth_right   | `Go past the {ordinal} opening on your right.`
   pass_many_left   | `Go past {number} openings on your left.`

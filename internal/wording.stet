@@ -8,6 +8,7 @@ import ./distance { Distance, Units }
 import ./junction { Choice, Sharpness }
 import ./names { is_named, is_same_name }
 import ./phrases { Phrase, Phrases, say }
+import ./remarks { Remark }
 import ./route { Segment }
 import ./stretches { Action, Stretch }
 
@@ -26,6 +27,9 @@ pub fn text_for(
   stretch = all[at]
   count = if at > 0 { stretches.count_along(segments, all[at - 1], stretch) } else { none }
   var sentences: List<Text> = [opening(words, segments, stretch, count, options.units)]
+  for remark in remarks.along(segments[stretch.first..stretch.end]) {
+    sentences.push(remark_text(words, remark))
+  }
 
   if all.get(at + 1) is some(next) {
     if stretches.count_along(segments, stretch, next) is some(ahead) {
@@ -71,6 +75,14 @@ fn nth_turn(words: Phrases, action: Action, count: Count?) -> Text? {
   :choose(:turn(side, _)) = action else return none
   ordinal = try ordinals.get(try count?.passed)
   say(words, by_side(side, :nth_left, :nth_right), [("ordinal", say(words, ordinal))])
+}
+
+fn remark_text(words: Phrases, remark: Remark) -> Text {
+  match remark {
+    :bend(side) => say(words, by_side(side, :bend_left, :bend_right))
+    :winding => say(words, :winding)
+    :new_name(name) => say(words, :new_name, [("name", unicode.trim(name))])
+  }
 }
 
 fn passing_text(words: Phrases, count: Count) -> Text {
