@@ -23,3 +23,5 @@
 - The count is left out where none was passed on that side, at a fork, where the way ends, and after more than four if the turn's name is one that no passage had.
 - A bend is a swing of 45° or more, at once or little by little. Swings to the same side in a row are one bend, and a stretch with more than two is just said to wind.
 - A change of name doesn't start an instruction, and a segment with no name doesn't change it.
+- A landmark within 20° of the line of travel is ahead or behind, and not on a side.
+- A landmark that's seen again in the same position, with no other in between, is mentioned once in an instruction.

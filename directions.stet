@@ -15,6 +15,7 @@ pub type Meters = distance.Meters
 pub type Units = distance.Units
 pub type Segment = route.Segment
 pub type Exit = route.Exit
+pub type Landmark = route.Landmark
 pub type RouteError = route.RouteError
 pub type Phrase = phrases.Phrase
 pub type Phrases = phrases.Phrases

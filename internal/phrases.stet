@@ -38,11 +38,18 @@ pub table Phrase   | english: Str {
   bend_right       | "The way bends right."
   winding          | "The way winds."
   new_name         | `On the way it becomes {name}.`
+  landmark         | `Look for {name} {position}.`
   pass_nth_left    | `Go past the {ordinal} opening on your left.`
   pass_nth_right   | `Go past the {ordinal} opening on your right.`
   pass_many_left   | `Go past {number} openings on your left.`
   pass_many_right  | `Go past {number} openings on your right.`
   arrive           | "That brings you to your destination."
+
+  // A {position}.
+  ahead            | "ahead of you"
+  on_left          | "on your left"
+  on_right         | "on your right"
+  behind           | "behind you"
 
   // An {ordinal}.
   first            | "first"

@@ -1,9 +1,10 @@
 // Finds what's worth mentioning along a stretch, where the traveler has nothing to decide.
 import ./angles { Side, angle_between }
+import ./landmarks { Sighting }
 import ./names { is_named, is_same_name }
 import ./route { Segment }
 
-pub type Remark = bend(Side) | winding | new_name(Text)
+pub type Remark = bend(Side) | winding | new_name(Text) | landmark(Sighting)
 
 // The way has to swing this far to one side, at once or little by little, to count as a bend.
 const bend_angle = 45
@@ -12,8 +13,9 @@ const bend_angle = 45
 const most_bends = 2
 
 // Takes the segments of one stretch, and returns its remarks in travel order.
-pub fn along(segments: [Segment]) -> List<Remark> {
-  var remarks = List<Remark>(), curve = Curve {}, name: Str = ""
+pub fn along(segments: [Segment], most_landmarks: Size) -> List<Remark> {
+  sightings = landmarks.sightings(segments, most_landmarks)
+  var remarks = List<Remark>(), curve = Curve {}, name: Str = "", mentioned = 0
   for at, segment in segments {
     if at > 0
         and curve.follow(angle_between(segments[at - 1].heading, segment.heading)) is some(side) {
@@ -24,6 +26,11 @@ pub fn along(segments: [Segment]) -> List<Remark> {
     if is_named(segment.name) and not is_same_name(name, segment.name) {
       if at > 0 { remarks.push(:new_name(segment.name)) }
       name = segment.name
+    }
+
+    while sightings.get(mentioned) is some(sighting) and sighting.at == at {
+      remarks.push(:landmark(sighting))
+      mentioned += 1
     }
   }
 

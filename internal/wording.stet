@@ -1,7 +1,7 @@
 // Puts stretches into sentences.
 import unicode
 
-import ./angles { Side }
+import ./angles { Position, Side }
 import ./counting { Count }
 import ./departure { Compass, Departure }
 import ./distance { Distance, Units }
@@ -14,7 +14,7 @@ import ./stretches { Action, Stretch }
 
 const ordinals: [Phrase; 5] = [:first, :second, :third, :fourth, :fifth]
 
-pub data Options { units: Units = :metric }
+pub data Options { units: Units = :metric, landmarks_per_instruction: Size = 2 }
 
 // Returns the text for one of a route's stretches.
 pub fn text_for(
@@ -27,7 +27,10 @@ pub fn text_for(
   stretch = all[at]
   count = if at > 0 { stretches.count_along(segments, all[at - 1], stretch) } else { none }
   var sentences: List<Text> = [opening(words, segments, stretch, count, options.units)]
-  for remark in remarks.along(segments[stretch.first..stretch.end]) {
+  for remark in remarks.along(
+    segments[stretch.first..stretch.end],
+    options.landmarks_per_instruction,
+  ) {
     sentences.push(remark_text(words, remark))
   }
 
@@ -82,7 +85,13 @@ fn remark_text(words: Phrases, remark: Remark) -> Text {
     :bend(side) => say(words, by_side(side, :bend_left, :bend_right))
     :winding => say(words, :winding)
     :new_name(name) => say(words, :new_name, [("name", unicode.trim(name))])
+    :landmark(sighting) => place_text(words, :landmark, sighting.name, sighting.position)
   }
+}
+
+fn place_text(words: Phrases, frame: Phrase, name: Str, position: Position) -> Text {
+  whereabouts = say(words, position_phrase(position))
+  say(words, frame, [("name", unicode.trim(name)), ("position", whereabouts)])
 }
 
 fn passing_text(words: Phrases, count: Count) -> Text {
@@ -142,6 +151,14 @@ fn say_tenths(words: Phrases, phrase: Phrase, tenths: Int) -> Text {
 
 fn by_side(side: Side, left: Phrase, right: Phrase) -> Phrase {
   if side == :left { left } else { right }
+}
+
+fn position_phrase(position: Position) -> Phrase {
+  match position {
+    :ahead => :ahead
+    :beside(side) => by_side(side, :on_left, :on_right)
+    :behind => :behind
+  }
 }
 
 table turn_phrase(side: Side, sharpness: Sharpness) -> Phrase {
