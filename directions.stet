@@ -16,6 +16,7 @@ pub type Units = distance.Units
 pub type Segment = route.Segment
 pub type Exit = route.Exit
 pub type Landmark = route.Landmark
+pub type Destination = route.Destination
 pub type RouteError = route.RouteError
 pub type Phrase = phrases.Phrase
 pub type Phrases = phrases.Phrases
@@ -32,7 +33,7 @@ pub fn describe(
   words: Phrases,
   options: Options = Options {},
 ) -> List<Instruction> fails RouteError {
-  route.check(segments)
+  route.check(segments, options.destination)
   all = stretches.split(segments)
   List.filled_by(all.size, at => Instruction {
     text: wording.text_for(words, segments, all, at, options),

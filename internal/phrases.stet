@@ -44,6 +44,7 @@ pub table Phrase   | english: Str {
   pass_many_left   | `Go past {number} openings on your left.`
   pass_many_right  | `Go past {number} openings on your right.`
   arrive           | "That brings you to your destination."
+  arrive_at        | `You will then find {name} {position}.`
 
   // A {position}.
   ahead            | "ahead of you"

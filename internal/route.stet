@@ -22,13 +22,17 @@ pub data Exit { name: Text = "", heading: Heading }
 // doesn't.
 pub data Landmark { name: Text, along: Meters, bearing: Heading }
 
-// Each case holds the index of the segment that's at fault.
+// The bearing is its compass direction from the end of the route.
+pub data Destination { name: Text, bearing: Heading }
+
+// A number is the index of the segment that's at fault.
 pub type RouteError =
   | negative_length(Int)
   | too_long(Int)
   | indistinguishable_exit(Int)
   | unnamed_landmark(Int)
   | misplaced_landmark(Int)
+  | unnamed_destination
 
 RouteError is Shown {
   fn text(self) -> Text {
@@ -39,11 +43,13 @@ RouteError is Shown {
         "an exit has the same heading as segment {at}, and no name tells them apart"
       :unnamed_landmark(at) => "a landmark of segment {at} has no name"
       :misplaced_landmark(at) => "a landmark of segment {at} is beyond one of its ends"
+      :unnamed_destination => "the destination has no name"
     }
   }
 }
 
-pub fn check(segments: [Segment]) fails RouteError {
+pub fn check(segments: [Segment], destination: Destination?) fails RouteError {
+  if destination is some(place) and not is_named(place.name) { fail :unnamed_destination }
   for at, segment in segments {
     if segment.length < 0 { fail :negative_length(at) }
     for landmark in segment.landmarks {

@@ -1,7 +1,7 @@
 // Puts stretches into sentences.
 import unicode
 
-import ./angles { Position, Side }
+import ./angles { Heading, Position, Side, position_of }
 import ./counting { Count }
 import ./departure { Compass, Departure }
 import ./distance { Distance, Units }
@@ -9,12 +9,16 @@ import ./junction { Choice, Sharpness }
 import ./names { is_named, is_same_name }
 import ./phrases { Phrase, Phrases, say }
 import ./remarks { Remark }
-import ./route { Segment }
+import ./route { Destination, Segment }
 import ./stretches { Action, Stretch }
 
 const ordinals: [Phrase; 5] = [:first, :second, :third, :fourth, :fifth]
 
-pub data Options { units: Units = :metric, landmarks_per_instruction: Size = 2 }
+pub data Options {
+  units: Units = :metric,
+  landmarks_per_instruction: Size = 2,
+  destination: Destination? = none,
+}
 
 // Returns the text for one of a route's stretches.
 pub fn text_for(
@@ -39,7 +43,7 @@ pub fn text_for(
       if nth_turn(words, next.action, ahead) is none { sentences.push(passing_text(words, ahead)) }
     }
   } else {
-    sentences.push(say(words, :arrive))
+    sentences.push(arrival_text(words, segments[stretch.end - 1].heading, options.destination))
   }
 
   sentences.join(say(words, :separator))
@@ -87,6 +91,11 @@ fn remark_text(words: Phrases, remark: Remark) -> Text {
     :new_name(name) => say(words, :new_name, [("name", unicode.trim(name))])
     :landmark(sighting) => place_text(words, :landmark, sighting.name, sighting.position)
   }
+}
+
+fn arrival_text(words: Phrases, heading: Heading, destination: Destination?) -> Text {
+  place = destination else return say(words, :arrive)
+  place_text(words, :arrive_at, place.name, position_of(heading, place.bearing))
 }
 
 fn place_text(words: Phrases, frame: Phrase, name: Str, position: Position) -> Text {

@@ -1,4 +1,4 @@
-import directions { Heading, Landmark, Meters, Options, Segment }
+import directions { Destination, Heading, Landmark, Meters, Options, Segment }
 
 import ./helpers { texts }
 
@@ -46,4 +46,15 @@ test "a landmark needs a name, and a place on its segment" {
   expect texts([path(0, [(" ", 5, 90)])]) fails :unnamed_landmark(0)
   expect texts([path(0, [("the mill", 10.001, 90)])]) fails :misplaced_landmark(0)
   expect texts([path(0, [("the mill", -0.001, 90)])]) fails :misplaced_landmark(0)
+}
+
+test "the destination is placed by the last segment's heading" {
+  options = Options { destination: Destination { name: "Room 12", bearing: 0 } }
+  expect texts([path(0, []), path(90, [])], options)
+    == ["Head north and go 20 m. The way bends right. You will then find Room 12 on your left."]
+}
+
+test "a destination needs a name" {
+  options = Options { destination: Destination { name: "", bearing: 0 } }
+  expect texts([path(0, [])], options) fails :unnamed_destination
 }
