@@ -34,7 +34,7 @@ pub fn describe(
   options: Options = Options {},
 ) -> List<Instruction> fails RouteError {
   route.check(segments, options.destination)
-  all = stretches.split(segments)
+  all = stretches.split(segments, options.facing)
   List.filled_by(all.size, at => Instruction {
     text: wording.text_for(words, segments, all, at, options),
     first: all[at].first,

@@ -1,15 +1,36 @@
 // Says which way to set off.
-import ./angles { Heading }
+import ./angles { Heading, angle_between }
+import ./junction { Rank, Way }
+import ./names { is_named, is_same_name }
+import ./route { Segment }
 
-pub type Compass = north | northeast | east | southeast | south | southwest | west | northwest
+// There's a rank if other ways lead in much the same direction, and it's among those alone.
+pub data Departure { toward: Octant, rank: Rank? = none }
 
-pub data Departure { toward: Compass }
+// One of eight directions, counting clockwise from north or from the way that the traveler faces.
+pub type Octant = Int where 0 <= it < 8
 
-pub fn depart(heading: Heading) -> Departure { Departure { toward: Compass.all[octant(heading)] } }
+// Returns none if nothing tells the first segment apart from one of its exits.
+pub fn depart(first: Segment, facing: Heading?) -> Departure? {
+  origin = facing else 0
+  toward = nearest_octant(angle_between(origin, first.heading))
+  line_of_sight = origin.floor_mod(360) + toward * 45
 
-// Returns the nearest of eight directions, counting clockwise from 0.
-fn octant(heading: Heading) -> Int {
-  claim 0 <= result < 8 and angles.angle_between(result * 45, heading).abs() <= 22
+  way = Way { angle: angle_between(line_of_sight, first.heading), name: first.name }
+  rivals = first.exits
+    .map(exit => Way { angle: angle_between(line_of_sight, exit.heading), name: exit.name })
+    .filter(other => junction.is_ahead(other) or junction.is_close(other, way))
+  if rivals.is_empty() { return Departure { toward } }
+  if rivals.all(rival => rival.angle != way.angle) {
+    return Departure { toward, rank: junction.rank(way, rivals) }
+  }
 
-  (heading.floor_mod(360) + 22) / 45 % 8
+  has_namesake = rivals.any(rival => is_same_name(way.name, rival.name))
+  if has_namesake or not is_named(way.name) { none } else { Departure { toward } }
+}
+
+fn nearest_octant(angle: angles.Angle) -> Octant {
+  claim angle_between(result * 45, angle).abs() <= 22
+
+  (angle.floor_mod(360) + 22) / 45 % 8
 }

@@ -30,6 +30,8 @@ pub table Phrase   | english: Str {
   sharper_right    | "Take the sharper of the two rights"
   ranked           | `Of the {count} ways, take the {ordinal} from the left`
   ranked_by_number | `Of the {count} ways, take number {number} from the left`
+  depart_ranked    | `Of the {count} ways that lead {direction}, take the {ordinal} from the left`
+  depart_by_number | `Of the {count} ways that lead {direction}, take number {number} from the left`
   turn_around      | "Turn around"
   double_back      | "Double back"
 
@@ -68,6 +70,14 @@ pub table Phrase   | english: Str {
   southwest        | "southwest"
   west             | "west"
   northwest        | "northwest"
+  forward          | "straight ahead"
+  forward_right    | "ahead and to your right"
+  rightward        | "to your right"
+  back_right       | "back and to your right"
+  back             | "straight back"
+  back_left        | "back and to your left"
+  leftward         | "to your left"
+  forward_left     | "ahead and to your left"
 
   // A {distance}.
   under_a_meter    | "less than 1 m"

@@ -1,5 +1,5 @@
 // Splits a route into stretches, each of which a traveler can follow without deciding anything.
-import ./angles { angle_between, straight_limit }
+import ./angles { Heading, angle_between, straight_limit }
 import ./counting { Count }
 import ./departure { Departure }
 import ./distance { Meters }
@@ -13,10 +13,10 @@ pub type Action = depart(Departure) | choose(Choice) | double_back
 // Covers the segments from `first` up to `end`, which isn't included.
 pub data Stretch { action: Action, first: Size, end: Size, length: Meters }
 
-pub fn split(segments: [Segment]) -> List<Stretch> fails RouteError {
+pub fn split(segments: [Segment], facing: Heading? = none) -> List<Stretch> fails RouteError {
   var stretches = List<Stretch>(), first = 0
   while first < segments.size {
-    stretch = stretch_from(segments, first)
+    stretch = stretch_from(segments, first, facing)
     first = stretch.end
     stretches.push(stretch)
   }
@@ -24,10 +24,10 @@ pub fn split(segments: [Segment]) -> List<Stretch> fails RouteError {
   stretches
 }
 
-fn stretch_from(segments: [Segment], first: Size) -> Stretch fails RouteError {
+fn stretch_from(segments: [Segment], first: Size, facing: Heading?) -> Stretch fails RouteError {
   require first < segments.size
 
-  action = action_at(segments, first) else fail :indistinguishable_exit(first)
+  action = action_at(segments, first, facing) else fail :indistinguishable_exit(first)
   var end = first + 1, length = segments[first].length
   while end < segments.size and is_uneventful(segments[end - 1], segments[end]) {
     length = length.checked_add(segments[end].length) else fail :too_long(end)
@@ -49,10 +49,10 @@ pub fn count_along(segments: [Segment], stretch: Stretch, next: Stretch) -> Coun
   counting.count_before(choice, segments[next.first].name, passages)
 }
 
-fn action_at(segments: [Segment], at: Size) -> Action? {
+fn action_at(segments: [Segment], at: Size, facing: Heading?) -> Action? {
   require at < segments.size
 
-  if at == 0 { return :depart(departure.depart(segments[0].heading)) }
+  if at == 0 { return :depart(try departure.depart(segments[0], facing)) }
   (previous, next) = (segments[at - 1], segments[at])
   others = other_ways(previous, next)
   if others.is_empty() { return :double_back }

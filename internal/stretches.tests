@@ -1,6 +1,6 @@
 import ./route { Exit }
 
-const north: Action = :depart(Departure { toward: :north })
+const north: Action = :depart(Departure { toward: 0 })
 
 fn segment(heading: Int, exits: [Int] = []) -> Segment {
   Segment { length: 10.4, heading, exits: exits.map(exit => Exit { heading: exit }) }

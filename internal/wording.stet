@@ -3,7 +3,6 @@ import unicode
 
 import ./angles { Heading, Position, Side, position_of }
 import ./counting { Count }
-import ./departure { Compass, Departure }
 import ./distance { Distance, Units }
 import ./junction { Choice, Sharpness }
 import ./names { is_named, is_same_name }
@@ -14,10 +13,35 @@ import ./stretches { Action, Stretch }
 
 const ordinals: [Phrase; 5] = [:first, :second, :third, :fourth, :fifth]
 
+const compass_points: [Phrase; 8] = [
+  :north,
+  :northeast,
+  :east,
+  :southeast,
+  :south,
+  :southwest,
+  :west,
+  :northwest,
+]
+
+const relative_points: [Phrase; 8] = [
+  :forward,
+  :forward_right,
+  :rightward,
+  :back_right,
+  :back,
+  :back_left,
+  :leftward,
+  :forward_left,
+]
+
 pub data Options {
   units: Units = :metric,
   landmarks_per_instruction: Size = 2,
   destination: Destination? = none,
+
+  // The way that the traveler faces at the start, as at a kiosk. With it, they need no compass.
+  facing: Heading? = none,
 }
 
 // Returns the text for one of a route's stretches.
@@ -30,7 +54,7 @@ pub fn text_for(
 ) -> Text {
   stretch = all[at]
   count = if at > 0 { stretches.count_along(segments, all[at - 1], stretch) } else { none }
-  var sentences: List<Text> = [opening(words, segments, stretch, count, options.units)]
+  var sentences: List<Text> = [opening(words, segments, stretch, count, options)]
   for remark in remarks.along(
     segments[stretch.first..stretch.end],
     options.landmarks_per_instruction,
@@ -55,23 +79,29 @@ fn opening(
   segments: [Segment],
   stretch: Stretch,
   count: Count?,
-  units: Units,
+  options: Options,
 ) -> Text {
   name = unicode.trim(segments[stretch.first].name)
-  how_far = distance_text(words, distance.round(stretch.length, units))
+  how_far = distance_text(words, distance.round(stretch.length, options.units))
   action = match stretch.action {
-    :depart(start) => return departure_text(words, start, name, how_far)
+    :depart(start) => {
+      points = if options.facing is none { compass_points } else { relative_points }
+      direction = say(words, points[start.toward])
+      rank = start.rank else return heading_off(words, direction, name, how_far)
+      values = [("count", "{rank.among}"[..]), ("direction", direction[..])]
+      say_nth(words, rank.from_left, :depart_ranked, :depart_by_number, values)
+    }
+
     :choose(choice) => nth_turn(words, stretch.action, count) else choice_text(words, choice)
     :double_back => say(words, :double_back)
   }
 
-  is_staying = is_same_name(name, segments[stretch.first - 1].name)
+  is_staying = stretch.first > 0 and is_same_name(name, segments[stretch.first - 1].name)
   frame: Phrase = if is_staying { :go_staying_on } else if is_named(name) { :go_onto } else { :go }
   say(words, frame, [("action", action), ("name", name), ("distance", how_far)])
 }
 
-fn departure_text(words: Phrases, start: Departure, name: Str, how_far: Str) -> Text {
-  direction = say(words, compass_phrase(start.toward))
+fn heading_off(words: Phrases, direction: Str, name: Str, how_far: Str) -> Text {
   frame: Phrase = if is_named(name) { :depart_on } else { :depart }
   say(words, frame, [("direction", direction), ("name", name), ("distance", how_far)])
 }
@@ -177,15 +207,4 @@ table turn_phrase(side: Side, sharpness: Sharpness) -> Phrase {
   :right | :slight => :slight_right
   :right | :square => :turn_right
   :right | :sharp  => :sharp_right
-}
-
-table compass_phrase(point: Compass) -> Phrase {
-  :north     => :north
-  :northeast => :northeast
-  :east      => :east
-  :southeast => :southeast
-  :south     => :south
-  :southwest => :southwest
-  :west      => :west
-  :northwest => :northwest
 }
