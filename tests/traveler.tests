@@ -1,0 +1,165 @@
+// A traveler who has only the English text follows it through random junctions. They ignore the
+// distances, so the words alone have to keep them on the route. They use nothing of the package's.
+import random
+
+import directions { Exit, Phrases, Segment }
+
+data Way { angle: Int, name: Text, is_route: Bool }
+
+// The side passages that have gone by since the last instruction.
+data Passed { left: Int = 0, right: Int = 0 }
+
+const ordinals: List<Text> = ["first", "second", "third", "fourth", "fifth"]
+
+// Returns the ways out of a junction from left to right, without the way in.
+fn ways_out(facing: Int, next: Segment) -> List<Way> {
+  route = Way { angle: relative(facing, next.heading), name: next.name, is_route: true }
+  var ways = next.exits
+    .map(exit => Way { angle: relative(facing, exit.heading), name: exit.name, is_route: false })
+    .filter(way => way.angle != 180 or route.angle == 180)
+  ways.push(route)
+  ways.sorted_by(way => way.angle)
+}
+
+fn relative(facing: Int, heading: Int) -> Int { 180 - (180 + facing - heading).floor_mod(360) }
+
+// Reads the number or the ordinal that comes after some words.
+fn number_after(text: Str, words: Str) -> Int? {
+  (_, rest) = text.cut_text(words)
+  word = try (try rest).words().first()
+  word.to_int() else try ordinals.find(word).map(at => at + 1)
+}
+
+// Says whether the traveler has gone past all that an instruction tells them to.
+fn has_gone_past(text: Str, passed: Passed) -> Bool {
+  wanted = number_after(text, "Go past the ") else number_after(text, "Go past ") else return true
+  wanted <= if text.ends_with("left.") { passed.left } else { passed.right }
+}
+
+// Returns each way that an instruction could mean here. There are none if this isn't the place.
+fn candidates(text: Str, ways: [Way], passed: Passed) -> List<Way> {
+  (action, _) = text.cut_text(" and go ")
+  is_left = action.contains("left")
+  side = ways.filter(way => if is_left { way.angle < -20 } else { 20 < way.angle < 180 })
+  ahead = ways.filter(way => way.angle.abs() < 45)
+
+  if number_after(action, "Of the ") is some(count) {
+    nth = number_after(action, "take the ") else number_after(action, "take number ") else 0
+    return if ways.size == count { [ways[nth - 1]] } else { [] }
+  }
+
+  if action.contains("of the two") {
+    if side.size != 2 { return [] }
+    return [side[Int(action.contains("gentler") == is_left)]]
+  }
+
+  if action.contains("fork") {
+    return if ahead.size == 2 { [ahead[Int(not is_left)]] } else { [] }
+  }
+
+  if action.starts_with("At the end") {
+    return if ahead.is_empty() { side } else { [] }
+  }
+
+  if action.starts_with("Double back") { return [] }
+  if number_after(action, "Take the ") is some(nth) {
+    before = if is_left { passed.left } else { passed.right }
+    return if before + side.size >= nth { side } else { [] }
+  }
+
+  fitting = if action.starts_with("Continue straight") {
+    ahead
+  } else if action.starts_with("Turn around") {
+    ways.filter(way => way.angle == 180)
+  } else {
+    side
+  }
+
+  name = action.cut_text(" onto ").1 else action.cut_text(" to stay on ").1 else return fitting
+  fitting.filter(way => way.name == name)
+}
+
+// Walks the route, and returns all of its text.
+fn follow(route: [Segment]) -> Text {
+  instructions = directions.describe(route, Phrases.english()) catch e {
+    :indistinguishable_exit(at) = e else panic("{e}")
+    expect route[at].exits.any(exit => relative(exit.heading, route[at].heading) == 0)
+    return ""
+  }
+
+  var current = 0, passed = Passed {}
+  for at in 1..route.size {
+    ways = ways_out(route[at - 1].heading, route[at])
+    next = instructions.get(current + 1)?.text else ""
+    is_ready = next != "" and has_gone_past(instructions[current].text, passed)
+    meant = if ways.size == 1 {
+      ways.filter(way => way.angle == 180 and next.starts_with("Double back"))
+    } else if is_ready {
+      candidates(next, ways, passed)
+    } else {
+      []
+    }
+
+    if meant.is_empty() {
+      // With nothing to go by, the traveler takes the only way, or the only one ahead.
+      onward = if ways.size == 1 { ways } else { ways.filter(way => way.angle.abs() < 45) }
+      expect onward.map(way => way.is_route) == [true]
+      passed.left += ways.count(way => not way.is_route and way.angle < 0)
+      passed.right += ways.count(way => not way.is_route and way.angle > 0)
+    } else {
+      expect meant.map(way => way.is_route) == [true]
+      current += 1
+      passed = Passed {}
+      expect instructions[current].first == at
+    }
+  }
+
+  expect current == instructions.size - 1
+  instructions.map(instruction => instruction.text).join(" ")
+}
+
+fn pick(edit rng: random.Rng, numbers: [Int]) -> Int { numbers[rng.below(numbers.size)] }
+
+// Favors right angles, and the angles at which the wording changes.
+fn random_angle(edit rng: random.Rng) -> Int {
+  size = pick(edit rng, [0, 20, 21, 44, 45, 60, 90, 90, 90, 120, 179, 180])
+  if rng.below(3) == 0 { rng.below(360) } else { size * pick(edit rng, [-1, 1]) }
+}
+
+fn random_name(edit rng: random.Rng) -> Str { ["", "", "Ash", "Elm", "Oak"][rng.below(5)] }
+
+fn random_route(seed: u64) -> List<Segment> {
+  var rng = random.new(seed), heading = 0, route = List<Segment>()
+  calm = pick(edit rng, [1, 3, 12])  // A calm route has long corridors.
+  for _ in 0..1 + rng.below(30) {
+    is_corridor = rng.below(calm) > 0
+    var exits = List<Exit>()
+    for _ in 0..pick(edit rng, [0, 1, 1, 1, 2, 2, 3, if is_corridor { 1 } else { 7 }]) {
+      angle = if is_corridor { pick(edit rng, [-90, 90, -45, 130]) } else { random_angle(edit rng) }
+      exits.push(Exit {
+        name: if is_corridor { "" } else { random_name(edit rng) },
+        heading: heading + angle,
+      })
+    }
+
+    heading += if is_corridor { rng.below(41) - 20 } else { random_angle(edit rng) }
+    route.push(Segment { name: random_name(edit rng), length: 3, heading, exits })
+  }
+
+  route
+}
+
+test "a traveler stays on any route" (seed: u64) { _ = follow(random_route(seed)) }
+
+test "a traveler meets every kind of wording, and stays on the route" {
+  var heard = ""
+  for seed in 0..1_500 { heard.add(follow(random_route(u64(seed)))) }
+
+  for words in [
+    "Continue straight", "Bear left", "Turn right", "Turn sharp left", "At the end", "at the fork",
+    "gentler", "sharper", "ways, take the", "ways, take number", "Take the fifth", "Turn around",
+    "Double back", "Go past the", "openings on your",
+  ] {
+    expect heard.contains(words)
+  }
+}
