@@ -33,6 +33,40 @@ pub fn describe(
   words: Phrases,
   options: Options = Options {},
 ) -> List<Instruction> fails RouteError {
+  // Every segment belongs to exactly one instruction, in travel order.
+  claim if succeeds {
+    (result.last()?.end else 0) == segments.size and every at, instruction in result {
+      instruction.first < instruction.end
+        and instruction.first == if at == 0 { 0 } else { result[at - 1].end }
+    }
+  }
+
+  // No length is rounded as it's added.
+  claim if succeeds {
+    every instruction in result {
+      instruction.length == segments[instruction.first..instruction.end].sum(each => each.length)
+    }
+  }
+
+  // A new instruction starts only at a choice, or where the route reverses.
+  claim if succeeds {
+    every instruction in result {
+      at = instruction.first
+      at == 0
+        or stretches.has_choice(segments[at - 1], segments[at])
+        or stretches.swing(segments[at - 1], segments[at].heading) == 180
+    }
+  }
+
+  // No junction is passed in silence unless the way on is plain.
+  claim if succeeds {
+    every instruction in result {
+      every at in instruction.first + 1..instruction.end {
+        stretches.is_plain(segments[at - 1], segments[at])
+      }
+    }
+  }
+
   route.check(segments, options.destination)
   all = stretches.split(segments, options.facing)
   List.filled_by(all.size, at => Instruction {

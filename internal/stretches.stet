@@ -14,8 +14,21 @@ pub type Action = depart(Departure) | choose(Choice) | double_back
 pub data Stretch { action: Action, first: Size, end: Size, length: Meters }
 
 pub fn split(segments: [Segment], facing: Heading? = none) -> List<Stretch> fails RouteError {
+  claim if succeeds { covers(result, segments.size) }
+  claim if succeeds {
+    every stretch in result { is_sound(stretch, segments) }
+  }
+
   var stretches = List<Stretch>(), first = 0
   while first < segments.size {
+    invariant covers(stretches, first) and first <= segments.size
+    invariant every done in stretches { is_sound(done, segments) }
+    invariant if 0 < first < segments.size {
+      not is_uneventful(segments[first - 1], segments[first])
+    }
+
+    decreases segments.size - first
+
     stretch = stretch_from(segments, first, facing)
     first = stretch.end
     stretches.push(stretch)
@@ -26,10 +39,19 @@ pub fn split(segments: [Segment], facing: Heading? = none) -> List<Stretch> fail
 
 fn stretch_from(segments: [Segment], first: Size, facing: Heading?) -> Stretch fails RouteError {
   require first < segments.size
+  proved require first == 0 or not is_uneventful(segments[first - 1], segments[first])
+  claim if succeeds { result.first == first and is_sound(result, segments) }
+  claim if succeeds and result.end < segments.size {
+    not is_uneventful(segments[result.end - 1], segments[result.end])
+  }
 
   action = action_at(segments, first, facing) else fail :indistinguishable_exit(first)
   var end = first + 1, length = segments[first].length
   while end < segments.size and is_uneventful(segments[end - 1], segments[end]) {
+    invariant first < end <= segments.size
+    invariant length == segments[first..end].sum(segment => segment.length)
+    invariant every at in first + 1..end { is_plain(segments[at - 1], segments[at]) }
+
     length = length.checked_add(segments[end].length) else fail :too_long(end)
     end += 1
   }
@@ -51,6 +73,10 @@ pub fn count_along(segments: [Segment], stretch: Stretch, next: Stretch) -> Coun
 
 fn action_at(segments: [Segment], at: Size, facing: Heading?) -> Action? {
   require at < segments.size
+  claim if result is some(action) { (action is :depart(_)) == (at == 0) }
+  claim if result is some(action) and at > 0 {
+    (action is :choose(_)) == has_choice(segments[at - 1], segments[at])
+  }
 
   if at == 0 { return :depart(try departure.depart(segments[0], facing)) }
   (previous, next) = (segments[at - 1], segments[at])
@@ -61,6 +87,9 @@ fn action_at(segments: [Segment], at: Size, facing: Heading?) -> Action? {
 
 // Says whether a traveler gets from one segment to the next without being told anything.
 fn is_uneventful(previous: Segment, next: Segment) -> Bool {
+  claim if result { is_plain(previous, next) }
+  claim if not has_choice(previous, next) { result == (swing(previous, next.heading) != 180) }
+
   way = way_on(previous, next)
   others = other_ways(previous, next)
   if others.is_empty() { return way.angle != 180 }
@@ -84,4 +113,48 @@ fn other_ways(previous: Segment, next: Segment) -> List<Way> {
   next.exits
     .map(exit => Way { angle: angle_between(previous.heading, exit.heading), name: exit.name })
     .filter(way => way.angle != 180 or is_reversing)
+}
+
+// Says that the stretches follow each other from segment 0 up to `end`, and that none is empty.
+pub spec fn covers(stretches: [Stretch], end: Int) -> Bool {
+  (stretches.last()?.end else 0) == end and every at, stretch in stretches {
+    stretch.first < stretch.end and stretch.first == if at == 0 { 0 } else { stretches[at - 1].end }
+  }
+}
+
+// Says that a stretch starts with a turn only at a choice, passes no junction that needs a word,
+// and has the exact length of its segments.
+pub spec fn is_sound(stretch: Stretch, segments: [Segment]) -> Bool {
+  (first, end) = (stretch.first, stretch.end)
+  if not (first < end <= segments.size) { return false }
+
+  starts_for_a_reason = match stretch.action {
+    :depart(_) => first == 0
+    :choose(_) => first > 0 and has_choice(segments[first - 1], segments[first])
+    :double_back => first > 0 and swing(segments[first - 1], segments[first].heading) == 180
+  }
+
+  starts_for_a_reason
+    and stretch.length == segments[first..end].sum(segment => segment.length)
+    and every at in first + 1..end { is_plain(segments[at - 1], segments[at]) }
+}
+
+// Says that there's a way out other than the route and the way in.
+pub spec fn has_choice(previous: Segment, next: Segment) -> Bool {
+  any exit in next.exits {
+    swing(previous, exit.heading) != 180 or swing(previous, next.heading) == 180
+  }
+}
+
+// Says that the route is the only way on, or else goes straight with no other way ahead.
+pub spec fn is_plain(previous: Segment, next: Segment) -> Bool {
+  turn = swing(previous, next.heading)
+  if not has_choice(previous, next) { return turn != 180 }
+  (turn <= 20 or turn >= 340)
+    and every exit in next.exits { 45 <= swing(previous, exit.heading) <= 315 }
+}
+
+// Degrees clockwise, from 0 to 359.
+pub spec fn swing(previous: Segment, heading: Heading) -> Int {
+  (heading - previous.heading).floor_mod(360)
 }
