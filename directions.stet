@@ -67,6 +67,9 @@ pub fn describe(
     }
   }
 
+  // A junction is refused only if no word about direction could pick out the route.
+  claim if fails :indistinguishable_exit(at) { stretches.has_twin(segments[at]) }
+
   route.check(segments, options.destination)
   all = stretches.split(segments, options.facing)
   List.filled_by(all.size, at => Instruction {

@@ -14,6 +14,7 @@ pub type Action = depart(Departure) | choose(Choice) | double_back
 pub data Stretch { action: Action, first: Size, end: Size, length: Meters }
 
 pub fn split(segments: [Segment], facing: Heading? = none) -> List<Stretch> fails RouteError {
+  claim if fails :indistinguishable_exit(at) { has_twin(segments[at]) }
   claim if succeeds { covers(result, segments.size) }
   claim if succeeds {
     every stretch in result { is_sound(stretch, segments) }
@@ -40,6 +41,7 @@ pub fn split(segments: [Segment], facing: Heading? = none) -> List<Stretch> fail
 fn stretch_from(segments: [Segment], first: Size, facing: Heading?) -> Stretch fails RouteError {
   require first < segments.size
   proved require first == 0 or not is_uneventful(segments[first - 1], segments[first])
+  claim if fails :indistinguishable_exit(at) { at == first and has_twin(segments[first]) }
   claim if succeeds { result.first == first and is_sound(result, segments) }
   claim if succeeds and result.end < segments.size {
     not is_uneventful(segments[result.end - 1], segments[result.end])
@@ -73,6 +75,7 @@ pub fn count_along(segments: [Segment], stretch: Stretch, next: Stretch) -> Coun
 
 fn action_at(segments: [Segment], at: Size, facing: Heading?) -> Action? {
   require at < segments.size
+  claim if result is none { has_twin(segments[at]) }
   claim if result is some(action) { (action is :depart(_)) == (at == 0) }
   claim if result is some(action) and at > 0 {
     (action is :choose(_)) == has_choice(segments[at - 1], segments[at])
@@ -152,6 +155,11 @@ pub spec fn is_plain(previous: Segment, next: Segment) -> Bool {
   if not has_choice(previous, next) { return turn != 180 }
   (turn <= 20 or turn >= 340)
     and every exit in next.exits { 45 <= swing(previous, exit.heading) <= 315 }
+}
+
+// Says that one of the other exits has exactly the segment's heading.
+pub spec fn has_twin(segment: Segment) -> Bool {
+  any exit in segment.exits { swing(segment, exit.heading) == 0 }
 }
 
 // Degrees clockwise, from 0 to 359.
