@@ -1,0 +1,22 @@
+import directions { Landmark, Phrase, Phrases }
+
+import ./helpers { segment }
+
+// Returns a template such as "go({action},{distance})", which shows what a text was made from.
+fn label(phrase: Phrase) -> Text {
+  slots = phrase.english.split('{').list()[1..].map(piece => `{` + piece.cut('}').0 + `}`)
+  if slots.is_empty() { phrase.name } else { "{phrase.name}({slots.join(",")})" }
+}
+
+test "every word comes from the supplied set or the route" {
+  labels = Phrase.all.map(phrase => label(phrase))
+  words = Phrases.of(Phrase.all.map(phrase => (phrase, labels[Int(phrase)][..])))
+
+  var route = [segment("A", 700, 0), segment("A", 500, 0, [270]), segment(`{name}`, 5, 270, [0])]
+  route[0].landmarks.push(Landmark { name: "B", along: 1, bearing: 90 })
+  texts = directions.describe(route, words).map(instruction => instruction.text)
+  expect texts.map(text => text.replace("separator", " ")) == [
+    "depart_on(north,A,kilometers(1,2)) landmark(B,on_right)",
+    `go_onto(nth_left(second),{name},meters(5)) arrive`,
+  ]
+}
