@@ -10,6 +10,8 @@ import ./internal/route
 import ./internal/stretches
 import ./internal/wording
 
+pub type Role = phrases.Role
+
 pub type Heading = angles.Heading
 pub type Meters = distance.Meters
 pub type Units = distance.Units

@@ -1,94 +1,98 @@
 // The words that directions are made of. No other module has any that a traveler reads.
 import ./names { is_named, is_same_name }
 
+// The place that a phrase takes in the text. Two that can take the same place have to be worded
+// differently, or a traveler couldn't tell them apart. Glue only joins other phrases.
+pub type Role = glue | action | sentence | position | ordinal | direction | distance
+
 // A phrase in any language has the same placeholders as the English one, in any order.
-pub table Phrase   | english: Str {
+pub table Phrase   | role: Role | english: Str {
   // The sentence that opens an instruction.
-  depart           | `Head {direction} and go {distance}.`
-  depart_on        | `Head {direction} on {name} and go {distance}.`
-  go               | `{action} and go {distance}.`
-  go_onto          | `{action} onto {name} and go {distance}.`
-  go_staying_on    | `{action} to stay on {name} and go {distance}.`
+  depart           | :glue      | `Head {direction} and go {distance}.`
+  depart_on        | :glue      | `Head {direction} on {name} and go {distance}.`
+  go               | :glue      | `{action} and go {distance}.`
+  go_onto          | :glue      | `{action} onto {name} and go {distance}.`
+  go_staying_on    | :glue      | `{action} to stay on {name} and go {distance}.`
 
   // Its {action}.
-  straight         | "Continue straight"
-  slight_left      | "Bear left"
-  slight_right     | "Bear right"
-  turn_left        | "Turn left"
-  turn_right       | "Turn right"
-  sharp_left       | "Turn sharp left"
-  sharp_right      | "Turn sharp right"
-  end_left         | "At the end, turn left"
-  end_right        | "At the end, turn right"
-  fork_left        | "Keep left at the fork"
-  fork_right       | "Keep right at the fork"
-  nth_left         | `Take the {ordinal} left`
-  nth_right        | `Take the {ordinal} right`
-  gentler_left     | "Take the gentler of the two lefts"
-  gentler_right    | "Take the gentler of the two rights"
-  sharper_left     | "Take the sharper of the two lefts"
-  sharper_right    | "Take the sharper of the two rights"
-  ranked           | `Of the {count} ways, take the {ordinal} from the left`
-  ranked_by_number | `Of the {count} ways, take number {number} from the left`
-  depart_ranked    | `Of the {count} ways that lead {direction}, take the {ordinal} from the left`
-  depart_by_number | `Of the {count} ways that lead {direction}, take number {number} from the left`
-  turn_around      | "Turn around"
-  double_back      | "Double back"
+  straight         | :action    | "Continue straight"
+  slight_left      | :action    | "Bear left"
+  slight_right     | :action    | "Bear right"
+  turn_left        | :action    | "Turn left"
+  turn_right       | :action    | "Turn right"
+  sharp_left       | :action    | "Turn sharp left"
+  sharp_right      | :action    | "Turn sharp right"
+  end_left         | :action    | "At the end, turn left"
+  end_right        | :action    | "At the end, turn right"
+  fork_left        | :action    | "Keep left at the fork"
+  fork_right       | :action    | "Keep right at the fork"
+  nth_left         | :action    | `Take the {ordinal} left`
+  nth_right        | :action    | `Take the {ordinal} right`
+  gentler_left     | :action    | "Take the gentler of the two lefts"
+  gentler_right    | :action    | "Take the gentler of the two rights"
+  sharper_left     | :action    | "Take the sharper of the two lefts"
+  sharper_right    | :action    | "Take the sharper of the two rights"
+  ranked           | :action    | `Of the {count} ways, take the {ordinal} from the left`
+  ranked_by_number | :action    | `Of the {count} ways, take number {number} from the left`
+  depart_ranked    | :action    | `Of the {count} ways leading {direction}, take the {ordinal} from the left`
+  depart_by_number | :action    | `Of the {count} ways leading {direction}, take number {number} from the left`
+  turn_around      | :action    | "Turn around"
+  double_back      | :action    | "Double back"
 
   // The other sentences.
-  bend_left        | "The way bends left."
-  bend_right       | "The way bends right."
-  winding          | "The way winds."
-  new_name         | `On the way it becomes {name}.`
-  landmark         | `Look for {name} {position}.`
-  pass_nth_left    | `Go past the {ordinal} opening on your left.`
-  pass_nth_right   | `Go past the {ordinal} opening on your right.`
-  pass_many_left   | `Go past {number} openings on your left.`
-  pass_many_right  | `Go past {number} openings on your right.`
-  arrive           | "That brings you to your destination."
-  arrive_at        | `You will then find {name} {position}.`
+  bend_left        | :sentence  | "The way bends left."
+  bend_right       | :sentence  | "The way bends right."
+  winding          | :sentence  | "The way winds."
+  new_name         | :sentence  | `On the way it becomes {name}.`
+  landmark         | :sentence  | `Look for {name} {position}.`
+  pass_nth_left    | :sentence  | `Go past the {ordinal} opening on your left.`
+  pass_nth_right   | :sentence  | `Go past the {ordinal} opening on your right.`
+  pass_many_left   | :sentence  | `Go past {number} openings on your left.`
+  pass_many_right  | :sentence  | `Go past {number} openings on your right.`
+  arrive           | :sentence  | "That brings you to your destination."
+  arrive_at        | :sentence  | `You will then find {name} {position}.`
 
   // A {position}.
-  ahead            | "ahead of you"
-  on_left          | "on your left"
-  on_right         | "on your right"
-  behind           | "behind you"
+  ahead            | :position  | "ahead of you"
+  on_left          | :position  | "on your left"
+  on_right         | :position  | "on your right"
+  behind           | :position  | "behind you"
 
   // An {ordinal}.
-  first            | "first"
-  second           | "second"
-  third            | "third"
-  fourth           | "fourth"
-  fifth            | "fifth"
+  first            | :ordinal   | "first"
+  second           | :ordinal   | "second"
+  third            | :ordinal   | "third"
+  fourth           | :ordinal   | "fourth"
+  fifth            | :ordinal   | "fifth"
 
   // A {direction}.
-  north            | "north"
-  northeast        | "northeast"
-  east             | "east"
-  southeast        | "southeast"
-  south            | "south"
-  southwest        | "southwest"
-  west             | "west"
-  northwest        | "northwest"
-  forward          | "straight ahead"
-  forward_right    | "ahead and to your right"
-  rightward        | "to your right"
-  back_right       | "back and to your right"
-  back             | "straight back"
-  back_left        | "back and to your left"
-  leftward         | "to your left"
-  forward_left     | "ahead and to your left"
+  north            | :direction | "north"
+  northeast        | :direction | "northeast"
+  east             | :direction | "east"
+  southeast        | :direction | "southeast"
+  south            | :direction | "south"
+  southwest        | :direction | "southwest"
+  west             | :direction | "west"
+  northwest        | :direction | "northwest"
+  forward          | :direction | "straight ahead"
+  forward_right    | :direction | "ahead and to your right"
+  rightward        | :direction | "to your right"
+  back_right       | :direction | "back and to your right"
+  back             | :direction | "straight back"
+  back_left        | :direction | "back and to your left"
+  leftward         | :direction | "to your left"
+  forward_left     | :direction | "ahead and to your left"
 
   // A {distance}.
-  under_a_meter    | "less than 1 m"
-  meters           | `{number} m`
-  kilometers       | `{whole}.{tenths} km`
-  under_a_foot     | "less than 1 ft"
-  feet             | `{number} ft`
-  miles            | `{whole}.{tenths} mi`
+  under_a_meter    | :distance  | "less than 1 m"
+  meters           | :distance  | `{number} m`
+  kilometers       | :distance  | `{whole}.{tenths} km`
+  under_a_foot     | :distance  | "less than 1 ft"
+  feet             | :distance  | `{number} ft`
+  miles            | :distance  | `{whole}.{tenths} mi`
 
   // What goes between two sentences.
-  separator        | " "
+  separator        | :glue      | " "
 }
 
 // Each of these would lose something that a traveler needs, or print something that they don't.
@@ -135,12 +139,18 @@ pub fn Phrases.reworded(self, changes: [(Phrase, Str)]) -> Phrases fails PhraseE
     template = templates[at]
     if phrase != :separator and not is_named(template) { fail :blank(phrase) }
     if placeholders(template) != placeholders(phrase.english) { fail :wrong_placeholders(phrase) }
-    if templates[..at].find_where(earlier => is_same_name(earlier, template)) is some(twin) {
-      fail :same_words(Phrase.all[twin], phrase)
+    for earlier in Phrase.all[..at] {
+      if must_differ(earlier, phrase) and is_same_name(templates[Int(earlier)], template) {
+        fail :same_words(earlier, phrase)
+      }
     }
   }
 
   Phrases { templates }
+}
+
+fn must_differ(a: Phrase, b: Phrase) -> Bool {
+  a.role == b.role and a.role != :glue and (a, b) != (Phrase.turn_around, Phrase.double_back)
 }
 
 // Returns none if a brace isn't part of a placeholder.

@@ -24,10 +24,21 @@ test "only the separator may be blank" {
   expect say(Phrases.english().reworded([(:separator, "")]), :separator) == ""
 }
 
-test "two phrases can't have the same words" {
+test "two phrases that can take the same place can't have the same words" {
   expect Phrases.english().reworded([(:turn_right, "turn left")]) fails :same_words(
     :turn_left, :turn_right,
   )
+}
+
+test "phrases that can't be mistaken for each other may have the same words" {
+  french = Phrases.english().reworded([
+    (:on_left, "à gauche"),
+    (:leftward, "à gauche"),
+    (:turn_around, "Faites demi-tour"),
+    (:double_back, "Faites demi-tour"),
+  ])
+
+  expect say(french, :leftward) == say(french, :on_left)
 }
 
 test "any template that's accepted can be filled in" (before: Str, after: Str) {

@@ -22,14 +22,14 @@ test "a traveler who faces a known way is told no compass points" {
 
 test "ways that set off in much the same direction are told apart" {
   expect texts([segment("", 5, 10, [350, 90, 180])])
-    == ["Of the 2 ways that lead north, take the second from the left and go 5 m."]
+    == ["Of the 2 ways leading north, take the second from the left and go 5 m."]
   expect texts([segment("Elm Walk", 5, 170, [190, 200])], Options { facing: 0 }) == [
-    "Of the 3 ways that lead straight back, take the first from the left onto Elm Walk and go 5 m.",
+    "Of the 3 ways leading straight back, take the first from the left onto Elm Walk and go 5 m.",
   ]
   expect texts([segment("", 5, 22, [50])])
-    == ["Of the 2 ways that lead north, take the first from the left and go 5 m."]
+    == ["Of the 2 ways leading north, take the first from the left and go 5 m."]
   expect texts([segment("", 5, 20, [-30, -20, -10, 0, 10])])
-    == ["Of the 6 ways that lead north, take number 6 from the left and go 5 m."]
+    == ["Of the 6 ways leading north, take number 6 from the left and go 5 m."]
   expect texts([segment("", 5, 0, [45, 315])]) == ["Head north and go 5 m."]
 }
 
