@@ -1,3 +1,118 @@
 # directions
 
-A Stet package that turns a route and its surrounding junctions into short written directions.
+A Stet package that turns a route and its surrounding junctions into short written directions. It
+mentions a turn only where the traveler has a real choice. Add it to your program with
+`stet add PATH/TO/directions local/directions`.
+
+```stet
+import local/directions { Exit, Landmark, Phrases, Segment }
+
+fn main() {
+  library = Landmark { name: "the library", along: 30, bearing: 270 }
+  route = [
+    Segment { name: "College Walk", length: 62.4, heading: 0, landmarks: [library] },
+    Segment { name: "College Walk", length: 48.3, heading: 4, exits: [Exit { heading: 92 }] },
+    Segment { name: "Mill Lane", length: 35, heading: 95, exits: [Exit { heading: 2 }] },
+    Segment { name: "Mill Lane", length: 41.5, heading: 150 },
+  ]
+
+  for instruction in directions.describe(route, Phrases.english()) {
+    Console.print("{instruction.first}..{instruction.end}  {instruction.text}")
+  }
+}
+```
+```text
+0..2  Head north on College Walk and go 110 m. Look for the library on your left.
+2..4  Take the second right onto Mill Lane and go 75 m. The way bends right. That brings you to your destination.
+```
+
+Each `Instruction` has its `text`, the segments that it covers (from `first` up to, but not
+including, `end`), and their exact `length`. [demo/main.stet](demo/main.stet) has a longer walk and
+a building kiosk.
+
+## Supplying a route
+
+Headings and bearings are whole degrees clockwise from north, and any number will do. Lengths are
+`Meters`, a decimal that's exact to the millimeter. From a float, write
+`Meters.from_float(x, :half_up)`, which is none if the number doesn't fit.
+
+| Type | Fields |
+|-|-|
+| `Segment` | A straight piece of the route: `length`, `heading`, and optionally `name`, `exits` and `landmarks`. Give a curve as several segments. |
+| `Exit` | Another way out of the junction **where its segment starts**: the `heading` in which it leads away, and optionally `name`. List every way that a traveler would see, apart from the route and the way in, or the counts will be off. |
+| `Landmark` | `name`, how far `along` the segment it's nearest, and its compass `bearing` from there. The package works out the side. |
+
+`describe` takes `Options` as a third argument:
+
+| Option | Default | Meaning |
+|-|-|-|
+| `units` | `:metric` | Or `:imperial`, for feet and miles. Lengths are supplied in meters either way. |
+| `landmarks_per_instruction` | 2 | If a stretch has more, its last ones are mentioned. |
+| `destination` | none | A `Destination { name, bearing }`, for "You will then find Room 12 on your right." |
+| `facing` | none | The traveler's heading at the start, for "Head to your left" in place of "Head west". |
+
+It fails with a `RouteError` if a length is negative, if lengths overflow, if a landmark is off its
+segment, or if a landmark or the destination has no name. It also fails if an exit has exactly the
+route's heading and the route has no name of its own to tell them apart. An empty route has no
+instructions.
+
+## What it says
+
+| Where | For example |
+|-|-|
+| A corner with no other way out | The way bends left. |
+| Going straight past side passages | Nothing |
+| A new name | On the way it becomes Oak Road. |
+| The only exit on its side | Bear left, Turn left, Turn sharp left |
+| The same, after other passages on that side | Take the third left |
+| No way ahead | At the end, turn left |
+| Two ways ahead | Keep left at the fork |
+| Two exits on one side | Take the gentler of the two lefts |
+| A crowded junction | Of the 5 ways, take the second from the left |
+| A count that doesn't fit into the turn | Go past the second opening on your left. |
+| The route reverses | Turn around, or Double back if there's no other way |
+
+Distances are rounded to the nearest 1 meter or foot below 20, to the nearest 5 below 100, and to
+the nearest 10 from there. What would round to 1,000 or more is in tenths of a kilometer or a mile.
+
+## Phrase sets
+
+The table in [internal/phrases.stet](internal/phrases.stet) lists each `Phrase` with its English
+template. `Phrases.of` takes a `(Phrase, template)` pair for every one, and `reworded` changes a few:
+
+```stet
+indoors = Phrases.english().reworded([
+  (:depart_on, `Walk {distance} {direction}, along {name}.`),
+  (:feet, `{number} feet`),
+])
+```
+
+Both fail with a `PhraseError` if a phrase is missing or blank, if its placeholders differ from the
+English ones, or if two that a traveler has to tell apart have the same words. To load a set from a
+file of your own, `Phrase.from_name("turn_left")` finds a phrase by its key, and `text[..]` lends a
+`Text` as a template.
+
+## What's proved
+
+These hold for every call that returns.
+
+- Every segment belongs to exactly one instruction, in travel order.
+- After the first, an instruction starts only where there's another way out, or where the route
+  reverses. A junction with other ways out is passed within an instruction only if the route goes
+  straight, and none of them is ahead.
+- Given the angles and names of a junction's exits, the kind of wording that's chosen fits the route
+  and no other exit. A junction is refused only if an exit has exactly the route's heading.
+- An instruction's length is the exact sum of its segments' lengths, and rounding a length gives the
+  nearest step.
+- The side that's worked out for a landmark is the one that it's on for its segment's heading, and
+  sides swap on the way back.
+
+## What's only tested
+
+- Everything from those decisions to the final text: the choice of phrase, filling it in, and the
+  checks on phrase sets and routes.
+- Counting side passages, and passing each junction's exits to the choice of wording. A simulated
+  traveler who has only the English text, and ignores its distances, follows 1,500 random routes
+  without a wrong turn.
+- Telling ways apart at the start, comparing names, bends, changes of name, the destination, and
+  which landmarks are mentioned.
