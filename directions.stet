@@ -10,8 +10,6 @@ import ./internal/route
 import ./internal/stretches
 import ./internal/wording
 
-pub type Role = phrases.Role
-
 pub type Heading = angles.Heading
 pub type Meters = distance.Meters
 pub type Units = distance.Units
@@ -21,6 +19,7 @@ pub type Landmark = route.Landmark
 pub type Destination = route.Destination
 pub type RouteError = route.RouteError
 pub type Phrase = phrases.Phrase
+pub type Role = phrases.Role
 pub type Phrases = phrases.Phrases
 pub type PhraseError = phrases.PhraseError
 pub type Options = wording.Options

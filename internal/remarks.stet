@@ -29,6 +29,8 @@ pub fn along(segments: [Segment], most_landmarks: Size) -> List<Remark> {
     }
 
     while sightings.get(mentioned) is some(sighting) and sighting.at == at {
+      decreases sightings.size - mentioned
+
       remarks.push(:landmark(sighting))
       mentioned += 1
     }
