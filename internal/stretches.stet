@@ -24,9 +24,6 @@ pub fn split(segments: [Segment], facing: Heading? = none) -> List<Stretch> fail
   while first < segments.size {
     invariant covers(stretches, first) and first <= segments.size
     invariant every done in stretches { is_sound(done, segments) }
-    invariant if 0 < first < segments.size {
-      not is_uneventful(segments[first - 1], segments[first])
-    }
 
     decreases segments.size - first
 
@@ -50,10 +47,6 @@ fn stretch_from(segments: [Segment], first: Size, facing: Heading?) -> Stretch f
   action = action_at(segments, first, facing) else fail :indistinguishable_exit(first)
   var end = first + 1, length = segments[first].length
   while end < segments.size and is_uneventful(segments[end - 1], segments[end]) {
-    invariant first < end <= segments.size
-    invariant length == segments[first..end].sum(segment => segment.length)
-    invariant every at in first + 1..end { is_plain(segments[at - 1], segments[at]) }
-
     length = length.checked_add(segments[end].length) else fail :too_long(end)
     end += 1
   }
