@@ -3,6 +3,7 @@
 ## Open questions
 - **What should happen when another exit has exactly the route's heading,** as with stairs beside a ramp? No word about direction can tell them apart. The route's way is picked out by its name, and if that can't be done the route is refused, since a guess could send someone the wrong way.
 - **Does "two exits on the same side" mean at one junction, or one after another along a corridor?** Both are told apart: the first by their angles, and the second by counting.
+- **Is one more phrase acceptable, to keep a traveler from turning at a corner?** No phrase that there was could say it, so `not_a_corner` was added. A complete set that was written without it is refused by `Phrases.of`, which names the missing phrase.
 
 ## Rules that must always hold
 1. No part of my route is left out, told twice or told out of order.
@@ -22,6 +23,7 @@
 - Side passages are counted from the start of the instruction before, leaving out the exits of the junction where that starts. Two on one side of a junction count as two.
 - The count is left out where none was passed on that side, at a fork, where the way ends, and after more than four if the turn's name is one that no passage had.
 - A bend is a swing of 45° or more, at once or little by little. Swings to the same side in a row are one bend, and a stretch with more than two is just said to wind.
+- A corner is a swing of more than 20° with no other way out. One on the side of the next turn is warned of, even if it's also mentioned as a bend, unless that turn's words speak of several ways. Corners are never counted.
 - A change of name doesn't start an instruction, and a segment with no name doesn't change it.
 - A landmark within 20° of the line of travel is ahead or behind, and not on a side.
 - A landmark that's seen again in the same position, with no other in between, is mentioned once in an instruction.

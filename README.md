@@ -70,6 +70,7 @@ instructions.
 | Two exits on one side | Take the gentler of the two lefts |
 | A crowded junction | Of the 5 ways, take the second from the left |
 | A count that doesn't fit into the turn | Go past the second opening on your left. |
+| A corner that the next turn's words would fit too | The next turn is at a junction, not a corner. |
 | The route reverses | Turn around, or Double back if there's no other way |
 
 Distances are rounded to the nearest 1 meter or foot below 20, to the nearest 5 below 100, and to

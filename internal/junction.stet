@@ -52,6 +52,19 @@ pub fn rank(way: Way, others: [Way]) -> Rank {
   Rank { from_left: others.count(other => other.angle < way.angle) + 1, among: others.size + 1 }
 }
 
+// Says whether a choice's words could be followed at a corner that has no other way out.
+pub fn suits_corner(choice: Choice, angle: Angle) -> Bool {
+  match choice {
+    :turn(side, _) | :turn_at_end(side) | :named(:beside(side)) => is_on(Way { angle }, side)
+
+    // These speak of several ways.
+    :fork(_) | :gentler(_) | :sharper(_) | :ranked(_) => false
+
+    // These aren't turns to either side.
+    :straight | :around | :named(:ahead | :behind) => false
+  }
+}
+
 fn choose_at_fork(way: Way, others: [Way]) -> Choice? {
   // A third way just outside the fork would look like part of it.
   if others.count(other => other.angle.abs() < ahead_limit + clear_gap) != 1 { return none }

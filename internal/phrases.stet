@@ -49,6 +49,7 @@ pub table Phrase   | role: Role | english: Str {
   pass_nth_right   | :sentence  | `Go past the {ordinal} opening on your right.`
   pass_many_left   | :sentence  | `Go past {number} openings on your left.`
   pass_many_right  | :sentence  | `Go past {number} openings on your right.`
+  not_a_corner     | :sentence  | "The next turn is at a junction, not a corner."
   arrive           | :sentence  | "That brings you to your destination."
   arrive_at        | :sentence  | `You will then find {name} {position}.`
 

@@ -10,8 +10,17 @@ import ./route { RouteError, Segment }
 // What the traveler does at the start of a stretch.
 pub type Action = depart(Departure) | choose(Choice) | double_back
 
+// What a traveler has to be told about the stretch before, so as not to act too soon.
+pub data Approach { count: Count? = none, has_misleading_corner: Bool = false }
+
 // Covers the segments from `first` up to `end`, which isn't included.
-pub data Stretch { action: Action, first: Size, end: Size, length: Meters }
+pub data Stretch {
+  action: Action,
+  first: Size,
+  end: Size,
+  length: Meters,
+  approach: Approach = Approach {},
+}
 
 pub fn split(segments: [Segment], facing: Heading? = none) -> List<Stretch> fails RouteError {
   claim if fails :indistinguishable_exit(at) { has_twin(segments[at]) }
@@ -27,7 +36,11 @@ pub fn split(segments: [Segment], facing: Heading? = none) -> List<Stretch> fail
 
     decreases segments.size - first
 
-    stretch = stretch_from(segments, first, facing)
+    var stretch = stretch_from(segments, first, facing)
+    if stretch.action is :choose(choice) and stretches.last() is some(before) {
+      stretch.approach = approach_to(segments, before.first, first, choice)
+    }
+
     first = stretch.end
     stretches.push(stretch)
   }
@@ -54,16 +67,19 @@ fn stretch_from(segments: [Segment], first: Size, facing: Heading?) -> Stretch f
   Stretch { action, first, end, length }
 }
 
-// Returns what to count along a stretch, in order to find where the next one starts.
-pub fn count_along(segments: [Segment], stretch: Stretch, next: Stretch) -> Count? {
-  :choose(choice) = next.action else return none
-
-  var passages = List<Way>()
-  for at in stretch.first + 1..stretch.end {
-    passages.append(other_ways(segments[at - 1], segments[at]))
+// Takes the stretch from `first` up to `end`, and the choice that's made where it ends.
+fn approach_to(segments: [Segment], first: Size, end: Size, choice: Choice) -> Approach {
+  var passages = List<Way>(), has_misleading_corner = false
+  for at in first + 1..end {
+    (previous, next) = (segments[at - 1], segments[at])
+    others = other_ways(previous, next)
+    turn = angle_between(previous.heading, next.heading)
+    if others.is_empty() and junction.suits_corner(choice, turn) { has_misleading_corner = true }
+    passages.append(others)
   }
 
-  counting.count_before(choice, segments[next.first].name, passages)
+  count = counting.count_before(choice, segments[end].name, passages)
+  Approach { count, has_misleading_corner }
 }
 
 fn action_at(segments: [Segment], at: Size, facing: Heading?) -> Action? {

@@ -53,8 +53,7 @@ pub fn text_for(
   options: Options,
 ) -> Text {
   stretch = all[at]
-  count = if at > 0 { stretches.count_along(segments, all[at - 1], stretch) } else { none }
-  var sentences: List<Text> = [opening(words, segments, stretch, count, options)]
+  var sentences: List<Text> = [opening(words, segments, stretch, options)]
   for remark in remarks.along(
     segments[stretch.first..stretch.end],
     options.landmarks_per_instruction,
@@ -63,7 +62,8 @@ pub fn text_for(
   }
 
   if all.get(at + 1) is some(next) {
-    if stretches.count_along(segments, stretch, next) is some(ahead) {
+    if next.approach.has_misleading_corner { sentences.push(say(words, :not_a_corner)) }
+    if next.approach.count is some(ahead) {
       if nth_turn(words, next.action, ahead) is none { sentences.push(passing_text(words, ahead)) }
     }
   } else {
@@ -74,13 +74,7 @@ pub fn text_for(
 }
 
 // Returns the sentence that says how to get onto a stretch, and how long it is.
-fn opening(
-  words: Phrases,
-  segments: [Segment],
-  stretch: Stretch,
-  count: Count?,
-  options: Options,
-) -> Text {
+fn opening(words: Phrases, segments: [Segment], stretch: Stretch, options: Options) -> Text {
   name = unicode.trim(segments[stretch.first].name)
   how_far = distance_text(words, distance.round(stretch.length, options.units))
   action = match stretch.action {
@@ -92,7 +86,8 @@ fn opening(
       say_nth(words, rank.from_left, :depart_ranked, :depart_by_number, values)
     }
 
-    :choose(choice) => nth_turn(words, stretch.action, count) else choice_text(words, choice)
+    :choose(choice) =>
+      nth_turn(words, stretch.action, stretch.approach.count) else choice_text(words, choice)
     :double_back => say(words, :double_back)
   }
 

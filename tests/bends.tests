@@ -39,3 +39,37 @@ test "a segment with no name doesn't change the name" {
   expect texts(route) == ["Head north on Mill Lane and go 15 m."]
   expect texts(route[1..]) == ["Head north and go 10 m. On the way it becomes Mill Lane."]
 }
+
+test "a corner isn't left to be taken for the next turn" {
+  corners = [segment("", 5, 0), segment("", 5, 270), segment("", 5, 180)]
+  expect texts(corners + [segment("", 5, 90, [270])]) == [
+    "Head north and go 15 m. The way bends left. The next turn is at a junction, not a corner.",
+    "At the end, turn left and go 5 m.",
+  ]
+}
+
+test "a corner is warned of only if the next turn's words would fit it" {
+  (corner, turn, exits, is_warned) = each(
+    (21, 90, [0, -90], true),
+    (20, 90, [0, -90], false),
+    (179, 40, [-90, -150], true),
+    (-90, 90, [0, -90], false),
+    (90, 90, [90, 0], true),     // Only the name tells it from the exit beside it.
+    (90, 60, [120, 0], false),   // The gentler of two.
+    (30, 20, [-20, 90], false),  // A fork.
+  )
+
+  side = each(1, -1)
+  facing = side * corner
+  last = segment("the ramp", 5, facing + side * turn, exits.map(exit => facing + side * exit))
+  before = texts([segment("", 5, 0), segment("", 5, facing), last])[0]
+  expect before.ends_with("not a corner.") == is_warned
+}
+
+test "a corner isn't left to be counted as one of the turns" {
+  route = [segment("", 5, 0), segment("", 5, 90), segment("", 5, 90, [180])]
+  expect texts(route + [segment("", 5, 180, [90])]) == [
+    "Head north and go 15 m. The way bends right. The next turn is at a junction, not a corner.",
+    "Take the second right and go 5 m.",
+  ]
+}

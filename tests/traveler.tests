@@ -79,6 +79,13 @@ fn candidates(text: Str, ways: [Way], passed: Passed) -> List<Way> {
   fitting.filter(way => way.name == name)
 }
 
+// The traveler tries a turn at a corner with no other way out, unless they've been told not to.
+// They don't rely on the bends that are mentioned, since one of those may stand for several
+// corners.
+fn tries_corner(current: Str, next: Str) -> Bool {
+  not current.contains("not a corner") and not next.starts_with("Continue straight")
+}
+
 // Walks the route, and returns all of its text.
 fn follow(route: [Segment]) -> Text {
   instructions = directions.describe(route, Phrases.english()) catch e {
@@ -92,9 +99,9 @@ fn follow(route: [Segment]) -> Text {
     ways = ways_out(route[at - 1].heading, route[at])
     next = instructions.get(current + 1)?.text else ""
     is_ready = next != "" and has_gone_past(instructions[current].text, passed)
-    meant = if ways.size == 1 {
-      ways.filter(way => way.angle == 180 and next.starts_with("Double back"))
-    } else if is_ready {
+    meant = if ways.size == 1 and ways[0].angle == 180 {
+      ways.filter(_ => next.starts_with("Double back"))
+    } else if is_ready and (ways.size > 1 or tries_corner(instructions[current].text, next)) {
       candidates(next, ways, passed)
     } else {
       []
@@ -158,7 +165,7 @@ test "a traveler meets every kind of wording, and stays on the route" {
   for words in [
     "Continue straight", "Bear left", "Turn right", "Turn sharp left", "At the end", "at the fork",
     "gentler", "sharper", "ways, take the", "ways, take number", "Take the fifth", "Turn around",
-    "Double back", "Go past the", "openings on your",
+    "Double back", "Go past the", "openings on your", "not a corner",
   ] {
     expect heard.contains(words)
   }
