@@ -14,7 +14,7 @@
 6. A distance is the true length of the whole stretch, rounded once.
 
 ## Other rules
-- A way within 20° of straight ahead is straight. It's passed without a word unless another way is less than 45° from straight ahead, or the name being followed turns off there.
+- A way within 20° of straight ahead is straight. It's passed without a word unless another way is less than 45° from straight ahead, or the name being followed turns off there. That's the last name that the instruction has been on.
 - A turn of less than 60° is slight, and one of more than 120° is sharp.
 - An exit that leads straight back is taken to be the way in, and ignored, unless the route leads straight back too.
 - Names are compared without regard to case or surrounding spaces. A blank name is no name.

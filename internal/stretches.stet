@@ -4,7 +4,7 @@ import ./counting { Count }
 import ./departure { Departure }
 import ./distance { Meters }
 import ./junction { Choice, Way }
-import ./names { is_same_name }
+import ./names { is_named, is_same_name }
 import ./route { RouteError, Segment }
 
 // What the traveler does at the start of a stretch.
@@ -50,16 +50,18 @@ pub fn split(segments: [Segment], facing: Heading? = none) -> List<Stretch> fail
 
 fn stretch_from(segments: [Segment], first: Size, facing: Heading?) -> Stretch fails RouteError {
   require first < segments.size
-  proved require first == 0 or not is_uneventful(segments[first - 1], segments[first])
+  proved require first == 0 or can_start(segments[first - 1], segments[first])
   claim if fails :indistinguishable_exit(at) { at == first and has_twin(segments[first]) }
   claim if succeeds { result.first == first and is_sound(result, segments) }
   claim if succeeds and result.end < segments.size {
-    not is_uneventful(segments[result.end - 1], segments[result.end])
+    can_start(segments[result.end - 1], segments[result.end])
   }
 
   action = action_at(segments, first, facing) else fail :indistinguishable_exit(first)
-  var end = first + 1, length = segments[first].length
-  while end < segments.size and is_uneventful(segments[end - 1], segments[end]) {
+  var end = first + 1, length = segments[first].length, followed = segments[first].name[..]
+  while end < segments.size and is_uneventful(followed, segments[end - 1], segments[end]) {
+    // A segment with no name, such as a bridge, doesn't interrupt the name around it.
+    if is_named(segments[end].name) { followed = segments[end].name }
     length = length.checked_add(segments[end].length) else fail :too_long(end)
     end += 1
   }
@@ -97,8 +99,9 @@ fn action_at(segments: [Segment], at: Size, facing: Heading?) -> Action? {
   :choose(try junction.choose(way_on(previous, next), others))
 }
 
-// Says whether a traveler gets from one segment to the next without being told anything.
-fn is_uneventful(previous: Segment, next: Segment) -> Bool {
+// Says whether a traveler who is following a name gets from one segment to the next without being
+// told anything.
+fn is_uneventful(followed: Str, previous: Segment, next: Segment) -> Bool {
   claim if result { is_plain(previous, next) }
   claim if not has_choice(previous, next) { result == (swing(previous, next.heading) != 180) }
 
@@ -107,8 +110,8 @@ fn is_uneventful(previous: Segment, next: Segment) -> Bool {
   if others.is_empty() { return way.angle != 180 }
 
   // Someone who is following a name would turn off with it.
-  name_turns_off = not is_same_name(previous.name, next.name)
-    and others.any(other => is_same_name(previous.name, other.name))
+  name_turns_off = not is_same_name(followed, next.name)
+    and others.any(other => is_same_name(followed, other.name))
   way.angle.abs() <= straight_limit
     and not others.any(other => junction.is_ahead(other))
     and not name_turns_off
@@ -149,6 +152,10 @@ pub spec fn is_sound(stretch: Stretch, segments: [Segment]) -> Bool {
   starts_for_a_reason
     and stretch.length == segments[first..end].sum(segment => segment.length)
     and every at in first + 1..end { is_plain(segments[at - 1], segments[at]) }
+}
+
+spec fn can_start(previous: Segment, next: Segment) -> Bool {
+  has_choice(previous, next) or swing(previous, next.heading) == 180
 }
 
 // Says that there's a way out other than the route and the way in.

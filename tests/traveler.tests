@@ -86,6 +86,21 @@ fn tries_corner(current: Str, next: Str) -> Bool {
   not current.contains("not a corner") and not next.starts_with("Continue straight")
 }
 
+// Returns where a traveler goes with no instruction to follow. They keep to the last name that
+// they've been on, or else take the only way, or the only one ahead.
+fn by_default(ways: [Way], walked: [Segment]) -> List<Way> {
+  if ways.size == 1 { return ways }
+
+  ahead = ways.filter(way => way.angle.abs() < 45)
+  followed = walked.last_where(segment => segment.name != "") else return ahead
+  namesakes = ways.filter(way => way.name == followed.name)
+  if namesakes.is_empty() or ahead.any(way => way.name == followed.name) {
+    ahead
+  } else {
+    namesakes
+  }
+}
+
 // Walks the route, and returns all of its text.
 fn follow(route: [Segment]) -> Text {
   instructions = directions.describe(route, Phrases.english()) catch e {
@@ -108,8 +123,7 @@ fn follow(route: [Segment]) -> Text {
     }
 
     if meant.is_empty() {
-      // With nothing to go by, the traveler takes the only way, or the only one ahead.
-      onward = if ways.size == 1 { ways } else { ways.filter(way => way.angle.abs() < 45) }
+      onward = by_default(ways, route[instructions[current].first..at])
       expect onward.map(way => way.is_route) == [true]
       passed.left += ways.count(way => not way.is_route and way.angle < 0)
       passed.right += ways.count(way => not way.is_route and way.angle > 0)

@@ -88,3 +88,13 @@ test "distances are given in either kind of units" {
 test "a negative length is refused, even if the total isn't negative" {
   expect texts([segment("", 5, 0), segment("", -1, 0)]) fails :negative_length(1)
 }
+
+test "a name that turns off is left with a word, even after a bridge that has no name" {
+  var route = [segment("Mill Lane", 5, 0), segment("", 5, 0), segment("Oak Road", 5, 0, [90])]
+  route[2].exits[0].name = "Mill Lane"
+  expect texts(route)
+    == ["Head north on Mill Lane and go 10 m.", "Continue straight onto Oak Road and go 5 m."]
+
+  route[2].name = "Mill Lane"
+  expect texts(route) == ["Head north on Mill Lane and go 15 m."]
+}
