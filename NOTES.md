@@ -27,4 +27,4 @@
 - A change of name doesn't start an instruction, and a segment with no name doesn't change it.
 - A landmark within 20° of the line of travel is ahead or behind, and not on a side.
 - A landmark that's seen again in the same position, with no other in between, is mentioned once in an instruction.
-- At the start, the first segment is told apart from the exits that are less than 45° from the direction that's named, or less than 30° from the segment.
+- At the start, the first segment is told apart from the exits that are less than 45° from the direction that's named, or less than 30° from the segment. Where those are counted, so is any exit that's as near that direction as one of them.

@@ -17,12 +17,18 @@ pub fn depart(first: Segment, facing: Heading?) -> Departure? {
   line_of_sight = origin.floor_mod(360) + toward * 45
 
   way = Way { angle: angle_between(line_of_sight, first.heading), name: first.name }
-  rivals = first.exits
-    .map(exit => Way { angle: angle_between(line_of_sight, exit.heading), name: exit.name })
-    .filter(other => junction.is_ahead(other) or junction.is_close(other, way))
+  others = first.exits.map(exit => Way {
+    angle: angle_between(line_of_sight, exit.heading),
+    name: exit.name,
+  })
+
+  rivals = others.filter(other => junction.is_ahead(other) or junction.is_close(other, way))
   if rivals.is_empty() { return Departure { toward } }
   if rivals.all(rival => rival.angle != way.angle) {
-    return Departure { toward, rank: junction.rank(way, rivals) }
+    // A traveler counts the ways that are nearest the direction, so none of those can be left out.
+    reach = rivals.map(rival => rival.angle.abs()).max() else panic("there are rivals")
+    counted = others.filter(other => other.angle.abs() <= reach)
+    return Departure { toward, rank: junction.rank(way, counted) }
   }
 
   has_namesake = rivals.any(rival => is_same_name(way.name, rival.name))

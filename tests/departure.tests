@@ -33,6 +33,13 @@ test "ways that set off in much the same direction are told apart" {
   expect texts([segment("", 5, 0, [45, 315])]) == ["Head north and go 5 m."]
 }
 
+test "a way that's nearer the named direction than one that's counted is counted too" {
+  expect texts([segment("", 5, 22, [50, -46])])
+    == ["Of the 3 ways leading north, take the second from the left and go 5 m."]
+  expect texts([segment("", 5, 22, [50, -51])])
+    == ["Of the 2 ways leading north, take the first from the left and go 5 m."]
+}
+
 test "a first segment that shares its heading needs a name of its own" {
   var ramp = segment("the ramp", 5, 0, [0])
   expect texts([ramp]) == ["Head north on the ramp and go 5 m."]

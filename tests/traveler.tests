@@ -2,7 +2,7 @@
 // distances, so the words alone have to keep them on the route. They use nothing of the package's.
 import random
 
-import directions { Exit, Phrases, Segment }
+import directions { Exit, Options, Phrases, Segment }
 
 data Way { angle: Int, name: Text, is_route: Bool }
 
@@ -10,6 +10,12 @@ data Way { angle: Int, name: Text, is_route: Bool }
 data Passed { left: Int = 0, right: Int = 0 }
 
 const ordinals: List<Text> = ["first", "second", "third", "fourth", "fifth"]
+
+// The words for each eighth of a circle, clockwise from north and from straight ahead.
+const compass = "north,northeast,east,southeast,south,southwest,west,northwest"
+
+const around_you = "straight ahead,ahead and to your right,to your right,back and to your right,"
+  + "straight back,back and to your left,to your left,ahead and to your left"
 
 // Returns the ways out of a junction from left to right, without the way in.
 fn ways_out(facing: Int, next: Segment) -> List<Way> {
@@ -79,6 +85,26 @@ fn candidates(text: Str, ways: [Way], passed: Passed) -> List<Way> {
   fitting.filter(way => way.name == name)
 }
 
+// Returns each way that the first instruction could mean.
+fn first_steps(text: Str, first: Segment, facing: Int?) -> List<Way> {
+  (action, _) = text.cut_text(" and go ")
+  (heading_off, name) = action.trim_prefix("Head ").cut_text(" on ")
+  direction = (action.cut_text(" leading ").1 else heading_off).cut(',').0
+  points = (if facing is none { compass[..] } else { around_you[..] }).split(',').list()
+  toward = (facing else 0) + 45 * (points.find(direction) else panic("no direction in {text}"))
+  ways = ways_out(toward, first)
+  ahead = ways.filter(way => way.angle.abs() < 45)
+  count = number_after(action, "Of the ") else {
+    return if ahead.size == 1 { ahead } else { ahead.filter(way => way.name == name) }
+  }
+
+  // The ways that lead in a direction are those that are nearest to it.
+  reach = max(ways.map(way => way.angle.abs()).sorted()[count - 1], 44)
+  leading = ways.filter(way => way.angle.abs() <= reach)
+  nth = number_after(action, "take the ") else number_after(action, "take number ") else 0
+  if leading.size == count { [leading[nth - 1]] } else { leading }
+}
+
 // The traveler tries a turn at a corner with no other way out, unless they've been told not to.
 // They don't rely on the bends that are mentioned, since one of those may stand for several
 // corners.
@@ -102,12 +128,15 @@ fn by_default(ways: [Way], walked: [Segment]) -> List<Way> {
 }
 
 // Walks the route, and returns all of its text.
-fn follow(route: [Segment]) -> Text {
-  instructions = directions.describe(route, Phrases.english()) catch e {
+fn follow(route: [Segment], options: Options) -> Text {
+  instructions = directions.describe(route, Phrases.english(), options) catch e {
     :indistinguishable_exit(at) = e else panic("{e}")
     expect route[at].exits.any(exit => relative(exit.heading, route[at].heading) == 0)
     return ""
   }
+
+  start = first_steps(instructions[0].text, route[0], options.facing)
+  expect start.map(way => way.is_route) == [true]
 
   var current = 0, passed = Passed {}
   for at in 1..route.size {
@@ -149,8 +178,8 @@ fn random_angle(edit rng: random.Rng) -> Int {
 
 fn random_name(edit rng: random.Rng) -> Str { ["", "", "Ash", "Elm", "Oak"][rng.below(5)] }
 
-fn random_route(seed: u64) -> List<Segment> {
-  var rng = random.new(seed), heading = 0, route = List<Segment>()
+fn random_route(edit rng: random.Rng) -> List<Segment> {
+  var heading = rng.below(360), route = List<Segment>()
   calm = pick(edit rng, [1, 3, 12])  // A calm route has long corridors.
   for _ in 0..1 + rng.below(30) {
     is_corridor = rng.below(calm) > 0
@@ -170,16 +199,52 @@ fn random_route(seed: u64) -> List<Segment> {
   route
 }
 
-test "a traveler stays on any route" (seed: u64) { _ = follow(random_route(seed)) }
+fn random_options(edit rng: random.Rng) -> Options {
+  Options { facing: if rng.below(2) == 0 { rng.below(720) - 360 } else { none } }
+}
+
+fn random_walk(seed: u64) -> Text {
+  var rng = random.new(seed)
+  route = random_route(edit rng)
+  follow(route, random_options(edit rng))
+}
+
+test "a traveler stays on any route" (seed: u64) { _ = random_walk(seed) }
+
+test "a traveler sets off the right way, however close the other ways are" {
+  for heading in [-22, -10, 0, 10, 22] {
+    for left in -55..=0 by 5 {
+      for right in 1..=55 by 5 {
+        exits: List<Exit> = [Exit { heading: left - 1 }, Exit { heading: right }]
+        expect follow([Segment { name: "Ash", length: 3, heading, exits }], Options {}) != ""
+      }
+    }
+  }
+}
 
 test "a traveler meets every kind of wording, and stays on the route" {
   var heard = ""
-  for seed in 0..1_500 { heard.add(follow(random_route(u64(seed)))) }
+  for seed in 0..1_500 { heard.add(random_walk(u64(seed))) }
 
   for words in [
-    "Continue straight", "Bear left", "Turn right", "Turn sharp left", "At the end", "at the fork",
-    "gentler", "sharper", "ways, take the", "ways, take number", "Take the fifth", "Turn around",
-    "Double back", "Go past the", "openings on your", "not a corner",
+    "Continue straight",
+    "Bear left",
+    "Turn right",
+    "Turn sharp left",
+    "At the end",
+    "at the fork",
+    "gentler",
+    "sharper",
+    "ways, take the",
+    "ways, take number",
+    "Take the fifth",
+    "Turn around",
+    "Double back",
+    "Go past the",
+    "openings on your",
+    "not a corner",
+    "ways leading north",
+    "Head back and to your left",
   ] {
     expect heard.contains(words)
   }
