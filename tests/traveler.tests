@@ -1,8 +1,9 @@
-// A traveler who has only the English text follows it through random junctions. They ignore the
-// distances, so the words alone have to keep them on the route. They use nothing of the package's.
+// A traveler who has only the English text follows it through random junctions. The words alone
+// have to keep them on the route, and they then check the distances and landmarks against what
+// they've walked. They use nothing of the package's.
 import random
 
-import directions { Exit, Options, Phrases, Segment }
+import directions { Destination, Exit, Landmark, Meters, Options, Phrases, Segment }
 
 data Way { angle: Int, name: Text, is_route: Bool }
 
@@ -127,6 +128,63 @@ fn by_default(ways: [Way], walked: [Segment]) -> List<Way> {
   }
 }
 
+fn check_distance(text: Str, walked: [Segment], options: Options) {
+  said = (text.cut_text(" and go ").1 else panic("no distance in {text}")).cut_text(". ").0
+  (number, unit) = said.trim_suffix(".").replace("less than 1", "0").cut(' ')
+  amount = number.to_float() else panic("no number in {text}")
+  (meters_each, is_large) = match (unit, options.units) {
+    (some("m"), :metric) => (1.0, false)
+    (some("km"), :metric) => (1_000.0, true)
+    (some("ft"), :imperial) => (0.3048, false)
+    (some("mi"), :imperial) => (1_609.344, true)
+    else => panic("the wrong unit in {text}")
+  }
+
+  exact = F64(walked.sum(segment => segment.length.units)) / 1_000.0 / meters_each
+  step = if is_large {
+    0.1
+  } else if exact < 20.0 {
+    1.0
+  } else if exact < 100.0 {
+    5.0
+  } else {
+    10.0
+  }
+
+  expect (amount - exact).abs() <= step / 2.0 + 1e-9
+}
+
+// Works out where something is from a cross product on the map. The sine of 20.5 degrees is 0.35.
+fn whereabouts(heading: Int, bearing: Int) -> Str {
+  (h, b) = (F64(heading).to_radians(), F64(bearing).to_radians())
+  leftward = h.sin() * b.cos() - h.cos() * b.sin()
+  forward = h.sin() * b.sin() + h.cos() * b.cos()
+  if leftward.abs() > 0.35 {
+    return if leftward > 0.0 { "on your left" } else { "on your right" }
+  }
+
+  if forward > 0.0 { "ahead of you" } else { "behind you" }
+}
+
+fn check_landmarks(text: Str, walked: [Segment], options: Options) {
+  var seen = List<Text>()
+  for segment in walked {
+    for landmark in segment.landmarks.sorted_by(landmark => landmark.along.units) {
+      seen.push("{landmark.name} {whereabouts(segment.heading, landmark.bearing)}")
+    }
+  }
+
+  told = text.split_text("Look for ").list()[1..].map(rest => Text(rest.cut('.').0))
+  expect told == seen.last_items(options.landmarks_per_instruction)
+}
+
+fn check_arrival(text: Str, last: Segment, options: Options) {
+  expect text.ends_with(match options.destination {
+    some(place) => "You will then find {place.name} {whereabouts(last.heading, place.bearing)}."
+    none => "That brings you to your destination."
+  })
+}
+
 // Walks the route, and returns all of its text.
 fn follow(route: [Segment], options: Options) -> Text {
   instructions = directions.describe(route, Phrases.english(), options) catch e {
@@ -165,6 +223,12 @@ fn follow(route: [Segment], options: Options) -> Text {
   }
 
   expect current == instructions.size - 1
+  for instruction in instructions {
+    check_distance(instruction.text, route[instruction.first..instruction.end], options)
+    check_landmarks(instruction.text, route[instruction.first..instruction.end], options)
+  }
+
+  check_arrival(instructions[current].text, route[route.size - 1], options)
   instructions.map(instruction => instruction.text).join(" ")
 }
 
@@ -178,10 +242,31 @@ fn random_angle(edit rng: random.Rng) -> Int {
 
 fn random_name(edit rng: random.Rng) -> Str { ["", "", "Ash", "Elm", "Oak"][rng.below(5)] }
 
+// Each landmark has a name of its own.
+fn random_segment(edit rng: random.Rng, at: Int, heading: Int, take exits: List<Exit>) -> Segment {
+  millimeters = rng.below(pick(edit rng, [1, 900, 9_000, 90_000, 900_000]))
+  var landmarks = List<Landmark>()
+  for number in 0..pick(edit rng, [0, 0, 0, 1, 3]) {
+    landmarks.push(Landmark {
+      name: "statue {at}-{number}",
+      along: Meters.units(rng.below(millimeters + 1)),
+      bearing: heading + random_angle(edit rng),
+    })
+  }
+
+  Segment {
+    name: random_name(edit rng),
+    length: Meters.units(millimeters),
+    heading,
+    exits,
+    landmarks,
+  }
+}
+
 fn random_route(edit rng: random.Rng) -> List<Segment> {
   var heading = rng.below(360), route = List<Segment>()
   calm = pick(edit rng, [1, 3, 12])  // A calm route has long corridors.
-  for _ in 0..1 + rng.below(30) {
+  for at in 0..1 + rng.below(30) {
     is_corridor = rng.below(calm) > 0
     var exits = List<Exit>()
     for _ in 0..pick(edit rng, [0, 1, 1, 1, 2, 2, 3, if is_corridor { 1 } else { 7 }]) {
@@ -193,14 +278,20 @@ fn random_route(edit rng: random.Rng) -> List<Segment> {
     }
 
     heading += if is_corridor { rng.below(41) - 20 } else { random_angle(edit rng) }
-    route.push(Segment { name: random_name(edit rng), length: 3, heading, exits })
+    route.push(random_segment(edit rng, at, heading, exits))
   }
 
   route
 }
 
 fn random_options(edit rng: random.Rng) -> Options {
-  Options { facing: if rng.below(2) == 0 { rng.below(720) - 360 } else { none } }
+  room = Destination { name: "Room 12", bearing: rng.below(360) }
+  Options {
+    units: if rng.below(2) == 0 { :metric } else { :imperial },
+    landmarks_per_instruction: pick(edit rng, [0, 1, 2, 99]),
+    destination: if rng.below(2) == 0 { room } else { none },
+    facing: if rng.below(2) == 0 { rng.below(720) - 360 } else { none },
+  }
 }
 
 fn random_walk(seed: u64) -> Text {
@@ -245,6 +336,12 @@ test "a traveler meets every kind of wording, and stays on the route" {
     "not a corner",
     "ways leading north",
     "Head back and to your left",
+    "less than 1 m",
+    "less than 1 ft",
+    " km.",
+    " mi.",
+    "behind you",
+    "Room 12 on your left",
   ] {
     expect heard.contains(words)
   }
