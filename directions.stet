@@ -68,6 +68,14 @@ pub fn describe(
     }
   }
 
+  // Uneventful stretches are merged: an instruction runs just up to the first place that needs a
+  // word.
+  claim if succeeds {
+    every instruction in result {
+      stretches.runs_until_needed(segments, instruction.first, instruction.end)
+    }
+  }
+
   // A junction is refused only if no word about direction could pick out the route.
   claim if fails :indistinguishable_exit(at) { stretches.has_twin(segments[at]) }
 

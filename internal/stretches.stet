@@ -53,13 +53,13 @@ fn stretch_from(segments: [Segment], first: Size, facing: Heading?) -> Stretch f
   proved require first == 0 or can_start(segments[first - 1], segments[first])
   claim if fails :indistinguishable_exit(at) { at == first and has_twin(segments[first]) }
   claim if succeeds { result.first == first and is_sound(result, segments) }
-  claim if succeeds and result.end < segments.size {
-    can_start(segments[result.end - 1], segments[result.end])
-  }
 
   action = action_at(segments, first, facing) else fail :indistinguishable_exit(first)
   var end = first + 1, length = segments[first].length, followed = segments[first].name[..]
   while end < segments.size and is_uneventful(followed, segments[end - 1], segments[end]) {
+    invariant followed == name_followed(segments, first, end)
+    invariant every at in first + 1..end { not needs_word(segments, first, at) }
+
     // A segment with no name, such as a bridge, doesn't interrupt the name around it.
     if is_named(segments[end].name) { followed = segments[end].name }
     length = length.checked_add(segments[end].length) else fail :too_long(end)
@@ -102,8 +102,7 @@ fn action_at(segments: [Segment], at: Size, facing: Heading?) -> Action? {
 // Says whether a traveler who is following a name gets from one segment to the next without being
 // told anything.
 fn is_uneventful(followed: Str, previous: Segment, next: Segment) -> Bool {
-  claim if result { is_plain(previous, next) }
-  claim if not has_choice(previous, next) { result == (swing(previous, next.heading) != 180) }
+  claim result == (is_plain(previous, next) and not turns_off(followed, previous, next))
 
   way = way_on(previous, next)
   others = other_ways(previous, next)
@@ -137,7 +136,7 @@ pub spec fn covers(stretches: [Stretch], end: Int) -> Bool {
   }
 }
 
-// Says that a stretch starts with a turn only at a choice, passes no junction that needs a word,
+// Says that a stretch starts with a turn only at a choice, runs just until a word is needed,
 // and has the exact length of its segments.
 pub spec fn is_sound(stretch: Stretch, segments: [Segment]) -> Bool {
   (first, end) = (stretch.first, stretch.end)
@@ -151,7 +150,37 @@ pub spec fn is_sound(stretch: Stretch, segments: [Segment]) -> Bool {
 
   starts_for_a_reason
     and stretch.length == segments[first..end].sum(segment => segment.length)
-    and every at in first + 1..end { is_plain(segments[at - 1], segments[at]) }
+    and runs_until_needed(segments, first, end)
+}
+
+// Says that `end` is the first place after `first` that needs a word, or else the end of the route.
+pub spec fn runs_until_needed(segments: [Segment], first: Int, end: Int) -> Bool {
+  0 <= first < end <= segments.size
+    and (end == segments.size or needs_word(segments, first, end))
+    and every at in first + 1..end { not needs_word(segments, first, at) }
+}
+
+// Says that someone who set out on segment `first` has to be told how to get onto segment `at`.
+spec fn needs_word(segments: [Segment], first: Int, at: Int) -> Bool {
+  require 0 <= first < at < segments.size
+
+  (previous, next) = (segments[at - 1], segments[at])
+  not is_plain(previous, next) or turns_off(name_followed(segments, first, at), previous, next)
+}
+
+// The last name on the segments from `first` up to `end`. It's blank if they have none.
+spec fn name_followed(segments: [Segment], first: Int, end: Int) -> Str {
+  require 0 <= first < end <= segments.size
+
+  name = segments[end - 1].name[..]
+  if is_named(name) or end - 1 == first { name } else { name_followed(segments, first, end - 1) }
+}
+
+// Says that a name leaves the route here, by an exit other than the way in.
+spec fn turns_off(name: Str, previous: Segment, next: Segment) -> Bool {
+  not is_same_name(name, next.name) and any exit in next.exits {
+    swing(previous, exit.heading) != 180 and is_same_name(name, exit.name)
+  }
 }
 
 spec fn can_start(previous: Segment, next: Segment) -> Bool {
