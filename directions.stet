@@ -76,8 +76,9 @@ pub fn describe(
     }
   }
 
-  // A junction is refused only if no word about direction could pick out the route.
-  claim if fails :indistinguishable_exit(at) { stretches.has_twin(segments[at]) }
+  // A route is refused only for a fault that it really has, and a bad one is never described.
+  claim if fails error { route.has_fault(segments, options.destination, error) }
+  claim if succeeds { route.is_well_formed(segments, options.destination) }
 
   route.check(segments, options.destination)
   all = stretches.split(segments, options.facing)

@@ -40,6 +40,10 @@ pub fn choose(way: Way, others: [Way]) -> Choice? {
     any other in others { other.angle == way.angle }
   }
 
+  claim if result is none and is_named(way.name) {
+    any other in others { is_same_name(way.name, other.name) }
+  }
+
   if others.any(other => other.angle == way.angle) { return choose_by_name(way, others) }
   if way.angle == 180 { return :around }
 

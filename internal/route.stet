@@ -1,7 +1,7 @@
 // What the caller supplies, and what can be wrong with it.
 import ./angles { Heading }
 import ./distance { Meters }
-import ./names { is_named }
+import ./names { is_named, is_same_name }
 
 // A straight piece of the route. A curve is several segments with no exits between them.
 pub data Segment {
@@ -49,6 +49,9 @@ RouteError is Shown {
 }
 
 pub fn check(segments: [Segment], destination: Destination?) fails RouteError {
+  claim succeeds == is_well_formed(segments, destination)
+  claim if fails error { has_fault(segments, destination, error) }
+
   if destination is some(place) and not is_named(place.name) { fail :unnamed_destination }
   for at, segment in segments {
     if segment.length < 0 { fail :negative_length(at) }
@@ -57,4 +60,39 @@ pub fn check(segments: [Segment], destination: Destination?) fails RouteError {
       if not (0 <= landmark.along <= segment.length) { fail :misplaced_landmark(at) }
     }
   }
+}
+
+pub spec fn is_well_formed(segments: [Segment], destination: Destination?) -> Bool {
+  (if destination is some(place) { is_named(place.name) } else { true })
+    and every segment in segments {
+      segment.length >= 0 and every landmark in segment.landmarks {
+        is_named(landmark.name) and 0 <= landmark.along <= segment.length
+      }
+    }
+}
+
+// Says that an error is true of the route, and names the segment that's at fault.
+pub spec fn has_fault(segments: [Segment], destination: Destination?, error: RouteError) -> Bool {
+  match error {
+    :negative_length(at) => segments.get(at) is some(segment) and segment.length < 0
+    :too_long(at) => 0 <= at < segments.size and any first in 0..at {
+      segments[first..at + 1].sum(segment => segment.length.units) > Int.max_value()
+    }
+    :indistinguishable_exit(at) =>
+      segments.get(at) is some(segment) and is_indistinguishable(segment)
+    :unnamed_landmark(at) => segments.get(at) is some(segment)
+      and any landmark in segment.landmarks { not is_named(landmark.name) }
+    :misplaced_landmark(at) => segments.get(at) is some(segment)
+      and any landmark in segment.landmarks {
+        landmark.along < 0 or landmark.along > segment.length
+      }
+    :unnamed_destination => destination is some(place) and not is_named(place.name)
+  }
+}
+
+// Says that an exit has exactly the segment's heading, and that the segment has no name of its own.
+pub spec fn is_indistinguishable(segment: Segment) -> Bool {
+  has_twin = any exit in segment.exits { (exit.heading - segment.heading).floor_mod(360) == 0 }
+  has_namesake = any exit in segment.exits { is_same_name(segment.name, exit.name) }
+  has_twin and (has_namesake or not is_named(segment.name))
 }

@@ -5,7 +5,7 @@ import ./departure { Departure }
 import ./distance { Meters }
 import ./junction { Choice, Way }
 import ./names { is_named, is_same_name }
-import ./route { RouteError, Segment }
+import ./route { RouteError, Segment, has_fault, is_indistinguishable }
 
 // What the traveler does at the start of a stretch.
 pub type Action = depart(Departure) | choose(Choice) | double_back
@@ -23,7 +23,11 @@ pub data Stretch {
 }
 
 pub fn split(segments: [Segment], facing: Heading? = none) -> List<Stretch> fails RouteError {
-  claim if fails :indistinguishable_exit(at) { has_twin(segments[at]) }
+  proved require every segment in segments { segment.length >= 0 }
+  claim if fails error {
+    error != :unnamed_destination and has_fault(segments, none, error)
+  }
+
   claim if succeeds { covers(result, segments.size) }
   claim if succeeds {
     every stretch in result { is_sound(stretch, segments) }
@@ -51,7 +55,11 @@ pub fn split(segments: [Segment], facing: Heading? = none) -> List<Stretch> fail
 fn stretch_from(segments: [Segment], first: Size, facing: Heading?) -> Stretch fails RouteError {
   require first < segments.size
   proved require first == 0 or can_start(segments[first - 1], segments[first])
-  claim if fails :indistinguishable_exit(at) { at == first and has_twin(segments[first]) }
+  proved require every segment in segments { segment.length >= 0 }
+  claim if fails error {
+    error != :unnamed_destination and has_fault(segments, none, error)
+  }
+
   claim if succeeds { result.first == first and is_sound(result, segments) }
 
   action = action_at(segments, first, facing) else fail :indistinguishable_exit(first)
@@ -86,7 +94,7 @@ fn approach_to(segments: [Segment], first: Size, end: Size, choice: Choice) -> A
 
 fn action_at(segments: [Segment], at: Size, facing: Heading?) -> Action? {
   require at < segments.size
-  claim if result is none { has_twin(segments[at]) }
+  claim if result is none { is_indistinguishable(segments[at]) }
   claim if result is some(action) { (action is :depart(_)) == (at == 0) }
   claim if result is some(action) and at > 0 {
     (action is :choose(_)) == has_choice(segments[at - 1], segments[at])
@@ -200,11 +208,6 @@ pub spec fn is_plain(previous: Segment, next: Segment) -> Bool {
   if not has_choice(previous, next) { return turn != 180 }
   (turn <= 20 or turn >= 340)
     and every exit in next.exits { 45 <= swing(previous, exit.heading) <= 315 }
-}
-
-// Says that one of the other exits has exactly the segment's heading.
-pub spec fn has_twin(segment: Segment) -> Bool {
-  any exit in segment.exits { swing(segment, exit.heading) == 0 }
 }
 
 // Degrees clockwise, from 0 to 359.

@@ -1,4 +1,4 @@
-import directions { Exit, Heading, Instruction, Options, Phrases, Segment }
+import directions { Exit, Heading, Instruction, Options, Phrases, RouteError, Segment }
 
 import ./helpers { segment, texts }
 
@@ -97,4 +97,20 @@ test "a name that turns off is left with a word, even after a bridge that has no
 
   route[2].name = "Mill Lane"
   expect texts(route) == ["Head north on Mill Lane and go 15 m."]
+}
+
+test "an error says what's wrong, and where" {
+  (error, message) = each(
+    (RouteError.negative_length(2), "segment 2 has a negative length"),
+    (:too_long(2), "the lengths up to segment 2 are too large to add up"),
+    (
+      :indistinguishable_exit(2),
+      "an exit has the same heading as segment 2, and no name tells them apart",
+    ),
+    (:unnamed_landmark(2), "a landmark of segment 2 has no name"),
+    (:misplaced_landmark(2), "a landmark of segment 2 is beyond one of its ends"),
+    (:unnamed_destination, "the destination has no name"),
+  )
+
+  expect "{error}" == message
 }
