@@ -15,9 +15,18 @@ pub const straight_limit = 20
 // Returns how far someone who is facing one way has to turn in order to face another.
 pub fn angle_between(facing: Heading, target: Heading) -> Angle {
   claim (facing + result - target).floor_mod(360) == 0
+  claim result == relative(facing, target)
 
   clockwise = (target.floor_mod(360) - facing.floor_mod(360)).floor_mod(360)
   if clockwise > 180 { clockwise - 360 } else { clockwise }
+}
+
+// The same angle, for claims.
+pub spec fn relative(facing: Int, target: Int) -> Int {
+  claim -180 < result <= 180
+
+  clockwise = (target - facing).floor_mod(360)
+  if clockwise <= 180 { clockwise } else { clockwise - 360 }
 }
 
 pub fn side_of(angle: Angle) -> Side {

@@ -29,13 +29,7 @@ pub const clear_gap = 30
 
 // Returns none if nothing tells the way apart from one of the others.
 pub fn choose(way: Way, others: [Way]) -> Choice? {
-  spec ways = others + [way]
-
-  claim if result is some(choice) { fits(choice, way.name, way, ways) }
-  claim if result is some(choice) {
-    every other in others { not fits(choice, way.name, other, ways) }
-  }
-
+  claim if result is some(choice) { singles_out(choice, way, others) }
   claim if result is none {
     any other in others { other.angle == way.angle }
   }
@@ -118,24 +112,44 @@ pub fn is_ahead(way: Way) -> Bool { way.angle.abs() < ahead_limit }
 
 pub fn is_close(a: Way, b: Way) -> Bool { (a.angle - b.angle).abs() < clear_gap }
 
+// Says that a choice is true of a way, and that it fits none of the others even if it's read
+// loosely.
+pub spec fn singles_out(choice: Choice, way: Way, others: [Way]) -> Bool {
+  ways = others + [way]
+  fits(choice, way.name, way, ways)
+    and has_sharpness(choice, way.angle.abs())
+    and every other in others { not fits(choice, way.name, other, ways) }
+}
+
+spec fn has_sharpness(choice: Choice, degrees: Int) -> Bool {
+  match choice {
+    :straight | :named(:ahead) => degrees <= 20
+    :turn(_, :slight) => degrees < 60
+    :turn(_, :square) | :turn_at_end(_) => 60 <= degrees <= 120
+    :turn(_, :sharp) => degrees > 120
+    else => true
+  }
+}
+
 // Says whether a traveler who hears a choice and a name could take a way, out of all those that
 // they see. It reads the words loosely: "bear left" and "turn sharp left" both fit any way on the
-// left.
+// left. But words about the junction, such as "at the end" or "of the two", have to be true of it.
 pub spec fn fits(choice: Choice, name: Str, way: Way, ways: [Way]) -> Bool {
   match choice {
     :straight => looks_ahead(way)
-    :turn(side, _) | :turn_at_end(side) => looks_on(side, way)
-    :fork(side) => looks_ahead(way) and every other in ways {
+    :turn(side, _) => looks_on(side, way)
+    :turn_at_end(side) => looks_on(side, way) and every other in ways { not looks_ahead(other) }
+    :fork(side) => looks_ahead(way) and ways.count(looks_ahead) == 2 and every other in ways {
       if looks_ahead(other) {
         if side == :left { way.angle <= other.angle } else { way.angle >= other.angle }
       }
     }
 
-    :gentler(side) => looks_on(side, way) and every other in ways {
+    :gentler(side) => is_one_of_two(side, way, ways) and every other in ways {
       if looks_on(side, other) { way.angle.abs() <= other.angle.abs() }
     }
 
-    :sharper(side) => looks_on(side, way) and every other in ways {
+    :sharper(side) => is_one_of_two(side, way, ways) and every other in ways {
       if looks_on(side, other) { way.angle.abs() >= other.angle.abs() }
     }
 
@@ -146,6 +160,10 @@ pub spec fn fits(choice: Choice, name: Str, way: Way, ways: [Way]) -> Bool {
     :named(:beside(side)) => looks_on(side, way) and is_same_name(name, way.name)
     :named(:behind) => way.angle == 180 and is_same_name(name, way.name)
   }
+}
+
+spec fn is_one_of_two(side: Side, way: Way, ways: [Way]) -> Bool {
+  looks_on(side, way) and ways.count(other => looks_on(side, other)) == 2
 }
 
 spec fn looks_ahead(way: Way) -> Bool { -45 < way.angle < 45 }

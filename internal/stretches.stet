@@ -1,5 +1,5 @@
 // Splits a route into stretches, each of which a traveler can follow without deciding anything.
-import ./angles { Heading, angle_between, straight_limit }
+import ./angles { Heading, angle_between, relative, straight_limit }
 import ./counting { Count }
 import ./departure { Departure }
 import ./distance { Meters }
@@ -94,11 +94,9 @@ fn approach_to(segments: [Segment], first: Size, end: Size, choice: Choice) -> A
 
 fn action_at(segments: [Segment], at: Size, facing: Heading?) -> Action? {
   require at < segments.size
+  proved require at == 0 or can_start(segments[at - 1], segments[at])
   claim if result is none { is_indistinguishable(segments[at]) }
-  claim if result is some(action) { (action is :depart(_)) == (at == 0) }
-  claim if result is some(action) and at > 0 {
-    (action is :choose(_)) == has_choice(segments[at - 1], segments[at])
-  }
+  claim if result is some(action) { leads_onto(action, segments, at) }
 
   if at == 0 { return :depart(try departure.depart(segments[0], facing)) }
   (previous, next) = (segments[at - 1], segments[at])
@@ -131,6 +129,8 @@ fn way_on(previous: Segment, next: Segment) -> Way {
 // An exit that leads straight back is the way in, which is no choice. It's kept only if the route
 // leads straight back too, as on a stair landing, since it then has to be told from the route.
 fn other_ways(previous: Segment, next: Segment) -> List<Way> {
+  claim result == exits_seen(previous, next)
+
   is_reversing = way_on(previous, next).angle == 180
   next.exits
     .map(exit => Way { angle: angle_between(previous.heading, exit.heading), name: exit.name })
@@ -144,21 +144,42 @@ pub spec fn covers(stretches: [Stretch], end: Int) -> Bool {
   }
 }
 
-// Says that a stretch starts with a turn only at a choice, runs just until a word is needed,
+// Says that a stretch starts with the right action, runs just until a word is needed,
 // and has the exact length of its segments.
 pub spec fn is_sound(stretch: Stretch, segments: [Segment]) -> Bool {
   (first, end) = (stretch.first, stretch.end)
   if not (first < end <= segments.size) { return false }
 
-  starts_for_a_reason = match stretch.action {
-    :depart(_) => first == 0
-    :choose(_) => first > 0 and has_choice(segments[first - 1], segments[first])
-    :double_back => first > 0 and swing(segments[first - 1], segments[first].heading) == 180
-  }
-
-  starts_for_a_reason
+  leads_onto(stretch.action, segments, first)
     and stretch.length == segments[first..end].sum(segment => segment.length)
     and runs_until_needed(segments, first, end)
+}
+
+// Says that an action takes a traveler onto segment `at`, and no other way. It's a turn only if
+// they have a choice.
+spec fn leads_onto(action: Action, segments: [Segment], at: Int) -> Bool {
+  require 0 <= at < segments.size
+
+  if at == 0 { return action is :depart(_) }
+  (previous, next) = (segments[at - 1], segments[at])
+  match action {
+    :depart(_) => false
+    :choose(choice) => has_choice(previous, next)
+      and junction.singles_out(choice, route_seen(previous, next), exits_seen(previous, next))
+    :double_back => not has_choice(previous, next) and swing(previous, next.heading) == 180
+  }
+}
+
+// How the route looks from the end of the segment before.
+spec fn route_seen(previous: Segment, next: Segment) -> Way {
+  Way { angle: relative(previous.heading, next.heading), name: next.name }
+}
+
+// How the other exits look from there, without the way in.
+spec fn exits_seen(previous: Segment, next: Segment) -> [Way] {
+  next.exits
+    .map(exit => Way { angle: relative(previous.heading, exit.heading), name: exit.name })
+    .filter(way => way.angle != 180 or swing(previous, next.heading) == 180)
 }
 
 // Says that `end` is the first place after `first` that needs a word, or else the end of the route.
