@@ -9,6 +9,7 @@ import ./internal/phrases
 import ./internal/route
 import ./internal/stretches
 import ./internal/wording
+import ./internal/ways
 
 pub type Heading = angles.Heading
 pub type Meters = distance.Meters
@@ -54,8 +55,8 @@ pub fn describe(
     every instruction in result {
       at = instruction.first
       at == 0
-        or stretches.has_choice(segments[at - 1], segments[at])
-        or stretches.swing(segments[at - 1], segments[at].heading) == 180
+        or ways.has_choice(segments[at - 1], segments[at])
+        or ways.swing(segments[at - 1], segments[at].heading) == 180
     }
   }
 
@@ -63,7 +64,7 @@ pub fn describe(
   claim if succeeds {
     every instruction in result {
       every at in instruction.first + 1..instruction.end {
-        stretches.is_plain(segments[at - 1], segments[at])
+        ways.is_plain(segments[at - 1], segments[at])
       }
     }
   }

@@ -1,17 +1,15 @@
 // Splits a route into stretches, each of which a traveler can follow without deciding anything.
-import ./angles { Heading, angle_between, relative, straight_limit }
-import ./counting { Count }
+import ./angles { Heading, straight_limit }
+import ./approach { Approach, approach_to }
 import ./departure { Departure }
 import ./distance { Meters }
-import ./junction { Choice, Way }
+import ./junction { Choice }
 import ./names { is_named, is_same_name }
 import ./route { RouteError, Segment, has_fault, is_indistinguishable }
+import ./ways { exits_seen, has_choice, is_plain, other_ways, route_seen, swing, way_on }
 
 // What the traveler does at the start of a stretch.
 pub type Action = depart(Departure) | choose(Choice) | double_back
-
-// What a traveler has to be told about the stretch before, so as not to act too soon.
-pub data Approach { count: Count? = none, has_misleading_corner: Bool = false }
 
 // Covers the segments from `first` up to `end`, which isn't included.
 pub data Stretch {
@@ -77,21 +75,6 @@ fn stretch_from(segments: [Segment], first: Size, facing: Heading?) -> Stretch f
   Stretch { action, first, end, length }
 }
 
-// Takes the stretch from `first` up to `end`, and the choice that's made where it ends.
-fn approach_to(segments: [Segment], first: Size, end: Size, choice: Choice) -> Approach {
-  var passages = List<Way>(), has_misleading_corner = false
-  for at in first + 1..end {
-    (previous, next) = (segments[at - 1], segments[at])
-    others = other_ways(previous, next)
-    turn = angle_between(previous.heading, next.heading)
-    if others.is_empty() and junction.suits_corner(choice, turn) { has_misleading_corner = true }
-    passages.append(others)
-  }
-
-  count = counting.count_before(choice, segments[end].name, passages)
-  Approach { count, has_misleading_corner }
-}
-
 fn action_at(segments: [Segment], at: Size, facing: Heading?) -> Action? {
   require at < segments.size
   proved require at == 0 or can_start(segments[at - 1], segments[at])
@@ -120,21 +103,6 @@ fn is_uneventful(followed: Str, previous: Segment, next: Segment) -> Bool {
   way.angle.abs() <= straight_limit
     and not others.any(other => junction.is_ahead(other))
     and not name_turns_off
-}
-
-fn way_on(previous: Segment, next: Segment) -> Way {
-  Way { angle: angle_between(previous.heading, next.heading), name: next.name }
-}
-
-// An exit that leads straight back is the way in, which is no choice. It's kept only if the route
-// leads straight back too, as on a stair landing, since it then has to be told from the route.
-fn other_ways(previous: Segment, next: Segment) -> List<Way> {
-  claim result == exits_seen(previous, next)
-
-  is_reversing = way_on(previous, next).angle == 180
-  next.exits
-    .map(exit => Way { angle: angle_between(previous.heading, exit.heading), name: exit.name })
-    .filter(way => way.angle != 180 or is_reversing)
 }
 
 // Says that the stretches follow each other from segment 0 up to `end`, and that none is empty.
@@ -170,18 +138,6 @@ spec fn leads_onto(action: Action, segments: [Segment], at: Int) -> Bool {
   }
 }
 
-// How the route looks from the end of the segment before.
-spec fn route_seen(previous: Segment, next: Segment) -> Way {
-  Way { angle: relative(previous.heading, next.heading), name: next.name }
-}
-
-// How the other exits look from there, without the way in.
-spec fn exits_seen(previous: Segment, next: Segment) -> [Way] {
-  next.exits
-    .map(exit => Way { angle: relative(previous.heading, exit.heading), name: exit.name })
-    .filter(way => way.angle != 180 or swing(previous, next.heading) == 180)
-}
-
 // Says that `end` is the first place after `first` that needs a word, or else the end of the route.
 pub spec fn runs_until_needed(segments: [Segment], first: Int, end: Int) -> Bool {
   0 <= first < end <= segments.size
@@ -214,24 +170,4 @@ spec fn turns_off(name: Str, previous: Segment, next: Segment) -> Bool {
 
 spec fn can_start(previous: Segment, next: Segment) -> Bool {
   has_choice(previous, next) or swing(previous, next.heading) == 180
-}
-
-// Says that there's a way out other than the route and the way in.
-pub spec fn has_choice(previous: Segment, next: Segment) -> Bool {
-  any exit in next.exits {
-    swing(previous, exit.heading) != 180 or swing(previous, next.heading) == 180
-  }
-}
-
-// Says that the route is the only way on, or else goes straight with no other way ahead.
-pub spec fn is_plain(previous: Segment, next: Segment) -> Bool {
-  turn = swing(previous, next.heading)
-  if not has_choice(previous, next) { return turn != 180 }
-  (turn <= 20 or turn >= 340)
-    and every exit in next.exits { 45 <= swing(previous, exit.heading) <= 315 }
-}
-
-// Degrees clockwise, from 0 to 359.
-pub spec fn swing(previous: Segment, heading: Heading) -> Int {
-  (heading - previous.heading).floor_mod(360)
 }
