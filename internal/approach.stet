@@ -1,17 +1,31 @@
 // Works out how a traveler will know the junction where their next instruction starts.
 import ./angles { angle_between }
-import ./counting { Count }
-import ./junction { Choice, Way }
+import ./counting { Count, is_exact, needs_no_count, openings }
+import ./junction { Choice, Way, fits, looks_ahead, looks_on }
+import ./names { is_named, is_same_name }
 import ./route { Segment }
-import ./ways { other_ways }
+import ./ways { exits_seen, has_choice, is_plain, other_ways, route_seen }
+
+part proofs/approach
 
 // What a traveler has to be told about the stretch before, so as not to act too soon.
 pub data Approach { count: Count? = none, has_misleading_corner: Bool = false }
 
 // Takes the stretch from `first` up to `end`, and the choice that's made where it ends.
 pub fn approach_to(segments: [Segment], first: Size, end: Size, choice: Choice) -> Approach {
+  proved require first < end < segments.size
+  proved require every at in first + 1..end { is_plain(segments[at - 1], segments[at]) }
+  proved require if choice is :ranked(rank) { rank.among > 1 }
+  claim finds_junction(result, choice, segments, first, end)
+
   var passages = List<Way>(), has_misleading_corner = false
   for at in first + 1..end {
+    invariant passages == passages_between(segments, first, at)
+    invariant every passage in passages { looks_on(:left, passage) or looks_on(:right, passage) }
+    invariant has_misleading_corner or every done in first + 1..at {
+      not is_misleading_corner(choice, segments[end].name, segments[done - 1], segments[done])
+    }
+
     (previous, next) = (segments[at - 1], segments[at])
     others = other_ways(previous, next)
     turn = angle_between(previous.heading, next.heading)
@@ -20,5 +34,75 @@ pub fn approach_to(segments: [Segment], first: Size, end: Size, choice: Choice) 
   }
 
   count = counting.count_before(choice, segments[end].name, passages)
+  prove every at in first + 1..end { not stops_at(count, choice, segments, first, at, end) } by {
+    no_early_stop(count, choice, segments, first, at, end)
+  }
+
   Approach { count, has_misleading_corner }
+}
+
+// Says that someone who sets out on segment `first`, and counts as they're told to, has finished
+// counting by the start of segment `end`, and makes their choice at no junction or corner before
+// it.
+pub spec fn finds_junction(
+  approach: Approach,
+  choice: Choice,
+  segments: [Segment],
+  first: Int,
+  end: Int,
+) -> Bool {
+  if not (0 <= first < end < segments.size) { return false }
+
+  passages = passages_between(segments, first, end)
+  if approach.count is some(count) and not is_exact(count, choice, passages) { return false }
+  every at in first + 1..end {
+    not stops_at(approach.count, choice, segments, first, at, end)
+      and (approach.has_misleading_corner
+        or not is_misleading_corner(choice, segments[end].name, segments[at - 1], segments[at]))
+  }
+}
+
+// Says that the same traveler would make their choice too soon, at the junction where segment `at`
+// starts: they've finished counting, and the words fit one of its ways.
+spec fn stops_at(
+  count: Count?,
+  choice: Choice,
+  segments: [Segment],
+  first: Int,
+  at: Int,
+  end: Int,
+) -> Bool {
+  require 0 <= first < at < end < segments.size
+
+  (previous, next, name) = (segments[at - 1], segments[at], segments[end].name)
+  passed = passages_between(segments, first, at)
+  if count is some(told) and openings(passed, told.side) < told.passed { return false }
+
+  // They're expected to look for a name only in place of a count of more than four.
+  goes_by_name = count is none
+    and is_named(name)
+    and choice is :turn(side, _)
+    and openings(passages_between(segments, first, end), side) > 4
+  all = exits_seen(previous, next) + [route_seen(previous, next)]
+  has_choice(previous, next) and any way in all {
+    fits(choice, name, way, all) and (not goes_by_name or is_same_name(name, way.name))
+  }
+}
+
+// Says that the route is the only way on, and that the words fit it. Nobody takes a corner for
+// "Continue straight".
+spec fn is_misleading_corner(choice: Choice, name: Str, previous: Segment, next: Segment) -> Bool {
+  way = route_seen(previous, next)
+  not has_choice(previous, next)
+    and choice is not :straight | :named(:ahead)
+    and fits(choice, name, way, [way])
+}
+
+// The side passages that go by between setting out on segment `first` and reaching segment `end`.
+spec fn passages_between(segments: [Segment], first: Int, end: Int) -> [Way] {
+  require 0 <= first < end <= segments.size
+
+  last = end - 1
+  if last == first { return [] }
+  passages_between(segments, first, last) + exits_seen(segments[last - 1], segments[last])
 }

@@ -1,6 +1,6 @@
 // Decides when counting side passages helps a traveler to find the junction where they turn.
 import ./angles { Side, side_of }
-import ./junction { Choice, Way }
+import ./junction { Choice, Way, looks_on }
 import ./names { is_named, is_same_name }
 
 // How many side passages go by on one side, between the last instruction and this one.
@@ -12,6 +12,10 @@ const easy_count = 4
 // Takes the choice ahead, the name of the way that it leads onto, and the side passages that come
 // before it, in travel order. Returns none if the traveler can't mistake the place anyway.
 pub fn count_before(choice: Choice, name: Str, passages: [Way]) -> Count? {
+  proved require every passage in passages { looks_on(:left, passage) or looks_on(:right, passage) }
+  claim if result is some(count) { is_exact(count, choice, passages) }
+  claim if result is none { needs_no_count(choice, name, passages) }
+
   side = try side_to_count(choice, passages)
   passed = passages.count(passage => side_of(passage.angle) == side)
   if passed == 0 { return none }
@@ -31,4 +35,31 @@ fn side_to_count(choice: Choice, passages: [Way]) -> Side? {
     :straight | :around | :ranked(_) | :named(:ahead | :behind) =>
       passages.last().map(last => side_of(last.angle))
   }
+}
+
+// Says that a count takes in every passage on its side. That's the side of the turn if it has one,
+// and otherwise of the last passage.
+pub spec fn is_exact(count: Count, choice: Choice, passages: [Way]) -> Bool {
+  is_right_side = match choice {
+    :turn_at_end(_) | :fork(_) => false
+    :turn(side, _) | :gentler(side) | :sharper(side) | :named(:beside(side)) => count.side == side
+    else => passages.last() is some(last) and looks_on(count.side, last)
+  }
+
+  is_right_side and count.passed > 0 and count.passed == openings(passages, count.side)
+}
+
+pub spec fn needs_no_count(choice: Choice, name: Str, passages: [Way]) -> Bool {
+  match choice {
+    :turn_at_end(_) | :fork(_) => true
+    :turn(side, _) if openings(passages, side) > 4 => is_named(name)
+      and every passage in passages { not is_same_name(name, passage.name) }
+    :turn(side, _) | :gentler(side) | :sharper(side) | :named(:beside(side)) =>
+      openings(passages, side) == 0
+    else => passages.is_empty()
+  }
+}
+
+pub spec fn openings(passages: [Way], side: Side) -> Int {
+  passages.count(passage => looks_on(side, passage))
 }

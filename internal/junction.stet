@@ -166,8 +166,8 @@ spec fn is_one_of_two(side: Side, way: Way, ways: [Way]) -> Bool {
   looks_on(side, way) and ways.count(other => looks_on(side, other)) == 2
 }
 
-spec fn looks_ahead(way: Way) -> Bool { -45 < way.angle < 45 }
+pub spec fn looks_ahead(way: Way) -> Bool { -45 < way.angle < 45 }
 
-spec fn looks_on(side: Side, way: Way) -> Bool {
+pub spec fn looks_on(side: Side, way: Way) -> Bool {
   if side == :left { way.angle < -20 } else { 20 < way.angle < 180 }
 }

@@ -1,6 +1,6 @@
 // Splits a route into stretches, each of which a traveler can follow without deciding anything.
 import ./angles { Heading, straight_limit }
-import ./approach { Approach, approach_to }
+import ./approach { Approach, approach_to, finds_junction }
 import ./departure { Departure }
 import ./distance { Meters }
 import ./junction { Choice }
@@ -31,10 +31,13 @@ pub fn split(segments: [Segment], facing: Heading? = none) -> List<Stretch> fail
     every stretch in result { is_sound(stretch, segments) }
   }
 
+  claim if succeeds { are_all_found(result, segments) }
+
   var stretches = List<Stretch>(), first = 0
   while first < segments.size {
     invariant covers(stretches, first) and first <= segments.size
     invariant every done in stretches { is_sound(done, segments) }
+    invariant are_all_found(stretches, segments)
 
     decreases segments.size - first
 
@@ -59,6 +62,7 @@ fn stretch_from(segments: [Segment], first: Size, facing: Heading?) -> Stretch f
   }
 
   claim if succeeds { result.first == first and is_sound(result, segments) }
+  claim if succeeds { result.approach == Approach {} }
 
   action = action_at(segments, first, facing) else fail :indistinguishable_exit(first)
   var end = first + 1, length = segments[first].length, followed = segments[first].name[..]
@@ -135,6 +139,17 @@ spec fn leads_onto(action: Action, segments: [Segment], at: Int) -> Bool {
     :choose(choice) => has_choice(previous, next)
       and junction.singles_out(choice, route_seen(previous, next), exits_seen(previous, next))
     :double_back => not has_choice(previous, next) and swing(previous, next.heading) == 180
+  }
+}
+
+// Says that a traveler is told enough along each stretch to find where the next one starts.
+pub spec fn are_all_found(stretches: [Stretch], segments: [Segment]) -> Bool {
+  every at, stretch in stretches {
+    if at > 0 and stretch.action is :choose(choice) {
+      finds_junction(stretch.approach, choice, segments, stretches[at - 1].first, stretch.first)
+    } else {
+      stretch.approach == Approach {}
+    }
   }
 }
 
