@@ -21,7 +21,6 @@ pub fn approach_to(segments: [Segment], first: Size, end: Size, choice: Choice) 
   var passages = List<Way>(), has_misleading_corner = false
   for at in first + 1..end {
     invariant passages == passages_between(segments, first, at)
-    invariant every passage in passages { looks_on(:left, passage) or looks_on(:right, passage) }
     invariant has_misleading_corner or every done in first + 1..at {
       not is_misleading_corner(choice, segments[end].name, segments[done - 1], segments[done])
     }

@@ -90,9 +90,13 @@ pub spec fn has_fault(segments: [Segment], destination: Destination?, error: Rou
   }
 }
 
-// Says that an exit has exactly the segment's heading, and that the segment has no name of its own.
+// Says that neither its heading nor a name of its own tells a segment from its exits.
 pub spec fn is_indistinguishable(segment: Segment) -> Bool {
-  has_twin = any exit in segment.exits { (exit.heading - segment.heading).floor_mod(360) == 0 }
   has_namesake = any exit in segment.exits { is_same_name(segment.name, exit.name) }
-  has_twin and (has_namesake or not is_named(segment.name))
+  has_twin(segment) and (has_namesake or not is_named(segment.name))
+}
+
+// Says that one of the other exits has exactly the segment's heading.
+pub spec fn has_twin(segment: Segment) -> Bool {
+  any exit in segment.exits { (exit.heading - segment.heading).floor_mod(360) == 0 }
 }

@@ -1,7 +1,7 @@
 // Splits a route into stretches, each of which a traveler can follow without deciding anything.
 import ./angles { Heading, straight_limit }
 import ./approach { Approach, approach_to, finds_junction }
-import ./departure { Departure }
+import ./departure { Departure, sets_off_along }
 import ./distance { Meters }
 import ./junction { Choice }
 import ./names { is_named, is_same_name }
@@ -28,7 +28,7 @@ pub fn split(segments: [Segment], facing: Heading? = none) -> List<Stretch> fail
 
   claim if succeeds { covers(result, segments.size) }
   claim if succeeds {
-    every stretch in result { is_sound(stretch, segments) }
+    every stretch in result { is_sound(stretch, segments, facing) }
   }
 
   claim if succeeds { are_all_found(result, segments) }
@@ -36,7 +36,7 @@ pub fn split(segments: [Segment], facing: Heading? = none) -> List<Stretch> fail
   var stretches = List<Stretch>(), first = 0
   while first < segments.size {
     invariant covers(stretches, first) and first <= segments.size
-    invariant every done in stretches { is_sound(done, segments) }
+    invariant every done in stretches { is_sound(done, segments, facing) }
     invariant are_all_found(stretches, segments)
 
     decreases segments.size - first
@@ -61,14 +61,13 @@ fn stretch_from(segments: [Segment], first: Size, facing: Heading?) -> Stretch f
     error != :unnamed_destination and has_fault(segments, none, error)
   }
 
-  claim if succeeds { result.first == first and is_sound(result, segments) }
+  claim if succeeds { result.first == first and is_sound(result, segments, facing) }
   claim if succeeds { result.approach == Approach {} }
 
   action = action_at(segments, first, facing) else fail :indistinguishable_exit(first)
   var end = first + 1, length = segments[first].length, followed = segments[first].name[..]
   while end < segments.size and is_uneventful(followed, segments[end - 1], segments[end]) {
     invariant followed == name_followed(segments, first, end)
-    invariant every at in first + 1..end { not needs_word(segments, first, at) }
 
     // A segment with no name, such as a bridge, doesn't interrupt the name around it.
     if is_named(segments[end].name) { followed = segments[end].name }
@@ -83,7 +82,7 @@ fn action_at(segments: [Segment], at: Size, facing: Heading?) -> Action? {
   require at < segments.size
   proved require at == 0 or can_start(segments[at - 1], segments[at])
   claim if result is none { is_indistinguishable(segments[at]) }
-  claim if result is some(action) { leads_onto(action, segments, at) }
+  claim if result is some(action) { leads_onto(action, segments, at, facing) }
 
   if at == 0 { return :depart(try departure.depart(segments[0], facing)) }
   (previous, next) = (segments[at - 1], segments[at])
@@ -118,21 +117,24 @@ pub spec fn covers(stretches: [Stretch], end: Int) -> Bool {
 
 // Says that a stretch starts with the right action, runs just until a word is needed,
 // and has the exact length of its segments.
-pub spec fn is_sound(stretch: Stretch, segments: [Segment]) -> Bool {
+pub spec fn is_sound(stretch: Stretch, segments: [Segment], facing: Heading?) -> Bool {
   (first, end) = (stretch.first, stretch.end)
   if not (first < end <= segments.size) { return false }
 
-  leads_onto(stretch.action, segments, first)
+  leads_onto(stretch.action, segments, first, facing)
     and stretch.length == segments[first..end].sum(segment => segment.length)
     and runs_until_needed(segments, first, end)
 }
 
 // Says that an action takes a traveler onto segment `at`, and no other way. It's a turn only if
 // they have a choice.
-spec fn leads_onto(action: Action, segments: [Segment], at: Int) -> Bool {
+spec fn leads_onto(action: Action, segments: [Segment], at: Int, facing: Heading?) -> Bool {
   require 0 <= at < segments.size
 
-  if at == 0 { return action is :depart(_) }
+  if at == 0 {
+    return action is :depart(start) and sets_off_along(start, segments[0], facing)
+  }
+
   (previous, next) = (segments[at - 1], segments[at])
   match action {
     :depart(_) => false

@@ -27,9 +27,7 @@ proof fn no_early_stop(
   all = passages_between(segments, first, end)
   rest = all[before.size + here.size..]
   prove all == before + here + rest
-  prove here.size > 0
   if count is some(told) {
-    prove openings(all, told.side) == openings(before, told.side) + openings(here + rest, told.side)
     if openings(here + rest, told.side) > 0 { return }
   }
 
@@ -81,13 +79,4 @@ proof fn passed_way(
     and openings(all, side) > 4
     and is_named(name)
     and not is_same_name(name, way.name)
-
-  prove here.count(looks_ahead) == 0
-  prove (here + [onward]).count(looks_ahead) == 1
-  prove all.last() == (here + rest).last()
-  prove every side: angles.Side {
-    if looks_on(side, way) {
-      openings(here, side) > 0 and openings(here + rest, side) > 0 and openings(all, side) > 0
-    }
-  }
 }
