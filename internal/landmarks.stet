@@ -30,7 +30,7 @@ pub fn sightings(segments: [Segment], limit: Size) -> List<Sighting> {
 }
 
 // Says that the segment has a landmark of that name, which is in that position for someone on it.
-spec fn is_true(sighting: Sighting, segments: [Segment]) -> Bool {
+pub spec fn is_true(sighting: Sighting, segments: [Segment]) -> Bool {
   segment = segments.get(sighting.at) else return false
   any landmark in segment.landmarks {
     landmark.name == sighting.name

@@ -14,9 +14,13 @@ const most_bends = 2
 
 // Takes the segments of one stretch, and returns its remarks in travel order.
 pub fn along(segments: [Segment], most_landmarks: Size) -> List<Remark> {
+  claim every remark in result { is_true(remark, segments) }
+
   sightings = landmarks.sightings(segments, most_landmarks)
   var remarks = List<Remark>(), curve = Curve {}, name: Str = "", mentioned = 0
   for at, segment in segments {
+    invariant every remark in remarks { is_true(remark, segments) }
+
     if at > 0
         and curve.follow(angle_between(segments[at - 1].heading, segment.heading)) is some(side) {
       remarks.push(:bend(side))
@@ -29,6 +33,7 @@ pub fn along(segments: [Segment], most_landmarks: Size) -> List<Remark> {
     }
 
     while sightings.get(mentioned) is some(sighting) and sighting.at == at {
+      invariant every remark in remarks { is_true(remark, segments) }
       decreases sightings.size - mentioned
 
       remarks.push(:landmark(sighting))
@@ -62,4 +67,13 @@ fn sum_up_bends(edit remarks: List<Remark>) {
   first = remarks.find_where(remark => remark is :bend(_)) else panic("there are bends")
   remarks[first] = :winding
   remarks.retain(remark => remark is not :bend(_))
+}
+
+// Says that a landmark is where it's said to be, and that a name is that of one of the segments.
+pub spec fn is_true(remark: Remark, segments: [Segment]) -> Bool {
+  match remark {
+    :landmark(sighting) => landmarks.is_true(sighting, segments)
+    :new_name(name) => any segment in segments { segment.name == name }
+    :bend(_) | :winding => true
+  }
 }

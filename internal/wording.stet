@@ -3,10 +3,11 @@ import unicode
 
 import ./angles { Heading, Position, Side, position_of }
 import ./counting { Count }
-import ./distance { Distance, Units }
+import ./distance { Meters, Units }
 import ./junction { Choice, Sharpness }
 import ./names { is_named, is_same_name }
 import ./phrases { Phrase, Phrases, say }
+import ./reading
 import ./remarks { Remark }
 import ./route { Destination, Segment }
 import ./stretches { Action, Stretch }
@@ -53,21 +54,16 @@ pub fn text_for(
   options: Options,
 ) -> Text {
   stretch = all[at]
+  walked = segments[stretch.first..stretch.end]
   var sentences: List<Text> = [opening(words, segments, stretch, options)]
-  for remark in remarks.along(
-    segments[stretch.first..stretch.end],
-    options.landmarks_per_instruction,
-  ) {
-    sentences.push(remark_text(words, remark))
-  }
-
+  sentences.append(remark_texts(words, walked, options.landmarks_per_instruction))
   if all.get(at + 1) is some(next) {
     if next.approach.has_misleading_corner { sentences.push(say(words, :not_a_corner)) }
     if next.approach.count is some(ahead) {
       if nth_turn(words, next.action, ahead) is none { sentences.push(passing_text(words, ahead)) }
     }
   } else {
-    sentences.push(arrival_text(words, segments[stretch.end - 1].heading, options.destination))
+    sentences.push(arrival_text(words, segments[stretch.end - 1], options.destination))
   }
 
   sentences.join(say(words, :separator))
@@ -76,7 +72,7 @@ pub fn text_for(
 // Returns the sentence that says how to get onto a stretch, and how long it is.
 fn opening(words: Phrases, segments: [Segment], stretch: Stretch, options: Options) -> Text {
   name = unicode.trim(segments[stretch.first].name)
-  how_far = distance_text(words, distance.round(stretch.length, options.units))
+  how_far = distance_text(words, stretch.length, options.units)
   action = match stretch.action {
     :depart(start) => {
       points = if options.facing is none { compass_points } else { relative_points }
@@ -109,6 +105,12 @@ fn nth_turn(words: Phrases, action: Action, count: Count?) -> Text? {
   say(words, by_side(side, :nth_left, :nth_right), [("ordinal", say(words, ordinal))])
 }
 
+fn remark_texts(words: Phrases, walked: [Segment], most_landmarks: Size) -> List<Text> {
+  claim every text in result { reading.is_remark(words, text, walked) }
+
+  remarks.along(walked, most_landmarks).map(remark => remark_text(words, remark))
+}
+
 fn remark_text(words: Phrases, remark: Remark) -> Text {
   match remark {
     :bend(side) => say(words, by_side(side, :bend_left, :bend_right))
@@ -118,9 +120,11 @@ fn remark_text(words: Phrases, remark: Remark) -> Text {
   }
 }
 
-fn arrival_text(words: Phrases, heading: Heading, destination: Destination?) -> Text {
+fn arrival_text(words: Phrases, last: Segment, destination: Destination?) -> Text {
+  claim reading.is_arrival(words, result, last, destination)
+
   place = destination else return say(words, :arrive)
-  place_text(words, :arrive_at, place.name, position_of(heading, place.bearing))
+  place_text(words, :arrive_at, place.name, position_of(last.heading, place.bearing))
 }
 
 fn place_text(words: Phrases, frame: Phrase, name: Str, position: Position) -> Text {
@@ -168,8 +172,11 @@ fn say_nth(
   }
 }
 
-fn distance_text(words: Phrases, rounded: Distance) -> Text {
-  match rounded {
+fn distance_text(words: Phrases, length: Meters, units: Units) -> Text {
+  require length >= 0
+  claim reading.gives_length(words, result, length, units)
+
+  match distance.round(length, units) {
     :meters(0) => say(words, :under_a_meter)
     :meters(number) => say(words, :meters, [("number", "{number}")])
     :tenths_of_km(tenths) => say_tenths(words, :kilometers, tenths)
