@@ -3,9 +3,145 @@
 import unicode
 
 import ./angles { relative }
+import ./counting { Count }
+import ./departure { Departure }
 import ./distance { Distance, Meters, Units, is_nearest }
+import ./junction { Choice }
+import ./names { is_named, is_same_name }
 import ./phrases { Phrase, Phrases, say }
 import ./route { Destination, Segment }
+import ./stretches { Stretch }
+import ./wording { Options }
+
+// Says that a sentence gives a stretch's action, the name of its first segment, and its length.
+pub spec fn is_opening(
+  words: Phrases,
+  text: Str,
+  segments: [Segment],
+  stretch: Stretch,
+  options: Options,
+) -> Bool {
+  first = segments.get(stretch.first) else return false
+  name = unicode.trim(first.name)
+  is_staying = stretch.first > 0 and is_same_name(name, segments[stretch.first - 1].name)
+  any how_far: Text {
+    gives_length(words, how_far, stretch.length, options.units)
+      and if stretch.action is :depart(start) and start.rank is none {
+        text == say(words, if is_named(name) { :depart_on } else { :depart }, [
+          ("direction", direction_words(words, start, options)),
+          ("name", name),
+          ("distance", how_far),
+        ])
+      } else {
+        frame: Phrase = if is_staying {
+          :go_staying_on
+        } else if is_named(name) {
+          :go_onto
+        } else {
+          :go
+        }
+
+        any action: Text {
+          gives_action(words, action, stretch, options)
+            and text
+              == say(words, frame, [("action", action), ("name", name), ("distance", how_far)])
+        }
+      }
+  }
+}
+
+pub spec fn gives_action(words: Phrases, text: Str, stretch: Stretch, options: Options) -> Bool {
+  match stretch.action {
+    :depart(start) => start.rank is some(rank)
+      and gives_number(words, text, rank.from_left, :depart_ranked, :depart_by_number, [
+        ("count", "{rank.among}"),
+        ("direction", direction_words(words, start, options)),
+      ])
+
+    // The turn comes after the passages that are passed, so it's one more than their count.
+    :choose(:turn(side, _))
+      if stretch.approach.count is some(count) and ordinal(count.passed + 1) is some(nth) => text
+        == say(words, if side == :left { :nth_left } else { :nth_right }, [
+          ("ordinal", say(words, nth)),
+        ])
+    :choose(choice) => gives_choice(words, text, choice)
+    :double_back => text == say(words, :double_back)
+  }
+}
+
+pub spec fn gives_choice(words: Phrases, text: Str, choice: Choice) -> Bool {
+  phrase: Phrase = match choice {
+    :straight | :named(:ahead) => :straight
+    :around | :named(:behind) => :turn_around
+    :turn(:left, :slight) => :slight_left
+    :turn(:left, :square) | :named(:beside(:left)) => :turn_left
+    :turn(:left, :sharp) => :sharp_left
+    :turn_at_end(:left) => :end_left
+    :fork(:left) => :fork_left
+    :gentler(:left) => :gentler_left
+    :sharper(:left) => :sharper_left
+    :turn(:right, :slight) => :slight_right
+    :turn(:right, :square) | :named(:beside(:right)) => :turn_right
+    :turn(:right, :sharp) => :sharp_right
+    :turn_at_end(:right) => :end_right
+    :fork(:right) => :fork_right
+    :gentler(:right) => :gentler_right
+    :sharper(:right) => :sharper_right
+    :ranked(rank) => return gives_number(words, text, rank.from_left, :ranked, :ranked_by_number, [
+      ("count", "{rank.among}"),
+    ])
+  }
+
+  text == say(words, phrase)
+}
+
+spec fn direction_words(words: Phrases, start: Departure, options: Options) -> Text {
+  (by_compass, by_body): (Phrase, Phrase) = match 45 * start.toward {
+    0 => (:north, :forward)
+    45 => (:northeast, :forward_right)
+    90 => (:east, :rightward)
+    135 => (:southeast, :back_right)
+    180 => (:south, :back)
+    225 => (:southwest, :back_left)
+    270 => (:west, :leftward)
+    else => (:northwest, :forward_left)
+  }
+
+  say(words, if options.facing is none { by_compass } else { by_body })
+}
+
+// Says that a sentence has a traveler go past just the passages that were counted.
+pub spec fn gives_count(words: Phrases, text: Str, count: Count) -> Bool {
+  match count.side {
+    :left => gives_number(words, text, count.passed, :pass_nth_left, :pass_many_left, [])
+    :right => gives_number(words, text, count.passed, :pass_nth_right, :pass_many_right, [])
+  }
+}
+
+pub spec fn gives_number(
+  words: Phrases,
+  text: Str,
+  number: Int,
+  in_words: Phrase,
+  in_digits: Phrase,
+  others: [(Str, Str)],
+) -> Bool {
+  match ordinal(number) {
+    some(nth) => text == say(words, in_words, others + [("ordinal", say(words, nth)[..])])
+    none => text == say(words, in_digits, others + [("number", "{number}"[..])])
+  }
+}
+
+spec fn ordinal(number: Int) -> Phrase? {
+  match number {
+    1 => :first
+    2 => :second
+    3 => :third
+    4 => :fourth
+    5 => :fifth
+    else => none
+  }
+}
 
 // Says that a text gives a length in the right units, rounded to the nearest step.
 pub spec fn gives_length(words: Phrases, text: Str, length: Meters, units: Units) -> Bool {

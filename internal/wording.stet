@@ -71,6 +71,8 @@ pub fn text_for(
 
 // Returns the sentence that says how to get onto a stretch, and how long it is.
 fn opening(words: Phrases, segments: [Segment], stretch: Stretch, options: Options) -> Text {
+  claim reading.is_opening(words, result, segments, stretch, options)
+
   name = unicode.trim(segments[stretch.first].name)
   how_far = distance_text(words, stretch.length, options.units)
   action = match stretch.action {
@@ -87,6 +89,7 @@ fn opening(words: Phrases, segments: [Segment], stretch: Stretch, options: Optio
     :double_back => say(words, :double_back)
   }
 
+  prove reading.gives_action(words, action, stretch, options)
   is_staying = stretch.first > 0 and is_same_name(name, segments[stretch.first - 1].name)
   frame: Phrase = if is_staying { :go_staying_on } else if is_named(name) { :go_onto } else { :go }
   say(words, frame, [("action", action), ("name", name), ("distance", how_far)])
@@ -133,12 +136,16 @@ fn place_text(words: Phrases, frame: Phrase, name: Str, position: Position) -> T
 }
 
 fn passing_text(words: Phrases, count: Count) -> Text {
+  claim reading.gives_count(words, result, count)
+
   in_words = by_side(count.side, :pass_nth_left, :pass_nth_right)
   in_digits = by_side(count.side, :pass_many_left, :pass_many_right)
   say_nth(words, count.passed, in_words, in_digits)
 }
 
 fn choice_text(words: Phrases, choice: Choice) -> Text {
+  claim reading.gives_choice(words, result, choice)
+
   phrase: Phrase = match choice {
     :straight | :named(:ahead) => :straight
     :around | :named(:behind) => :turn_around
@@ -165,6 +172,8 @@ fn say_nth(
   in_digits: Phrase,
   values: [(Str, Str)] = [],
 ) -> Text {
+  claim reading.gives_number(words, result, number, in_words, in_digits, values)
+
   if ordinals.get(number - 1) is some(ordinal) {
     say(words, in_words, values + [("ordinal", say(words, ordinal)[..])])
   } else {
