@@ -6,6 +6,7 @@ pub module
 import ./internal/angles
 import ./internal/distance
 import ./internal/phrases
+import ./internal/reading
 import ./internal/route
 import ./internal/stretches
 import ./internal/wording
@@ -74,6 +75,20 @@ pub fn describe(
   claim if succeeds {
     every instruction in result {
       stretches.runs_until_needed(segments, instruction.first, instruction.end)
+    }
+  }
+
+  // Each text is true of its own segments. Its action picks out the route and no other exit, and
+  // with its count, no earlier junction or corner. Its distance and landmarks are the true ones.
+  claim if succeeds {
+    any plan: List<stretches.Stretch> {
+      plan.size == result.size
+        and stretches.are_all_found(plan, segments)
+        and every at, stretch in plan {
+          stretches.is_sound(stretch, segments, options.facing)
+            and (stretch.first, stretch.end) == (result[at].first, result[at].end)
+            and reading.is_instruction(words, result[at].text, segments, plan, at, options)
+        }
     }
   }
 

@@ -13,6 +13,64 @@ import ./route { Destination, Segment }
 import ./stretches { Stretch }
 import ./wording { Options }
 
+// Says that a text is an opening sentence, then any remarks, and then all that a traveler needs in
+// order to know where the stretch ends. It holds nothing else.
+pub spec fn is_instruction(
+  words: Phrases,
+  text: Str,
+  segments: [Segment],
+  all: [Stretch],
+  at: Int,
+  options: Options,
+) -> Bool {
+  stretch = all.get(at) else return false
+  if not (stretch.first < stretch.end <= segments.size) { return false }
+
+  walked = segments[stretch.first..stretch.end]
+  any opening: Text {
+    is_opening(words, opening, segments, stretch, options) and any remarks: List<Text> {
+      (every remark in remarks { is_remark(words, remark, walked) }) and any closing: List<Text> {
+        is_closing(words, closing, segments[stretch.end - 1], all.get(at + 1), options)
+          and text == ([opening] + remarks + closing).join(say(words, :separator))
+      }
+    }
+  }
+}
+
+// Says that the sentences warn of a misleading corner, and give a count that isn't part of the next
+// turn. The last stretch ends with the arrival instead.
+pub spec fn is_closing(
+  words: Phrases,
+  sentences: [Text],
+  last: Segment,
+  next: read Stretch?,
+  options: Options,
+) -> Bool {
+  ahead = next
+    else return sentences is [arrival] and is_arrival(words, arrival, last, options.destination)
+
+  warnings = Int(ahead.approach.has_misleading_corner)
+  if warnings == 1 and not (sentences is [warning, ..] and warning == say(words, :not_a_corner)) {
+    return false
+  }
+
+  if ahead.approach.count is some(count) and nth_turn(ahead) is none {
+    sentences.size == warnings + 1 and gives_count(words, sentences[warnings], count)
+  } else {
+    sentences.size == warnings
+  }
+}
+
+// The ordinal that a turn is counted by, if it has one. The turn comes after the passages that are
+// passed, so it's one more than their count.
+spec fn nth_turn(stretch: Stretch) -> Phrase? {
+  if stretch.action is :choose(:turn(_, _)) and stretch.approach.count is some(count) {
+    ordinal(count.passed + 1)
+  } else {
+    none
+  }
+}
+
 // Says that a sentence gives a stretch's action, the name of its first segment, and its length.
 pub spec fn is_opening(
   words: Phrases,
@@ -28,7 +86,7 @@ pub spec fn is_opening(
     gives_length(words, how_far, stretch.length, options.units)
       and if stretch.action is :depart(start) and start.rank is none {
         text == say(words, if is_named(name) { :depart_on } else { :depart }, [
-          ("direction", direction_words(words, start, options)),
+          ("direction", say(words, direction(start, options))),
           ("name", name),
           ("distance", how_far),
         ])
@@ -55,15 +113,13 @@ pub spec fn gives_action(words: Phrases, text: Str, stretch: Stretch, options: O
     :depart(start) => start.rank is some(rank)
       and gives_number(words, text, rank.from_left, :depart_ranked, :depart_by_number, [
         ("count", "{rank.among}"),
-        ("direction", direction_words(words, start, options)),
+        ("direction", say(words, direction(start, options))),
       ])
 
-    // The turn comes after the passages that are passed, so it's one more than their count.
-    :choose(:turn(side, _))
-      if stretch.approach.count is some(count) and ordinal(count.passed + 1) is some(nth) => text
-        == say(words, if side == :left { :nth_left } else { :nth_right }, [
-          ("ordinal", say(words, nth)),
-        ])
+    :choose(:turn(side, _)) if nth_turn(stretch) is some(nth) => text
+      == say(words, if side == :left { :nth_left } else { :nth_right }, [
+        ("ordinal", say(words, nth)),
+      ])
     :choose(choice) => gives_choice(words, text, choice)
     :double_back => text == say(words, :double_back)
   }
@@ -95,7 +151,7 @@ pub spec fn gives_choice(words: Phrases, text: Str, choice: Choice) -> Bool {
   text == say(words, phrase)
 }
 
-spec fn direction_words(words: Phrases, start: Departure, options: Options) -> Text {
+spec fn direction(start: Departure, options: Options) -> Phrase {
   (by_compass, by_body): (Phrase, Phrase) = match 45 * start.toward {
     0 => (:north, :forward)
     45 => (:northeast, :forward_right)
@@ -107,7 +163,7 @@ spec fn direction_words(words: Phrases, start: Departure, options: Options) -> T
     else => (:northwest, :forward_left)
   }
 
-  say(words, if options.facing is none { by_compass } else { by_body })
+  if options.facing is none { by_compass } else { by_body }
 }
 
 // Says that a sentence has a traveler go past just the passages that were counted.

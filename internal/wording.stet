@@ -53,20 +53,29 @@ pub fn text_for(
   at: Size,
   options: Options,
 ) -> Text {
+  proved require at < all.size and all[at].first < all[at].end <= segments.size
+  claim reading.is_instruction(words, result, segments, all, at, options)
+
   stretch = all[at]
   walked = segments[stretch.first..stretch.end]
   var sentences: List<Text> = [opening(words, segments, stretch, options)]
   sentences.append(remark_texts(words, walked, options.landmarks_per_instruction))
-  if all.get(at + 1) is some(next) {
-    if next.approach.has_misleading_corner { sentences.push(say(words, :not_a_corner)) }
-    if next.approach.count is some(ahead) {
-      if nth_turn(words, next.action, ahead) is none { sentences.push(passing_text(words, ahead)) }
-    }
-  } else {
-    sentences.push(arrival_text(words, segments[stretch.end - 1], options.destination))
+  sentences.append(closing(words, segments[stretch.end - 1], all.get(at + 1), options))
+  sentences.join(say(words, :separator))
+}
+
+// Returns the sentences that tell a traveler where a stretch ends.
+fn closing(words: Phrases, last: Segment, next: read Stretch?, options: Options) -> List<Text> {
+  claim reading.is_closing(words, result, last, next, options)
+
+  ahead = next else return [arrival_text(words, last, options.destination)]
+  var sentences = List<Text>()
+  if ahead.approach.has_misleading_corner { sentences.push(say(words, :not_a_corner)) }
+  if ahead.approach.count is some(count) and nth_turn(words, ahead.action, count) is none {
+    sentences.push(passing_text(words, count))
   }
 
-  sentences.join(say(words, :separator))
+  sentences
 }
 
 // Returns the sentence that says how to get onto a stretch, and how long it is.
