@@ -45,3 +45,40 @@ test "any template that's accepted can be filled in" (before: Str, after: Str) {
   phrases = Phrases.english().reworded([(:meters, before + `{number}` + after)]) catch _ { return }
   expect say(phrases, :meters, [("number", "42")]).contains("42")
 }
+
+// The claims on the text stop at which phrase is said, and with what values. These go on from
+// there.
+test "each placeholder gets its own value, and the rest of a template is kept" (
+  action: Str,
+  name: Str,
+) {
+  phrases = Phrases.english().reworded([(:go_onto, `é{name}{distance}, {action} → {name}`)])
+  text = say(phrases, :go_onto, [("action", action), ("name", name), ("distance", "5 m")])
+  expect text == "é{name}5 m, {action} → {name}"
+}
+
+test "an English phrase names the side that its key does, and not the other" {
+  for phrase in Phrase.all {
+    words = phrase.english.replace("from the left", "").replace("straight", "")
+    expect words.contains("left") == phrase.name.contains("left")
+    expect words.contains("right") == phrase.name.contains("right")
+  }
+}
+
+test "a phrase and its mirror image differ only in their side" {
+  for left in Phrase.all.filter(phrase => phrase.name.contains("left")) {
+    right = Phrase.from_name(left.name.replace("left", "right")) else panic("{left} has no mirror")
+    expect left.english.replace("left", "right") == right.english
+  }
+}
+
+test "an error says which phrase is wrong" {
+  (error, message) = each(
+    (PhraseError.missing(:east), "the phrase east is missing"),
+    (:blank(:east), "the phrase east is blank"),
+    (:wrong_placeholders(:feet), `the phrase feet needs the same placeholders as "{number} ft"`),
+    (:same_words(:east, :west), "the phrases east and west have the same words"),
+  )
+
+  expect "{error}" == message
+}

@@ -178,6 +178,26 @@ fn check_landmarks(text: Str, walked: [Segment], options: Options) {
   expect told == seen.last_items(options.landmarks_per_instruction)
 }
 
+// A corner of 45 degrees is mentioned, and no bend is mentioned unless the way swings that far.
+fn check_bends(text: Str, walked: [Segment]) {
+  for (side, sign) in [("left", -1), ("right", 1)] {
+    swings = List.filled_by(
+      walked.size - 1,
+      at => sign * relative(walked[at].heading, walked[at + 1].heading),
+    )
+    is_mentioned = text.contains("The way bends {side}.") or text.contains("The way winds.")
+    if swings.any(swing => swing >= 45) { expect is_mentioned }
+    if is_mentioned { expect swings.sum(swing => max(swing, 0)) >= 45 }
+  }
+}
+
+fn check_names(text: Str, walked: [Segment]) {
+  var names = walked.map(segment => segment.name).filter(name => name != "")
+  names.dedup()
+  told = text.split_text("it becomes ").list()[1..].map(rest => Text(rest.cut('.').0))
+  expect told == names[Int(walked[0].name != "")..]
+}
+
 fn check_arrival(text: Str, last: Segment, options: Options) {
   expect text.ends_with(match options.destination {
     some(place) => "You will then find {place.name} {whereabouts(last.heading, place.bearing)}."
@@ -224,8 +244,11 @@ fn follow(route: [Segment], options: Options) -> Text {
 
   expect current == instructions.size - 1
   for instruction in instructions {
-    check_distance(instruction.text, route[instruction.first..instruction.end], options)
-    check_landmarks(instruction.text, route[instruction.first..instruction.end], options)
+    walked = route[instruction.first..instruction.end]
+    check_distance(instruction.text, walked, options)
+    check_landmarks(instruction.text, walked, options)
+    check_bends(instruction.text, walked)
+    check_names(instruction.text, walked)
   }
 
   check_arrival(instructions[current].text, route[route.size - 1], options)
