@@ -70,8 +70,7 @@ pub fn describe(
     }
   }
 
-  // Uneventful stretches are merged: an instruction runs just up to the first place that needs a
-  // word.
+  // Uneventful stretches are merged: an instruction ends at the first place that needs a word.
   claim if succeeds {
     every instruction in result {
       stretches.runs_until_needed(segments, instruction.first, instruction.end)

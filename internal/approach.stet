@@ -41,8 +41,7 @@ pub fn approach_to(segments: [Segment], first: Size, end: Size, choice: Choice) 
 }
 
 // Says that someone who sets out on segment `first`, and counts as they're told to, has finished
-// counting by the start of segment `end`, and makes their choice at no junction or corner before
-// it.
+// counting by the start of segment `end`, and acts at no junction or corner before it.
 pub spec fn finds_junction(
   approach: Approach,
   choice: Choice,

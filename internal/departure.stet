@@ -47,8 +47,7 @@ fn nearest_octant(angle: angles.Angle) -> Octant {
   (angle.floor_mod(360) + 22) / 45 % 8
 }
 
-// Says that the direction is the nearest to the first segment, and that no exit could be taken for
-// it.
+// Says that the direction is the nearest one, and that no exit could be taken for the route.
 pub spec fn sets_off_along(start: Departure, first: Segment, facing: Heading?) -> Bool {
   direction = (facing else 0) + 45 * start.toward
   relative(direction, first.heading).abs() <= 22 and match start.rank {

@@ -19,8 +19,6 @@ pub fn along(segments: [Segment], most_landmarks: Size) -> List<Remark> {
   sightings = landmarks.sightings(segments, most_landmarks)
   var remarks = List<Remark>(), curve = Curve {}, name: Str = "", mentioned = 0
   for at, segment in segments {
-    invariant every remark in remarks { is_true(remark, segments) }
-
     if at > 0
         and curve.follow(angle_between(segments[at - 1].heading, segment.heading)) is some(side) {
       remarks.push(:bend(side))
@@ -33,7 +31,6 @@ pub fn along(segments: [Segment], most_landmarks: Size) -> List<Remark> {
     }
 
     while sightings.get(mentioned) is some(sighting) and sighting.at == at {
-      invariant every remark in remarks { is_true(remark, segments) }
       decreases sightings.size - mentioned
 
       remarks.push(:landmark(sighting))

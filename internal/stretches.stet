@@ -115,8 +115,8 @@ pub spec fn covers(stretches: [Stretch], end: Int) -> Bool {
   }
 }
 
-// Says that a stretch starts with the right action, runs just until a word is needed,
-// and has the exact length of its segments.
+// Says that a stretch starts with the right action, runs just until a word is needed, and has the
+// exact length of its segments.
 pub spec fn is_sound(stretch: Stretch, segments: [Segment], facing: Heading?) -> Bool {
   (first, end) = (stretch.first, stretch.end)
   if not (first < end <= segments.size) { return false }
@@ -185,6 +185,7 @@ spec fn turns_off(name: Str, previous: Segment, next: Segment) -> Bool {
   }
 }
 
+// Says that there's something to tell a traveler here: a choice, or that the route reverses.
 spec fn can_start(previous: Segment, next: Segment) -> Bool {
   has_choice(previous, next) or swing(previous, next.heading) == 180
 }

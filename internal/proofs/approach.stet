@@ -27,9 +27,7 @@ proof fn no_early_stop(
   all = passages_between(segments, first, end)
   rest = all[before.size + here.size..]
   prove all == before + here + rest
-  if count is some(told) {
-    if openings(here + rest, told.side) > 0 { return }
-  }
+  if count is some(told) and openings(here + rest, told.side) > 0 { return }  // Still counting.
 
   onward = route_seen(previous, next)
   prove every way in here + [onward] {

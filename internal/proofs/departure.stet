@@ -25,10 +25,7 @@ proof fn rank_is_within(
 
   claim is_rank_within(wide, rank, direction, first)
 
-  prove not route.has_twin(first)
   prove counted.size == others.count(other => -wide <= other.angle <= wide)
   prove counted.count(other => other.angle < way.angle)
     == others.count(other => -wide <= other.angle < way.angle)
-  prove counted.size
-    == first.exits.count(exit => -wide <= relative(direction, exit.heading) <= wide)
 }
