@@ -95,25 +95,47 @@ file of your own, `Phrase.from_name("turn_left")` finds a phrase by its key, and
 
 ## What's proved
 
-These hold for every call that returns.
+These are claims on `describe`, in [directions.stet](directions.stet). They hold for any route, any
+options and any phrase set, in every call that doesn't panic.
 
-- Every segment belongs to exactly one instruction, in travel order.
-- After the first, an instruction starts only where there's another way out, or where the route
-  reverses. A junction with other ways out is passed within an instruction only if the route goes
-  straight, and none of them is ahead.
-- Given the angles and names of a junction's exits, the kind of wording that's chosen fits the route
-  and no other exit. A junction is refused only if an exit has exactly the route's heading.
-- An instruction's length is the exact sum of its segments' lengths, and rounding a length gives the
-  nearest step.
-- The side that's worked out for a landmark is the one that it's on for its segment's heading, and
-  sides swap on the way back.
+- **Coverage.** Every segment belongs to exactly one instruction, in travel order.
+- **Merging.** After the first, an instruction starts exactly where one is needed. That's where the
+  route reverses, or where there's another way out and the route doesn't go straight, another way is
+  ahead too, or the name being followed turns off.
+- **The exit.** An instruction's action fits the route and no other exit of the junction where it
+  starts. What it says of that junction is true: "at the end" has no way ahead, "the fork" has two,
+  and "the two lefts" are two. The first instruction names the nearest direction, and tells the
+  route from any exit within 45° of that, by its place among them or by its name.
+- **Counting.** A count is the exact number of side passages on its side since the instruction
+  before. Someone who counts as they're told to finds that the words fit no earlier junction. They
+  have to look for a name instead only after more than four passages. If a turn's words fit a corner
+  on the way, they're warned of it.
+- **Distances.** An instruction's length is the exact sum of its segments' lengths. The distance in
+  its text is that sum, rounded to the nearest step, in the units that were asked for.
+- **Sides.** A landmark that's mentioned belongs to one of the instruction's segments, and the text
+  puts it where it is for that segment's heading. So does the text for the destination.
+- **Refusals.** A route is refused only for a fault that it has, in the segment that the error
+  names. A negative length, a misplaced landmark, or a landmark or destination with no name is
+  always refused.
+
+### Where the proofs stop
+
+- They show which phrases a text is made of, in what order and with what values
+  ([internal/reading.stet](internal/reading.stet)). Filling in a template is only tested, and so is
+  what the English ones say. Nothing checks that your own `turn_left` means left.
+- They compare names with the same functions as the code does, which are only tested.
+- Their traveler sees every exit that you list and no other, and judges angles exactly, as `fits` in
+  [internal/junction.stet](internal/junction.stet) defines. So they don't take a corner of 179° for
+  "Double back", or any corner for "Continue straight".
+- They don't rule out a panic. Some indexes and arithmetic are checked at run time, as is that each
+  placeholder gets a value.
 
 ## What's only tested
 
-- Everything from those decisions to the final text: the choice of phrase, filling it in, and the
-  checks on phrase sets and routes.
-- Counting side passages, and passing each junction's exits to the choice of wording. A simulated
-  traveler who has only the English text, and ignores its distances, follows 1,500 random routes
-  without a wrong turn.
-- Telling ways apart at the start, comparing names, bends, changes of name, the destination, and
-  which landmarks are mentioned.
+- Which landmarks are mentioned, and in what order. Bends and changes of name.
+- That the shortest wording is chosen, and that a count or a warning is left out if it isn't needed.
+- The checks on phrase sets, and the messages of errors.
+- The English text as a whole. A simulated traveler who has nothing else follows 1,500 random routes
+  from the start, and tries each turn at corners too. They then check every distance, landmark, bend
+  and name against what they've walked.
+- That a program which imports the package, and relies on a claim, can be proved.

@@ -13,17 +13,24 @@ pub data Approach { count: Count? = none, has_misleading_corner: Bool = false }
 
 // Takes the stretch from `first` up to `end`, and the choice that's made where it ends.
 pub fn approach_to(segments: [Segment], first: Size, end: Size, choice: Choice) -> Approach {
-  proved require first < end < segments.size
-  proved require every at in first + 1..end { is_plain(segments[at - 1], segments[at]) }
-  proved require if choice is :ranked(rank) { rank.among > 1 }
-  claim finds_junction(result, choice, segments, first, end)
+  require first < end < segments.size
+  spec is_one_stretch = every at in first + 1..end { is_plain(segments[at - 1], segments[at]) }
+  spec has_rival = if choice is :ranked(rank) { rank.among > 1 } else { true }
+
+  claim if is_one_stretch and has_rival { finds_junction(result, choice, segments, first, end) }
 
   var passages = List<Way>(), has_misleading_corner = false
   for at in first + 1..end {
     invariant passages == passages_between(segments, first, at)
-    invariant has_misleading_corner or every done in first + 1..at {
-      not is_misleading_corner(choice, segments[end].name, segments[done - 1], segments[done])
+    invariant if is_one_stretch {
+      every passage in passages { looks_on(:left, passage) or looks_on(:right, passage) }
     }
+
+    invariant has_misleading_corner
+      or not (is_one_stretch and has_rival)
+      or every done in first + 1..at {
+        not is_misleading_corner(choice, segments[end].name, segments[done - 1], segments[done])
+      }
 
     (previous, next) = (segments[at - 1], segments[at])
     others = other_ways(previous, next)
@@ -33,7 +40,9 @@ pub fn approach_to(segments: [Segment], first: Size, end: Size, choice: Choice) 
   }
 
   count = counting.count_before(choice, segments[end].name, passages)
-  prove every at in first + 1..end { not stops_at(count, choice, segments, first, at, end) } by {
+  prove every at in first + 1..end {
+    if is_one_stretch { not stops_at(count, choice, segments, first, at, end) }
+  } by {
     no_early_stop(count, choice, segments, first, at, end)
   }
 

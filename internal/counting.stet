@@ -12,9 +12,12 @@ const easy_count = 4
 // Takes the choice ahead, the name of the way that it leads onto, and the side passages that come
 // before it, in travel order. Returns none if the traveler can't mistake the place anyway.
 pub fn count_before(choice: Choice, name: Str, passages: [Way]) -> Count? {
-  proved require every passage in passages { looks_on(:left, passage) or looks_on(:right, passage) }
-  claim if result is some(count) { is_exact(count, choice, passages) }
-  claim if result is none { needs_no_count(choice, name, passages) }
+  spec are_beside = every passage in passages {
+    looks_on(:left, passage) or looks_on(:right, passage)
+  }
+
+  claim if are_beside and result is some(count) { is_exact(count, choice, passages) }
+  claim if are_beside and result is none { needs_no_count(choice, name, passages) }
 
   side = try side_to_count(choice, passages)
   passed = passages.count(passage => side_of(passage.angle) == side)

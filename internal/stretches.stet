@@ -21,8 +21,7 @@ pub data Stretch {
 }
 
 pub fn split(segments: [Segment], facing: Heading? = none) -> List<Stretch> fails RouteError {
-  proved require every segment in segments { segment.length >= 0 }
-  claim if fails error {
+  claim if fails error and segments.all(segment => segment.length >= 0) {
     error != :unnamed_destination and has_fault(segments, none, error)
   }
 
@@ -55,13 +54,12 @@ pub fn split(segments: [Segment], facing: Heading? = none) -> List<Stretch> fail
 
 fn stretch_from(segments: [Segment], first: Size, facing: Heading?) -> Stretch fails RouteError {
   require first < segments.size
-  proved require first == 0 or can_start(segments[first - 1], segments[first])
-  proved require every segment in segments { segment.length >= 0 }
-  claim if fails error {
+  claim if fails error and segments.all(segment => segment.length >= 0) {
     error != :unnamed_destination and has_fault(segments, none, error)
   }
 
-  claim if succeeds { result.first == first and is_sound(result, segments, facing) }
+  claim if succeeds { result.first == first and first < result.end }
+  claim if succeeds and can_start(segments, first) { is_sound(result, segments, facing) }
   claim if succeeds { result.approach == Approach {} }
 
   action = action_at(segments, first, facing) else fail :indistinguishable_exit(first)
@@ -80,9 +78,10 @@ fn stretch_from(segments: [Segment], first: Size, facing: Heading?) -> Stretch f
 
 fn action_at(segments: [Segment], at: Size, facing: Heading?) -> Action? {
   require at < segments.size
-  proved require at == 0 or can_start(segments[at - 1], segments[at])
   claim if result is none { is_indistinguishable(segments[at]) }
-  claim if result is some(action) { leads_onto(action, segments, at, facing) }
+  claim if result is some(action) and can_start(segments, at) {
+    leads_onto(action, segments, at, facing)
+  }
 
   if at == 0 { return :depart(try departure.depart(segments[0], facing)) }
   (previous, next) = (segments[at - 1], segments[at])
@@ -185,7 +184,11 @@ spec fn turns_off(name: Str, previous: Segment, next: Segment) -> Bool {
   }
 }
 
-// Says that there's something to tell a traveler here: a choice, or that the route reverses.
-spec fn can_start(previous: Segment, next: Segment) -> Bool {
+// Says that there's something to tell a traveler here: the start, a choice, or a reversal.
+spec fn can_start(segments: [Segment], at: Int) -> Bool {
+  require 0 <= at < segments.size
+
+  if at == 0 { return true }
+  (previous, next) = (segments[at - 1], segments[at])
   has_choice(previous, next) or swing(previous, next.heading) == 180
 }

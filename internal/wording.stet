@@ -53,7 +53,7 @@ pub fn text_for(
   at: Size,
   options: Options,
 ) -> Text {
-  proved require at < all.size and all[at].first < all[at].end <= segments.size
+  require at < all.size and all[at].first < all[at].end <= segments.size
   claim reading.is_instruction(words, result, segments, all, at, options)
 
   stretch = all[at]

@@ -62,6 +62,7 @@ proof fn passed_way(
 ) {
   spec all = before + here + rest
 
+  require name.size <= Size.max_items()  // Only a program that imports the package needs this.
   require here.size > 0, -20 <= onward.angle <= 20
   require every passage in here { not looks_ahead(passage) }
   require way == onward or here.has(way)
