@@ -64,3 +64,10 @@ test "a junction that needs more words is found by the openings before it" {
     "Turn around and go 1 m.",
   ]
 }
+
+test "the way ahead isn't counted as one of the turns, though it leans to their side" {
+  // The road leans right at a junction on its left. The second right is further on.
+  onward = [segment("", 1, 25, [-90]), segment("", 1, 25, [115])]
+  expect texts(corridor([[90]]) + onward)
+    == ["Head north and go 2 m. Go past the first opening on your right.", "Bear right and go 2 m."]
+}
