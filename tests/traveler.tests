@@ -70,8 +70,10 @@ fn candidates(text: Str, ways: [Way], passed: Passed) -> List<Way> {
 
   if action.starts_with("Double back") { return [] }
   if number_after(action, "Take the ") is some(nth) {
+    // They count the openings that turn off. The way ahead isn't one, whichever way it leans.
+    openings = side.filter(way => way.angle.abs() >= 45)
     before = if is_left { passed.left } else { passed.right }
-    return if before + side.size >= nth { side } else { [] }
+    return if before + openings.size >= nth { openings } else { [] }
   }
 
   fitting = if action.starts_with("Continue straight") {
