@@ -64,7 +64,7 @@ instructions.
 | Going straight past side passages | Nothing |
 | A new name | On the way it becomes Oak Road. |
 | The only exit on its side | Bear left, Turn left, Turn sharp left |
-| The same, after other passages on that side | Take the third left |
+| The same, after other passages on that side, unless it's slight | Take the third left |
 | No way ahead | At the end, turn left |
 | Two ways ahead | Keep left at the fork |
 | Two exits on one side | Take the gentler of the two lefts |

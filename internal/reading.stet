@@ -62,9 +62,11 @@ pub spec fn is_closing(
 }
 
 // The ordinal that a turn is counted by, if it has one. The turn comes after the passages that are
-// passed, so it's one more than their count.
+// passed, so it's one more than their count. Only a turn that plainly leaves the way is counted.
 spec fn nth_turn(stretch: Stretch) -> Phrase? {
-  if stretch.action is :choose(:turn(_, _)) and stretch.approach.count is some(count) {
+  if stretch.action is :choose(:turn(_, sharpness))
+      and sharpness != :slight
+      and stretch.approach.count is some(count) {
     ordinal(count.passed + 1)
   } else {
     none

@@ -110,9 +110,10 @@ fn heading_off(words: Phrases, direction: Str, name: Str, how_far: Str) -> Text 
 }
 
 // Returns words such as "Take the third left", if the count fits into the turn itself. Any other
-// count is a sentence of the stretch before.
+// count is a sentence of the stretch before. A slight turn may look like the way ahead, which
+// nobody would count.
 fn nth_turn(words: Phrases, action: Action, count: Count?) -> Text? {
-  :choose(:turn(side, _)) = action else return none
+  :choose(:turn(side, :square | :sharp)) = action else return none
   ordinal = try ordinals.get(try count?.passed)
   say(words, by_side(side, :nth_left, :nth_right), [("ordinal", say(words, ordinal))])
 }
