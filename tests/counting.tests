@@ -71,3 +71,12 @@ test "the way ahead isn't counted as one of the turns, though it leans to their 
   expect texts(corridor([[90]]) + onward)
     == ["Head north and go 2 m. Go past the first opening on your right.", "Bear right and go 2 m."]
 }
+
+test "a junction that looks like a fork isn't left to be taken for the next one" {
+  // The first junction is a wider Y than the second.
+  route = [segment("", 1, 0), segment("", 1, -20, [45]), segment("", 1, 10, [-50])]
+  expect texts(route) == [
+    "Head north and go 2 m. Go past the first opening on your right.",
+    "Keep right at the fork and go 1 m.",
+  ]
+}
