@@ -1,7 +1,7 @@
 // Works out how a traveler will know the junction where their next instruction starts.
 import ./angles { angle_between }
 import ./counting { Count, is_exact, needs_no_count, openings }
-import ./junction { Choice, Way, fits, looks_ahead, looks_on }
+import ./junction { Choice, Way, fits, leads_onward, looks_ahead, looks_on }
 import ./names { is_named, is_same_name }
 import ./route { Segment }
 import ./ways { exits_seen, has_choice, is_plain, other_ways, route_seen }
@@ -70,7 +70,7 @@ pub spec fn finds_junction(
 }
 
 // Says that the same traveler would make their choice too soon, at the junction where segment `at`
-// starts: they've finished counting, and the words fit one of its ways.
+// starts: they've finished counting, and the words fit one of its ways or it looks like their fork.
 spec fn stops_at(
   count: Count?,
   choice: Choice,
@@ -85,12 +85,15 @@ spec fn stops_at(
   passed = passages_between(segments, first, at)
   if count is some(told) and openings(passed, told.side) < told.passed { return false }
 
+  // Nobody measures the angles of a fork, so any two ways that lead roughly onward will do.
+  all = exits_seen(previous, next) + [route_seen(previous, next)]
+  if choice is :fork(_) and all.count(leads_onward) >= 2 { return true }
+
   // They're expected to look for a name only in place of a count of more than four.
   goes_by_name = count is none
     and is_named(name)
     and choice is :turn(side, _)
     and openings(passages_between(segments, first, end), side) > 4
-  all = exits_seen(previous, next) + [route_seen(previous, next)]
   has_choice(previous, next) and any way in all {
     fits(choice, name, way, all) and (not goes_by_name or is_same_name(name, way.name))
   }

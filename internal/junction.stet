@@ -168,6 +168,8 @@ spec fn is_one_of_two(side: Side, way: Way, ways: [Way]) -> Bool {
 
 pub spec fn looks_ahead(way: Way) -> Bool { -45 < way.angle < 45 }
 
+pub spec fn leads_onward(way: Way) -> Bool { -75 < way.angle < 75 }
+
 pub spec fn looks_on(side: Side, way: Way) -> Bool {
   if side == :left { way.angle < -20 } else { 20 < way.angle < 180 }
 }

@@ -61,7 +61,9 @@ fn candidates(text: Str, ways: [Way], passed: Passed) -> List<Way> {
   }
 
   if action.contains("fork") {
-    return if ahead.size == 2 { [ahead[Int(not is_left)]] } else { [] }
+    // Any two ways that lead roughly onward look like a fork.
+    prongs = ways.filter(way => way.angle.abs() < 75)
+    return if prongs.size == 2 { [prongs[Int(not is_left)]] } else { [] }
   }
 
   if action.starts_with("At the end") {
