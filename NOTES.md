@@ -22,7 +22,7 @@
 - If a phrase is given twice, the later template is used. A template can't hold a brace that isn't part of a placeholder.
 - Side passages are counted from the start of the instruction before, leaving out the exits of the junction where that starts. Two on one side of a junction count as two.
 - A slight turn may look like the way ahead, so it's never "the second right". Its count is a sentence of the instruction before.
-- The count is left out where none was passed on that side, at a fork, where the way ends, and after more than four if the turn's name is one that no passage had.
+- The count is left out where none was passed on that side, where the way ends, and after more than four if the turn's name is one that no passage had. It's left out at a fork too, unless a passage led off at less than 75°, which looks like one.
 - A bend is a swing of 45° or more, at once or little by little. Swings to the same side in a row are one bend, and a stretch with more than two is just said to wind.
 - A corner is a swing of more than 20° with no other way out. One on the side of the next turn is warned of, even if it's also mentioned as a bend, unless that turn's words speak of several ways. Corners are never counted.
 - A change of name doesn't start an instruction, and a segment with no name doesn't change it.

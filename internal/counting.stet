@@ -1,6 +1,6 @@
 // Decides when counting side passages helps a traveler to find the junction where they turn.
 import ./angles { Side, side_of }
-import ./junction { Choice, Way, looks_on }
+import ./junction { Choice, Way, is_in_fork, leads_onward, looks_on }
 import ./names { is_named, is_same_name }
 
 // How many side passages go by on one side, between the last instruction and this one.
@@ -31,11 +31,12 @@ pub fn count_before(choice: Choice, name: Str, passages: [Way]) -> Count? {
 fn side_to_count(choice: Choice, passages: [Way]) -> Side? {
   match choice {
     // No junction that's passed without a word looks like these.
-    :turn_at_end(_) | :fork(_) => none
+    :turn_at_end(_) => none
+    :fork(_) if not passages.any(passage => is_in_fork(passage)) => none
     :turn(side, _) | :gentler(side) | :sharper(side) | :named(:beside(side)) => side
 
-    // These could apply at any junction, so the count has to reach the last one that's passed.
-    :straight | :around | :ranked(_) | :named(:ahead | :behind) =>
+    // These aren't tied to a side, so the count has to reach the last junction that's passed.
+    :straight | :around | :fork(_) | :ranked(_) | :named(:ahead | :behind) =>
       passages.last().map(last => side_of(last.angle))
   }
 }
@@ -44,7 +45,7 @@ fn side_to_count(choice: Choice, passages: [Way]) -> Side? {
 // and otherwise of the last passage.
 pub spec fn is_exact(count: Count, choice: Choice, passages: [Way]) -> Bool {
   is_right_side = match choice {
-    :turn_at_end(_) | :fork(_) => false
+    :turn_at_end(_) => false
     :turn(side, _) | :gentler(side) | :sharper(side) | :named(:beside(side)) => count.side == side
     else => passages.last() is some(last) and looks_on(count.side, last)
   }
@@ -54,7 +55,8 @@ pub spec fn is_exact(count: Count, choice: Choice, passages: [Way]) -> Bool {
 
 pub spec fn needs_no_count(choice: Choice, name: Str, passages: [Way]) -> Bool {
   match choice {
-    :turn_at_end(_) | :fork(_) => true
+    :turn_at_end(_) => true
+    :fork(_) => every passage in passages { not leads_onward(passage) }
     :turn(side, _) if openings(passages, side) > 4 => is_named(name)
       and every passage in passages { not is_same_name(name, passage.name) }
     :turn(side, _) | :gentler(side) | :sharper(side) | :named(:beside(side)) =>

@@ -65,7 +65,7 @@ pub fn suits_corner(choice: Choice, angle: Angle) -> Bool {
 
 fn choose_at_fork(way: Way, others: [Way]) -> Choice? {
   // A third way just outside the fork would look like part of it.
-  if others.count(other => other.angle.abs() < ahead_limit + clear_gap) != 1 { return none }
+  if others.count(other => is_in_fork(other)) != 1 { return none }
   rival = try others.first_where(other => is_ahead(other))
   :fork(if way.angle < rival.angle { :left } else { :right })
 }
@@ -109,6 +109,9 @@ fn sharpness_of(angle: Angle) -> Sharpness {
 fn is_on(way: Way, side: Side) -> Bool { position(way) == :beside(side) }
 
 pub fn is_ahead(way: Way) -> Bool { way.angle.abs() < ahead_limit }
+
+// Says whether a way looks like part of a fork, when there's another way ahead.
+pub fn is_in_fork(way: Way) -> Bool { way.angle.abs() < ahead_limit + clear_gap }
 
 pub fn is_close(a: Way, b: Way) -> Bool { (a.angle - b.angle).abs() < clear_gap }
 

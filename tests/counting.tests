@@ -80,3 +80,10 @@ test "a junction that looks like a fork isn't left to be taken for the next one"
     "Keep right at the fork and go 1 m.",
   ]
 }
+
+test "a fork is counted up to only if a passage led off at less than 75 degrees" {
+  (passage, is_counted) = each((45, true), (74, true), (75, false))
+  side = each(1, -1)
+  before = texts(corridor([[side * passage], [90]]) + [segment("", 1, -20, [20])])[0]
+  expect before.contains("Go past") == is_counted
+}
