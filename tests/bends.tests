@@ -73,3 +73,12 @@ test "a corner isn't left to be counted as one of the turns" {
     "Take the second right and go 5 m.",
   ]
 }
+
+test "a corner that's rounded off isn't left to be taken for the next turn either" {
+  // Two corners to the left, each given as a curve of six segments.
+  corners = List.filled_by(13, at => segment("", if at % 6 == 0 { 5 } else { 0.2 }, -15 * at))
+  expect texts(corners + [segment("", 5, 90, [270])]) == [
+    "Head north and go 17 m. The way bends left. The next turn is at a junction, not a corner.",
+    "At the end, turn left and go 5 m.",
+  ]
+}
