@@ -117,6 +117,22 @@ fn tries_corner(current: Str, next: Str) -> Bool {
   not current.contains("not a corner") and not next.starts_with("Continue straight")
 }
 
+// Returns how the corner at the start of the last segment looks. A curve that has swung 45 degrees
+// is a corner too, however many segments it's drawn with.
+fn corner_seen(walked: [Segment]) -> Way {
+  last = walked.size - 1
+  swing = relative(walked[last - 1].heading, walked[last].heading)
+  var curve = 0
+  for at in reverse 1..=last {
+    step = relative(walked[at - 1].heading, walked[at].heading)
+    if step.sign() != swing.sign() or not walked[at].exits.is_empty() { break }
+    curve += step
+  }
+
+  angle = if curve.abs() >= 45 { curve.clamp(-179, 179) } else { swing }
+  Way { angle, name: walked[last].name, is_route: true }
+}
+
 // Returns where a traveler goes with no instruction to follow. They keep to the last name that
 // they've been on, or else take the only way, or the only one ahead.
 fn by_default(ways: [Way], walked: [Segment]) -> List<Way> {
@@ -227,8 +243,10 @@ fn follow(route: [Segment], options: Options) -> Text {
     is_ready = next != "" and has_gone_past(instructions[current].text, passed)
     meant = if ways.size == 1 and ways[0].angle == 180 {
       ways.filter(_ => next.starts_with("Double back"))
-    } else if is_ready and (ways.size > 1 or tries_corner(instructions[current].text, next)) {
+    } else if is_ready and ways.size > 1 {
       candidates(next, ways, passed)
+    } else if is_ready and tries_corner(instructions[current].text, next) {
+      candidates(next, [corner_seen(route[instructions[current].first..=at])], passed)
     } else {
       []
     }
@@ -311,6 +329,24 @@ fn random_route(edit rng: random.Rng) -> List<Segment> {
   route
 }
 
+// Draws each corner as a curve, in steps of a given number of degrees.
+fn round_off(route: [Segment], step: Int) -> List<Segment> {
+  var rounded = List<Segment>()
+  for at, segment in route {
+    if at > 0 and segment.exits.is_empty() {
+      swing = relative(route[at - 1].heading, segment.heading)
+      for done in 1..swing.abs().ceil_div(step) {
+        heading = route[at - 1].heading + swing.sign() * step * done
+        rounded.push(Segment { name: segment.name, length: 0.2, heading })
+      }
+    }
+
+    rounded.push(segment)
+  }
+
+  rounded
+}
+
 fn random_options(edit rng: random.Rng) -> Options {
   room = Destination { name: "Room 12", bearing: rng.below(360) }
   Options {
@@ -328,6 +364,14 @@ fn random_walk(seed: u64) -> Text {
 }
 
 test "a traveler stays on any route" (seed: u64) { _ = random_walk(seed) }
+
+test "a traveler stays on a route whose corners are rounded off" {
+  for seed in 0..500 {
+    var rng = random.new(u64(seed))
+    route = random_route(edit rng)
+    _ = follow(round_off(route, pick(edit rng, [5, 15, 20, 30])), Options {})
+  }
+}
 
 test "a traveler sets off the right way, however close the other ways are" {
   for heading in [-22, -10, 0, 10, 22] {
