@@ -24,7 +24,7 @@
 - A slight turn may look like the way ahead, so it's never "the second right". Its count is a sentence of the instruction before.
 - The count is left out where none was passed on that side, where the way ends, and after more than four if the turn's name is one that no passage had. It's left out at a fork too, unless a passage led off at less than 75°, which looks like one.
 - A bend is a swing of 45° or more, at once or little by little. Swings to the same side in a row are one bend, and a stretch with more than two is just said to wind.
-- A corner is a swing of more than 20° with no other way out. One on the side of the next turn is warned of, even if it's also mentioned as a bend, unless that turn's words speak of several ways. Corners are never counted.
+- A corner is a swing of more than 20° with no other way out, or any bend, however gradual. One on the side of the next turn is warned of, even if it's also mentioned as a bend, unless that turn's words speak of several ways. Corners are never counted.
 - A change of name doesn't start an instruction, and a segment with no name doesn't change it.
 - A landmark within 20° of the line of travel is ahead or behind, and not on a side.
 - A landmark that's seen again in the same position, with no other in between, is mentioned once in an instruction.

@@ -1,5 +1,6 @@
 // Works out how a traveler will know the junction where their next instruction starts.
-import ./angles { angle_between }
+import ./angles { angle_between, side_of, straight_limit }
+import ./bends { Curve }
 import ./counting { Count, is_exact, needs_no_count, openings }
 import ./junction { Choice, Way, fits, leads_onward, looks_ahead, looks_on }
 import ./names { is_named, is_same_name }
@@ -19,7 +20,7 @@ pub fn approach_to(segments: [Segment], first: Size, end: Size, choice: Choice) 
 
   claim if is_one_stretch and has_rival { finds_junction(result, choice, segments, first, end) }
 
-  var passages = List<Way>(), has_misleading_corner = false
+  var passages = List<Way>(), curve = Curve(), has_misleading_corner = false
   for at in first + 1..end {
     invariant passages == passages_between(segments, first, at)
     invariant if is_one_stretch {
@@ -35,7 +36,11 @@ pub fn approach_to(segments: [Segment], first: Size, end: Size, choice: Choice) 
     (previous, next) = (segments[at - 1], segments[at])
     others = other_ways(previous, next)
     turn = angle_between(previous.heading, next.heading)
-    if others.is_empty() and junction.suits_corner(choice, turn) { has_misleading_corner = true }
+
+    // A corner may be rounded off, and then it's a bend of several small swings.
+    is_bend = curve.follow(turn) is not none
+    is_corner = is_bend or (others.is_empty() and turn.abs() > straight_limit)
+    if is_corner and junction.suits_corner(choice, side_of(turn)) { has_misleading_corner = true }
     passages.append(others)
   }
 

@@ -51,9 +51,9 @@ pub fn rank(way: Way, others: [Way]) -> Rank {
 }
 
 // Says whether a choice's words could be followed at a corner that has no other way out.
-pub fn suits_corner(choice: Choice, angle: Angle) -> Bool {
+pub fn suits_corner(choice: Choice, corner: Side) -> Bool {
   match choice {
-    :turn(side, _) | :turn_at_end(side) | :named(:beside(side)) => is_on(Way { angle }, side)
+    :turn(side, _) | :turn_at_end(side) | :named(:beside(side)) => side == corner
 
     // These speak of several ways.
     :fork(_) | :gentler(_) | :sharper(_) | :ranked(_) => false

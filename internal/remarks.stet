@@ -1,13 +1,11 @@
 // Finds what's worth mentioning along a stretch, where the traveler has nothing to decide.
 import ./angles { Side, angle_between }
+import ./bends { Curve }
 import ./landmarks { Sighting }
 import ./names { is_named, is_same_name }
 import ./route { Segment }
 
 pub type Remark = bend(Side) | winding | new_name(Text) | landmark(Sighting)
-
-// The way has to swing this far to one side, at once or little by little, to count as a bend.
-const bend_angle = 45
 
 // A way with more bends than this is just said to wind.
 const most_bends = 2
@@ -17,7 +15,7 @@ pub fn along(segments: [Segment], most_landmarks: Size) -> List<Remark> {
   claim every remark in result { is_true(remark, segments) }
 
   sightings = landmarks.sightings(segments, most_landmarks)
-  var remarks = List<Remark>(), curve = Curve {}, name: Str = "", mentioned = 0
+  var remarks = List<Remark>(), curve = Curve(), name: Str = "", mentioned = 0
   for at, segment in segments {
     if at > 0
         and curve.follow(angle_between(segments[at - 1].heading, segment.heading)) is some(side) {
@@ -40,22 +38,6 @@ pub fn along(segments: [Segment], most_landmarks: Size) -> List<Remark> {
 
   sum_up_bends(edit remarks)
   remarks
-}
-
-// How far the way has swung to each side since its last bend. A wobble the other way takes a little
-// off a swing, and doesn't end it.
-type Curve { leftward: Int = 0, rightward: Int = 0, last_bend: Side? = none }
-
-// Returns the side of a new bend. More of a swing to the same side is part of the same bend.
-fn Curve.follow(edit self, angle: angles.Angle) -> Side? {
-  @leftward = max(@leftward - angle, 0)
-  @rightward = max(@rightward + angle, 0)
-  if max(@leftward, @rightward) < bend_angle { return none }
-
-  side = angles.side_of(angle)
-  is_new = @last_bend != side
-  self = Curve { last_bend: side }
-  if is_new { side } else { none }
 }
 
 fn sum_up_bends(edit remarks: List<Remark>) {

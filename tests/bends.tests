@@ -82,3 +82,12 @@ test "a corner that's rounded off isn't left to be taken for the next turn eithe
     "At the end, turn left and go 5 m.",
   ]
 }
+
+test "a curve is warned of only if it's a bend on the side of the next turn" {
+  (step, is_warned) = each((15, true), (14, false), (-15, false))
+  side = each(1, -1)
+  curve = List.filled_by(4, at => segment("", 5, side * step * at))
+  facing = curve[3].heading
+  before = texts(curve + [segment("", 5, facing + side * 90, [facing])])[0]
+  expect before.ends_with("not a corner.") == is_warned
+}
