@@ -114,3 +114,10 @@ test "an error says what's wrong, and where" {
 
   expect "{error}" == message
 }
+
+test "a way that's picked out by its name still says how sharply it turns" {
+  // The stairs run beside the ramp, and a corridor leaves at a right angle.
+  (heading, action) = each((25, "Bear right"), (170, "Turn sharp right"))
+  ramp = segment("the ramp", 5, heading, [heading, 90])
+  expect texts([segment("", 5, 0), ramp])[1] == "{action} onto the ramp and go 5 m."
+}
