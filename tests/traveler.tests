@@ -148,6 +148,15 @@ fn by_default(ways: [Way], walked: [Segment]) -> List<Way> {
   }
 }
 
+// Words that say how sharp a turn is have to be true of it.
+fn check_sharpness(text: Str, angle: Int) {
+  if text.starts_with("Bear ") { expect angle.abs() < 60 }
+  if text.starts_with("Turn sharp ") { expect angle.abs() > 120 }
+  if ["Turn left", "Turn right", "At the end"].any(words => text.starts_with(words)) {
+    expect 60 <= angle.abs() <= 120
+  }
+}
+
 fn check_distance(text: Str, walked: [Segment], options: Options) {
   said = (text.cut_text(" and go ").1 else panic("no distance in {text}")).cut_text(". ").0
   (number, unit) = said.trim_suffix(".").replace("less than 1", "0").cut(' ')
@@ -258,6 +267,7 @@ fn follow(route: [Segment], options: Options) -> Text {
       passed.right += ways.count(way => not way.is_route and way.angle > 0)
     } else {
       expect meant.map(way => way.is_route) == [true]
+      check_sharpness(next, meant[0].angle)
       current += 1
       passed = Passed {}
       expect instructions[current].first == at
