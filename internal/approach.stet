@@ -109,7 +109,7 @@ spec fn stops_at(
 spec fn is_misleading_corner(choice: Choice, name: Str, previous: Segment, next: Segment) -> Bool {
   way = route_seen(previous, next)
   not has_choice(previous, next)
-    and choice is not :straight | :named(:ahead)
+    and choice is not :straight | :named_straight
     and fits(choice, name, way, [way])
 }
 

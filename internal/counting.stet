@@ -33,10 +33,10 @@ fn side_to_count(choice: Choice, passages: [Way]) -> Side? {
     // No junction that's passed without a word looks like these.
     :turn_at_end(_) => none
     :fork(_) if not passages.any(passage => is_in_fork(passage)) => none
-    :turn(side, _) | :gentler(side) | :sharper(side) | :named(:beside(side)) => side
+    :turn(side, _) | :gentler(side) | :sharper(side) | :named_turn(side, _) => side
 
     // These aren't tied to a side, so the count has to reach the last junction that's passed.
-    :straight | :around | :fork(_) | :ranked(_) | :named(:ahead | :behind) =>
+    :straight | :around | :fork(_) | :ranked(_) | :named_straight | :named_around =>
       passages.last().map(last => side_of(last.angle))
   }
 }
@@ -46,7 +46,7 @@ fn side_to_count(choice: Choice, passages: [Way]) -> Side? {
 pub spec fn is_exact(count: Count, choice: Choice, passages: [Way]) -> Bool {
   is_right_side = match choice {
     :turn_at_end(_) => false
-    :turn(side, _) | :gentler(side) | :sharper(side) | :named(:beside(side)) => count.side == side
+    :turn(side, _) | :gentler(side) | :sharper(side) | :named_turn(side, _) => count.side == side
     else => passages.last() is some(last) and looks_on(count.side, last)
   }
 
@@ -59,7 +59,7 @@ pub spec fn needs_no_count(choice: Choice, name: Str, passages: [Way]) -> Bool {
     :fork(_) => every passage in passages { not leads_onward(passage) }
     :turn(side, _) if openings(passages, side) > 4 => is_named(name)
       and every passage in passages { not is_same_name(name, passage.name) }
-    :turn(side, _) | :gentler(side) | :sharper(side) | :named(:beside(side)) =>
+    :turn(side, _) | :gentler(side) | :sharper(side) | :named_turn(side, _) =>
       openings(passages, side) == 0
     else => passages.is_empty()
   }

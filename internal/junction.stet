@@ -19,7 +19,9 @@ pub type Choice =
   | sharper(Side)
   | ranked(Rank)  // One of all the ways out, where nothing shorter is clear.
   | around
-  | named(Position)  // Another way has the same heading, so only the name tells them apart.
+  | named_straight  // With these, another way has the same heading, and only the name differs.
+  | named_turn(Side, Sharpness)
+  | named_around
 
 // Any way at less than this angle could be taken for the way ahead.
 pub const ahead_limit = 45
@@ -53,13 +55,13 @@ pub fn rank(way: Way, others: [Way]) -> Rank {
 // Says whether a choice's words could be followed at a corner that has no other way out.
 pub fn suits_corner(choice: Choice, corner: Side) -> Bool {
   match choice {
-    :turn(side, _) | :turn_at_end(side) | :named(:beside(side)) => side == corner
+    :turn(side, _) | :turn_at_end(side) | :named_turn(side, _) => side == corner
 
     // These speak of several ways.
     :fork(_) | :gentler(_) | :sharper(_) | :ranked(_) => false
 
     // These aren't turns to either side.
-    :straight | :around | :named(:ahead | :behind) => false
+    :straight | :around | :named_straight | :named_around => false
   }
 }
 
@@ -89,7 +91,12 @@ fn choose_by_name(way: Way, others: [Way]) -> Choice? {
     is_same_name(way.name, other.name) and could_be_at(other, position(way))
   })
 
-  if has_namesake or not is_named(way.name) { none } else { :named(position(way)) }
+  if has_namesake or not is_named(way.name) { return none }
+  match position(way) {
+    :ahead => :named_straight
+    :beside(side) => :named_turn(side, sharpness_of(way.angle))
+    :behind => :named_around
+  }
 }
 
 fn could_be_at(way: Way, place: Position) -> Bool {
@@ -126,10 +133,10 @@ pub spec fn singles_out(choice: Choice, way: Way, others: [Way]) -> Bool {
 
 spec fn has_sharpness(choice: Choice, degrees: Int) -> Bool {
   match choice {
-    :straight | :named(:ahead) => degrees <= 20
-    :turn(_, :slight) => degrees < 60
-    :turn(_, :square) | :turn_at_end(_) => 60 <= degrees <= 120
-    :turn(_, :sharp) => degrees > 120
+    :straight | :named_straight => degrees <= 20
+    :turn(_, :slight) | :named_turn(_, :slight) => degrees < 60
+    :turn(_, :square) | :named_turn(_, :square) | :turn_at_end(_) => 60 <= degrees <= 120
+    :turn(_, :sharp) | :named_turn(_, :sharp) => degrees > 120
     else => true
   }
 }
@@ -159,9 +166,9 @@ pub spec fn fits(choice: Choice, name: Str, way: Way, ways: [Way]) -> Bool {
     :ranked(place) => place.among == ways.size
       and place.from_left == ways.count(other => other.angle < way.angle) + 1
     :around => way.angle == 180
-    :named(:ahead) => looks_ahead(way) and is_same_name(name, way.name)
-    :named(:beside(side)) => looks_on(side, way) and is_same_name(name, way.name)
-    :named(:behind) => way.angle == 180 and is_same_name(name, way.name)
+    :named_straight => looks_ahead(way) and is_same_name(name, way.name)
+    :named_turn(side, _) => looks_on(side, way) and is_same_name(name, way.name)
+    :named_around => way.angle == 180 and is_same_name(name, way.name)
   }
 }
 

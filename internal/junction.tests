@@ -40,8 +40,9 @@ test "a crowded junction is counted from the left" {
 test "ways with one heading are told apart by name, or not at all" {
   ramp = Way { angle: 90, name: "Ramp" }
   stairs = Way { angle: 90, name: "Stairs" }
-  expect choose(ramp, [stairs]) == :named(:beside(:right))
-  expect choose(ramp, [Way { angle: 90 }, Way { angle: -90, name: "Ramp" }]) is some(:named(_))
+  expect choose(ramp, [stairs]) == :named_turn(:right, :square)
+  expect choose(ramp, [Way { angle: 90 }, Way { angle: -90, name: "Ramp" }])
+    == :named_turn(:right, :square)
   expect choose(ramp, [stairs, Way { angle: 150, name: "Ramp" }]) is none
   expect choose(ramp, [Way { angle: 90, name: " ramp" }]) is none
   expect choose(Way { angle: 90, name: " " }, [stairs]) is none

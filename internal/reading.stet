@@ -129,18 +129,18 @@ pub spec fn gives_action(words: Phrases, text: Str, stretch: Stretch, options: O
 
 pub spec fn gives_choice(words: Phrases, text: Str, choice: Choice) -> Bool {
   phrase: Phrase = match choice {
-    :straight | :named(:ahead) => :straight
-    :around | :named(:behind) => :turn_around
-    :turn(:left, :slight) => :slight_left
-    :turn(:left, :square) | :named(:beside(:left)) => :turn_left
-    :turn(:left, :sharp) => :sharp_left
+    :straight | :named_straight => :straight
+    :around | :named_around => :turn_around
+    :turn(:left, :slight) | :named_turn(:left, :slight) => :slight_left
+    :turn(:left, :square) | :named_turn(:left, :square) => :turn_left
+    :turn(:left, :sharp) | :named_turn(:left, :sharp) => :sharp_left
     :turn_at_end(:left) => :end_left
     :fork(:left) => :fork_left
     :gentler(:left) => :gentler_left
     :sharper(:left) => :sharper_left
-    :turn(:right, :slight) => :slight_right
-    :turn(:right, :square) | :named(:beside(:right)) => :turn_right
-    :turn(:right, :sharp) => :sharp_right
+    :turn(:right, :slight) | :named_turn(:right, :slight) => :slight_right
+    :turn(:right, :square) | :named_turn(:right, :square) => :turn_right
+    :turn(:right, :sharp) | :named_turn(:right, :sharp) => :sharp_right
     :turn_at_end(:right) => :end_right
     :fork(:right) => :fork_right
     :gentler(:right) => :gentler_right

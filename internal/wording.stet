@@ -157,10 +157,9 @@ fn choice_text(words: Phrases, choice: Choice) -> Text {
   claim reading.gives_choice(words, result, choice)
 
   phrase: Phrase = match choice {
-    :straight | :named(:ahead) => :straight
-    :around | :named(:behind) => :turn_around
-    :turn(side, sharpness) => turn_phrase(side, sharpness)
-    :named(:beside(side)) => turn_phrase(side, :square)
+    :straight | :named_straight => :straight
+    :around | :named_around => :turn_around
+    :turn(side, sharpness) | :named_turn(side, sharpness) => turn_phrase(side, sharpness)
     :turn_at_end(side) => by_side(side, :end_left, :end_right)
     :fork(side) => by_side(side, :fork_left, :fork_right)
     :gentler(side) => by_side(side, :gentler_left, :gentler_right)
