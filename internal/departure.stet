@@ -15,6 +15,11 @@ pub type Octant = Int where 0 <= it < 8
 // Returns none if nothing tells the first segment apart from one of its exits.
 pub fn depart(first: Segment, facing: Heading?) -> Departure? {
   claim if result is some(start) { sets_off_along(start, first, facing) }
+  claim if result is none and is_named(first.name) {
+    any exit in first.exits {
+      is_same_name(first.name, exit.name) and route.sets_off_alike(first, exit)
+    }
+  }
 
   origin = facing else 0
   toward = nearest_octant(angle_between(origin, first.heading))
@@ -38,6 +43,7 @@ pub fn depart(first: Segment, facing: Heading?) -> Departure? {
   }
 
   has_namesake = rivals.any(rival => is_same_name(way.name, rival.name))
+  proof if has_namesake { namesake_is_near(line_of_sight, first, way, others, rivals) }
   if has_namesake or not is_named(way.name) { none } else { Departure { toward } }
 }
 

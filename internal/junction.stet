@@ -37,7 +37,9 @@ pub fn choose(way: Way, others: [Way]) -> Choice? {
   }
 
   claim if result is none and is_named(way.name) {
-    any other in others { is_same_name(way.name, other.name) }
+    any other in others {
+      is_same_name(way.name, other.name) and look_alike(way.angle, other.angle)
+    }
   }
 
   if others.any(other => other.angle == way.angle) { return choose_by_name(way, others) }
@@ -174,6 +176,14 @@ pub spec fn fits(choice: Choice, name: Str, way: Way, ways: [Way]) -> Bool {
 
 spec fn is_one_of_two(side: Side, way: Way, ways: [Way]) -> Bool {
   looks_on(side, way) and ways.count(other => looks_on(side, other)) == 2
+}
+
+// Says that ways at two angles are both ahead, both on one side, or both straight back.
+pub spec fn look_alike(a: Int, b: Int) -> Bool {
+  (-45 < a < 45 and -45 < b < 45)
+    or (a < -20 and b < -20)
+    or (20 < a < 180 and 20 < b < 180)
+    or a == b
 }
 
 pub spec fn looks_ahead(way: Way) -> Bool { -45 < way.angle < 45 }

@@ -1,6 +1,7 @@
 // What the caller supplies, and what can be wrong with it.
-import ./angles { Heading }
+import ./angles { Heading, relative }
 import ./distance { Meters }
+import ./junction { look_alike }
 import ./names { is_named, is_same_name }
 
 // A straight piece of the route. A curve is several segments with no exits between them.
@@ -78,8 +79,7 @@ pub spec fn has_fault(segments: [Segment], destination: Destination?, error: Rou
     :too_long(at) => 0 <= at < segments.size and any first in 0..at {
       segments[first..at + 1].sum(segment => segment.length.units) > Int.max_value()
     }
-    :indistinguishable_exit(at) =>
-      segments.get(at) is some(segment) and is_indistinguishable(segment)
+    :indistinguishable_exit(at) => is_indistinguishable(segments, at)
     :unnamed_landmark(at) => segments.get(at) is some(segment)
       and any landmark in segment.landmarks { not is_named(landmark.name) }
     :misplaced_landmark(at) => segments.get(at) is some(segment)
@@ -90,10 +90,27 @@ pub spec fn has_fault(segments: [Segment], destination: Destination?, error: Rou
   }
 }
 
-// Says that neither its heading nor a name of its own tells a segment from its exits.
-pub spec fn is_indistinguishable(segment: Segment) -> Bool {
-  has_namesake = any exit in segment.exits { is_same_name(segment.name, exit.name) }
+// Says that neither its heading nor a name of its own tells segment `at` from its exits. An exit
+// that leads plainly elsewhere may have its name, as the other half of a cross street does.
+pub spec fn is_indistinguishable(segments: [Segment], at: Int) -> Bool {
+  segment = segments.get(at) else return false
+  has_namesake = any exit in segment.exits {
+    is_same_name(segment.name, exit.name)
+      and if at == 0 {
+        sets_off_alike(segment, exit)
+      } else {
+        facing = segments[at - 1].heading
+        look_alike(relative(facing, segment.heading), relative(facing, exit.heading))
+      }
+  }
+
   has_twin(segment) and (has_namesake or not is_named(segment.name))
+}
+
+// The direction that's named is within 22 degrees of the first segment, and fits any way within 44
+// of it.
+pub spec fn sets_off_alike(first: Segment, exit: Exit) -> Bool {
+  relative(first.heading, exit.heading).abs() <= 22 + 44
 }
 
 // Says that one of the other exits has exactly the segment's heading.

@@ -78,7 +78,7 @@ fn stretch_from(segments: [Segment], first: Size, facing: Heading?) -> Stretch f
 
 fn action_at(segments: [Segment], at: Size, facing: Heading?) -> Action? {
   require at < segments.size
-  claim if result is none { is_indistinguishable(segments[at]) }
+  claim if result is none { is_indistinguishable(segments, at) }
   claim if result is some(action) and can_start(segments, at) {
     leads_onto(action, segments, at, facing)
   }

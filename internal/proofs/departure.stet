@@ -1,4 +1,4 @@
-// Shows that a rank among the ways that `depart` counts is a rank among the segment's own exits.
+// Shows that what `depart` finds among the ways that it sees is true of the segment's own exits.
 part of departure
 
 proof fn rank_is_within(
@@ -28,4 +28,32 @@ proof fn rank_is_within(
   prove counted.size == others.count(other => -wide <= other.angle <= wide)
   prove counted.count(other => other.angle < way.angle)
     == others.count(other => -wide <= other.angle < way.angle)
+}
+
+proof fn namesake_is_near(direction: Int, first: Segment, way: Way, others: [Way], rivals: [Way]) {
+  require way.angle == relative(direction, first.heading), way.angle.abs() <= 22
+  require others.size == first.exits.size
+  require every at, exit in first.exits {
+    others[at].angle == relative(direction, exit.heading) and others[at].name == exit.name
+  }
+
+  require rivals
+    == others.filter(other => junction.is_ahead(other) or junction.is_close(other, way))
+  require rivals.any(rival => is_same_name(first.name, rival.name))
+
+  claim any exit in first.exits {
+    is_same_name(first.name, exit.name) and route.sets_off_alike(first, exit)
+  }
+
+  prove every at, exit in first.exits {
+    if (others[at].angle - way.angle).abs() <= 66 { route.sets_off_alike(first, exit) }
+  } by {
+    angles_subtract(direction, first.heading, exit.heading)
+  }
+}
+
+proof fn angles_subtract(direction: Int, a: Int, b: Int) {
+  spec apart = relative(direction, b) - relative(direction, a)
+
+  claim if -180 < apart <= 180 { relative(a, b) == apart }
 }
