@@ -37,14 +37,17 @@ fn round_small(exact: i128, unit: Int) -> Int {
 // A half rounds up.
 fn nearest_count(exact: i128, step: Int) -> Int { Int((exact + step / 2) / step) }
 
-// Says that a distance is a round number, and within half a step of the length.
+// Says that a distance is a round number, and within half a step of the length. The larger
+// unit is only for a length that would round to 1,000 of the smaller.
 pub spec fn is_nearest(distance: Distance, length: Meters) -> Bool {
   micrometers = length.units * 1_000
   match distance {
     :meters(n) => is_nearest_small(n, 1_000_000, micrometers)
     :feet(n) => is_nearest_small(n, 304_800, micrometers)
-    :tenths_of_km(n) => n >= 10 and (n * 100_000_000 - micrometers).abs() <= 50_000_000
-    :tenths_of_mile(n) => n >= 2 and (n * 160_934_400 - micrometers).abs() <= 80_467_200
+    :tenths_of_km(n) =>
+      micrometers >= 995_000_000 and (n * 100_000_000 - micrometers).abs() <= 50_000_000
+    :tenths_of_mile(n) =>
+      micrometers >= 995 * 304_800 and (n * 160_934_400 - micrometers).abs() <= 80_467_200
   }
 }
 
