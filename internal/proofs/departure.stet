@@ -47,13 +47,5 @@ proof fn namesake_is_near(direction: Int, first: Segment, way: Way, others: [Way
 
   prove every at, exit in first.exits {
     if (others[at].angle - way.angle).abs() <= 66 { route.sets_off_alike(first, exit) }
-  } by {
-    angles_subtract(direction, first.heading, exit.heading)
   }
-}
-
-proof fn angles_subtract(direction: Int, a: Int, b: Int) {
-  spec apart = relative(direction, b) - relative(direction, a)
-
-  claim if -180 < apart <= 180 { relative(a, b) == apart }
 }
