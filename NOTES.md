@@ -4,6 +4,10 @@
 - **What should happen when another exit has exactly the route's heading,** as with stairs beside a ramp? No word about direction can tell them apart. The route's way is picked out by its name, and if that can't be done the route is refused, since a guess could send someone the wrong way.
 - **Does "two exits on the same side" mean at one junction, or one after another along a corridor?** Both are told apart: the first by their angles, and the second by counting.
 - **Is one more phrase acceptable, to keep a traveler from turning at a corner?** No phrase that there was could say it, so `not_a_corner` was added. A complete set that was written without it is refused by `Phrases.of`, which names the missing phrase.
+- **Is a hairpin a reversal?** Only exactly 180° is. So a switchback of 179° is "The way bends right", and could be taken for a "Double back" or "Turn around" that comes later. And turning back with a heading that's 1° out is "Turn sharp right". The alternative is to call anything from 160° a reversal, which gives each switchback an instruction where there's no choice.
+- **Should a segment of no length keep its heading?** It does, which suits an elevator that faces a new way. But a repeated map point whose heading defaults to 0 gives two "Double back"s on a walk south, and as the last segment it can put the destination on the wrong side. The alternative is to ignore that heading, or to refuse the route.
+- **Is a road that leans 21° to 44° one of "the two rights"?** It is, beside a real right turn, although a traveler may see just one. The alternative is the longer "Of the 2 ways, take the second from the left".
+- **Should a name's last period end the sentence too?** Names are kept as they're given, so the text can say "On the way it becomes Oak Ave.." The alternative is a rule about punctuation that every phrase set would get.
 
 ## Rules that must always hold
 1. No part of my route is left out, told twice or told out of order.
@@ -20,12 +24,14 @@
 - Names are compared without regard to case or surrounding spaces. A blank name is no name.
 - A segment of no length is accepted, and its heading counts like any other.
 - If a phrase is given twice, the later template is used. A template can't hold a brace that isn't part of a placeholder.
+- No two phrases with the same role may have the same words, even `under_a_meter` and `under_a_foot`. The exceptions are those that only join others, and `turn_around` with `double_back`.
 - Side passages are counted from the start of the instruction before, leaving out the exits of the junction where that starts. Two on one side of a junction count as two.
 - A slight turn may look like the way ahead, so it's never "the second right". Its count is a sentence of the instruction before.
 - The count is left out where none was passed on that side, where the way ends, and after more than four if the turn's name is one that no passage had. It's left out at a fork too, unless a passage led off at less than 75°, which looks like one.
 - A bend is a swing of 45° or more, at once or little by little. Swings to the same side in a row are one bend, and a stretch with more than two is just said to wind.
 - A corner is a swing of more than 20° with no other way out, or any bend, however gradual. One on the side of the next turn is warned of, even if it's also mentioned as a bend, unless that turn's words speak of several ways. Corners are never counted.
 - A change of name doesn't start an instruction, and a segment with no name doesn't change it.
+- A turn says "to stay on" only if the segment just before it has the same name. After one with no name, it says "onto".
 - A landmark within 20° of the line of travel is ahead or behind, and not on a side.
 - A landmark that's seen again in the same position, with no other in between, is mentioned once in an instruction.
 - At the start, the first segment is told apart from the exits that are less than 45° from the direction that's named, or less than 30° from the segment. Where those are counted, so is any exit that's as near that direction as one of them.

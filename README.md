@@ -39,7 +39,7 @@ Headings and bearings are whole degrees clockwise from north, and any number wil
 | Type | Fields |
 |-|-|
 | `Segment` | A straight piece of the route: `length`, `heading`, and optionally `name`, `exits` and `landmarks`. Give a curve as several segments. |
-| `Exit` | Another way out of the junction **where its segment starts**: the `heading` in which it leads away, and optionally `name`. List every way that a traveler would see, apart from the route and the way in, or the counts will be off. |
+| `Exit` | Another way out of the junction **where its segment starts**: the `heading` in which it leads away, and optionally `name`. List every way that a traveler would see, apart from the route and the way in, or the counts will be off. Name each one that has a name, since a long count is left out if no passage has the name of the turn. |
 | `Landmark` | `name`, how far `along` the segment it's nearest, and its compass `bearing` from there. The package works out the side. |
 
 `describe` takes `Options` as a third argument:
@@ -105,11 +105,12 @@ options and any phrase set, in every call that doesn't panic.
 - **The exit.** An instruction's action fits the route and no other exit of the junction where it
   starts. What it says of that junction is true: "at the end" has no way ahead, "the fork" has two,
   and "the two lefts" are two. The first instruction names the nearest direction, and tells the
-  route from any exit within 45° of that, by its place among them or by its name.
+  route from any exit that's less than 45° from that, by its place among them or by its name.
 - **Counting.** A count is the exact number of side passages on its side since the instruction
-  before. Someone who counts as they're told to finds that the words fit no earlier junction. They
-  have to look for a name instead only after more than four passages. If a turn's words fit a corner
-  on the way, they're warned of it.
+  before. Someone who counts as they're told to finds that the words fit no earlier junction, even if
+  they take any two ways under 75° for a fork. The way ahead is never "the second right". They have
+  to look for a name instead only after more than four passages. If a left or a right could be taken
+  at a corner between two segments, they're warned of it. The warning for a curve is only tested.
 - **Distances.** An instruction's length is the exact sum of its segments' lengths. The distance in
   its text is that sum, rounded to the nearest step, in the units that were asked for.
 - **Sides.** A landmark that's mentioned belongs to one of the instruction's segments, and the text
@@ -125,8 +126,8 @@ options and any phrase set, in every call that doesn't panic.
   what the English ones say. Nothing checks that your own `turn_left` means left.
 - They compare names with the same functions as the code does, which are only tested.
 - Their traveler sees every exit that you list and no other, and judges angles exactly, as `fits` in
-  [internal/junction.stet](internal/junction.stet) defines. So they don't take a corner of 179° for
-  "Double back", or any corner for "Continue straight".
+  [internal/junction.stet](internal/junction.stet) defines. So they don't take a hairpin of 179° for
+  "Double back" or "Turn around", or any corner for "Continue straight". A real one might.
 - They don't rule out a panic. Some indexes and arithmetic are checked at run time, as is that each
   placeholder gets a value.
 
@@ -137,5 +138,5 @@ options and any phrase set, in every call that doesn't panic.
 - The checks on phrase sets, and the messages of errors.
 - The English text as a whole. A simulated traveler who has nothing else follows 1,500 random routes
   from the start, and tries each turn at corners too. They then check every distance, landmark, bend
-  and name against what they've walked.
+  and name against what they've walked. They follow 500 more whose corners are rounded off.
 - That a program which imports the package, and relies on a claim, can be proved.
