@@ -234,10 +234,38 @@ fn check_arrival(text: Str, last: Segment, options: Options) {
   })
 }
 
+// Returns the numbers of the segments that are really walked. The others are just points on a map.
+fn numbers_walked(given: [Segment]) -> List<Int> {
+  numbers = List.filled_by(given.size, at => Int(at)).filter(at => given[at].length > 0)
+  if numbers.is_empty() { [0] } else { numbers }
+}
+
+// Returns those segments as they are on the ground. A point's exits are where the next one starts,
+// and its landmarks are where the one before ends, or else where the first starts.
+fn on_the_ground(given: [Segment], numbers: [Int]) -> List<Segment> {
+  var route = numbers.map(at => Segment { ..given[at], exits: [], landmarks: [] })
+  for at, segment in given {
+    if numbers.find_where(number => number >= at) is some(next) {
+      route[next].exits.extend(segment.exits)
+    }
+
+    from = numbers.find_last_where(number => number <= at) else 0
+    behind = if numbers[from] < at { route[from].length } else { 0 }
+    for landmark in segment.landmarks {
+      route[from].landmarks.push(Landmark { ..landmark, along: behind + landmark.along })
+    }
+  }
+
+  route
+}
+
 // Walks the route, and returns all of its text.
-fn follow(route: [Segment], options: Options) -> Text {
-  instructions = directions.describe(route, Phrases.english(), options) catch e {
-    :indistinguishable_exit(at) = e else panic("{e}")
+fn follow(given: [Segment], options: Options) -> Text {
+  numbers = numbers_walked(given)
+  route = on_the_ground(given, numbers)
+  instructions = directions.describe(given, Phrases.english(), options) catch e {
+    :indistinguishable_exit(number) = e else panic("{e}")
+    at = numbers.find(number) else panic("a point is refused: {e}")
     expect route[at].exits.any(exit => relative(exit.heading, route[at].heading) == 0)
     return ""
   }
@@ -245,7 +273,7 @@ fn follow(route: [Segment], options: Options) -> Text {
   start = first_steps(instructions[0].text, route[0], options.facing)
   expect start.map(way => way.is_route) == [true]
 
-  var current = 0, passed = Passed {}
+  var current = 0, first = 0, passed = Passed {}
   for at in 1..route.size {
     ways = ways_out(route[at - 1].heading, route[at])
     next = instructions.get(current + 1)?.text else ""
@@ -255,13 +283,13 @@ fn follow(route: [Segment], options: Options) -> Text {
     } else if is_ready and ways.size > 1 {
       candidates(next, ways, passed)
     } else if is_ready and tries_corner(instructions[current].text, next) {
-      candidates(next, [corner_seen(route[instructions[current].first..=at])], passed)
+      candidates(next, [corner_seen(route[first..=at])], passed)
     } else {
       []
     }
 
     if meant.is_empty() {
-      onward = by_default(ways, route[instructions[current].first..at])
+      onward = by_default(ways, route[first..at])
       expect onward.map(way => way.is_route) == [true]
       passed.left += ways.count(way => not way.is_route and way.angle < 0)
       passed.right += ways.count(way => not way.is_route and way.angle > 0)
@@ -269,14 +297,16 @@ fn follow(route: [Segment], options: Options) -> Text {
       expect meant.map(way => way.is_route) == [true]
       check_sharpness(next, meant[0].angle)
       current += 1
+      first = at
       passed = Passed {}
-      expect instructions[current].first == at
+      expect instructions[current].first == numbers[at]
     }
   }
 
   expect current == instructions.size - 1
   for instruction in instructions {
-    walked = route[instruction.first..instruction.end]
+    walked =
+      route[numbers.count(at => at < instruction.first)..numbers.count(at => at < instruction.end)]
     check_distance(instruction.text, walked, options)
     check_landmarks(instruction.text, walked, options)
     check_bends(instruction.text, walked)
@@ -297,7 +327,7 @@ fn random_angle(edit rng: random.Rng) -> Int {
 
 fn random_name(edit rng: random.Rng) -> Str { ["", "", "Ash", "Elm", "Oak"][rng.below(5)] }
 
-// Each landmark has a name of its own.
+// One in five is a point. Each landmark has a name of its own.
 fn random_segment(edit rng: random.Rng, at: Int, heading: Int, take exits: List<Exit>) -> Segment {
   millimeters = rng.below(pick(edit rng, [1, 900, 9_000, 90_000, 900_000]))
   var landmarks = List<Landmark>()
@@ -374,6 +404,24 @@ fn random_walk(seed: u64) -> Text {
 }
 
 test "a traveler stays on any route" (seed: u64) { _ = random_walk(seed) }
+
+// Returns each instruction's text, or none if the route is refused.
+fn wording(route: [Segment], options: Options) -> List<Text>? {
+  instructions = directions.describe(route, Phrases.english(), options) catch _ { return none }
+  instructions.map(instruction => instruction.text)
+}
+
+test "a repeated point never changes a word, wherever it is" (seed: u64, name: Str, heading: Int) {
+  var rng = random.new(seed)
+  route = random_route(edit rng)
+  options = random_options(edit rng)
+  if route.all(segment => segment.length == 0) { return }
+
+  point = Segment { name, length: 0, heading }
+  for at in 0..=route.size {
+    expect wording(route[..at] + [point] + route[at..], options) == wording(route, options)
+  }
+}
 
 test "a traveler stays on a route whose corners are rounded off" {
   for seed in 0..500 {
