@@ -5,7 +5,6 @@
 - **Does "two exits on the same side" mean at one junction, or one after another along a corridor?** Both are told apart: the first by their angles, and the second by counting.
 - **Is one more phrase acceptable, to keep a traveler from turning at a corner?** No phrase that there was could say it, so `not_a_corner` was added. A complete set that was written without it is refused by `Phrases.of`, which names the missing phrase.
 - **Is a hairpin a reversal?** Only exactly 180° is. So a switchback of 179° is "The way bends right", and could be taken for a "Double back" or "Turn around" that comes later. And turning back with a heading that's 1° out is "Turn sharp right". The alternative is to call anything from 160° a reversal, which gives each switchback an instruction where there's no choice.
-- **Should a segment of no length keep its heading?** It does, which suits an elevator that faces a new way. But a repeated map point whose heading defaults to 0 gives two "Double back"s on a walk south, and as the last segment it can put the destination on the wrong side. The alternative is to ignore that heading, or to refuse the route.
 - **Is a road that leans 21° to 44° one of "the two rights"?** It is, beside a real right turn, although a traveler may see just one. The alternative is the longer "Of the 2 ways, take the second from the left".
 - **Should a name's last period end the sentence too?** Names are kept as they're given, so the text can say "On the way it becomes Oak Ave.." The alternative is a rule about punctuation that every phrase set would get.
 
@@ -16,13 +15,15 @@
 4. If I count side passages as I'm told to, I end up at the right one.
 5. A landmark that's said to be on my left is on my left, whichever way I'm walking.
 6. A distance is the true length of the whole stretch, rounded once.
+7. On a route that has any length, a repeated point with no exits or landmarks never changes a word of my directions, wherever it is and whatever its heading or name.
+8. A point never costs me a turn, spoils a count or puts a landmark on the wrong side. Rules 1 to 6 hold for routes with points too.
 
 ## Other rules
 - A way within 20° of straight ahead is straight. It's passed without a word unless another way is less than 45° from straight ahead, or the name being followed turns off there. That's the last name that the instruction has been on.
 - A turn of less than 60° is slight, and one of more than 120° is sharp.
 - An exit that leads straight back is taken to be the way in, and ignored, unless the route leads straight back too.
 - Names are compared without regard to case or surrounding spaces. A blank name is no name.
-- A segment of no length is accepted, and its heading counts like any other.
+- A point is a segment whose length is exactly 0, and README.md says what becomes of it. A millimeter is a length, and its heading counts. The other rules here are about the route without its points.
 - If a phrase is given twice, the later template is used. A template can't hold a brace that isn't part of a placeholder.
 - No two phrases with the same role may have the same words, even `under_a_meter` and `under_a_foot`. The exceptions are those that only join others, and `turn_around` with `double_back`.
 - Side passages are counted from the start of the instruction before, leaving out the exits of the junction where that starts. Two on one side of a junction count as two.

@@ -42,6 +42,19 @@ Headings and bearings are whole degrees clockwise from north, and any number wil
 | `Exit` | Another way out of the junction **where its segment starts**: the `heading` in which it leads away, and optionally `name`. List every way that a traveler would see, apart from the route and the way in, or the counts will be off. Name each one that has a name, since a long count is left out if no passage has the name of the turn. |
 | `Landmark` | `name`, how far `along` the segment it's nearest, and its compass `bearing` from there. The package works out the side. |
 
+A segment of no length is just a **point**, such as one that a recorded track repeats. So a real
+step, such as into an elevator, needs a length. A point's heading and name are ignored, and the text
+is that of the same route without it, except as follows.
+
+- Its exits join those of the next segment that has a length, as one junction, so list each exit at
+  one spot just once. If no such segment follows, they're ignored.
+- Its landmarks are seen from the end of the last segment before it that has a length, after that
+  segment's own. If there's none, they're seen from the start of the first one that has a length,
+  before its own. They're checked for faults like any others.
+- It belongs to the same instruction as the segment before it, or to the first instruction if it
+  opens the route. Instructions and errors use your own segment numbers.
+- If no segment has a length, the first is treated as though it had one.
+
 `describe` takes `Options` as a third argument:
 
 | Option | Default | Meaning |

@@ -6,6 +6,7 @@ pub module
 import ./internal/angles
 import ./internal/distance
 import ./internal/phrases
+import ./internal/points { Walk }
 import ./internal/reading
 import ./internal/route
 import ./internal/stretches
@@ -96,11 +97,12 @@ pub fn describe(
   claim if succeeds { route.is_well_formed(segments, options.destination) }
 
   route.check(segments, options.destination)
-  all = stretches.split(segments, options.facing)
+  walk = Walk(segments)
+  all = stretches.split(walk.segments(), options.facing) catch e { fail walk.renumbered(e) }
   List.filled_by(all.size, at => Instruction {
-    text: wording.text_for(words, segments, all, at, options),
-    first: all[at].first,
-    end: all[at].end,
+    text: wording.text_for(words, walk.segments(), all, at, options),
+    first: walk.boundary(all[at].first),
+    end: walk.boundary(all[at].end),
     length: all[at].length,
   })
 }
