@@ -111,6 +111,9 @@ file of your own, `Phrase.from_name("turn_left")` finds a phrase by its key, and
 These are claims on `describe`, in [directions.stet](directions.stet). They hold for any route, any
 options and any phrase set, in every call that doesn't panic.
 
+- **Points.** The claims on merging, the exit, counting and sides are about the route without its
+  points. That has just the segments that have a length, with the points' exits and landmarks placed
+  as described above, and none of their headings or names. Ranges and errors have your own numbers.
 - **Coverage.** Every segment belongs to exactly one instruction, in travel order.
 - **Merging.** After the first, an instruction starts exactly where one is needed. That's where the
   route reverses, or where there's another way out and the route doesn't go straight, another way is

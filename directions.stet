@@ -37,6 +37,10 @@ pub fn describe(
   words: Phrases,
   options: Options = Options {},
 ) -> List<Instruction> fails RouteError {
+  // The route without its points, whose exits and landmarks have gone to the segments around them.
+  spec ground = Walk(segments)
+  spec walked = ground.segments()
+
   // Every segment belongs to exactly one instruction, in travel order.
   claim if succeeds {
     (result.last()?.end else 0) == segments.size and every at, instruction in result {
@@ -55,54 +59,80 @@ pub fn describe(
   // A new instruction starts only at a choice, or where the route reverses.
   claim if succeeds {
     every instruction in result {
-      at = instruction.first
+      at = ground.count_before(instruction.first)
       at == 0
-        or ways.has_choice(segments[at - 1], segments[at])
-        or ways.swing(segments[at - 1], segments[at].heading) == 180
+        or ways.has_choice(walked[at - 1], walked[at])
+        or ways.swing(walked[at - 1], walked[at].heading) == 180
     }
   }
 
   // No junction is passed in silence unless the way on is plain.
   claim if succeeds {
     every instruction in result {
-      every at in instruction.first + 1..instruction.end {
-        ways.is_plain(segments[at - 1], segments[at])
-      }
+      (first, end) = (ground.count_before(instruction.first), ground.count_before(instruction.end))
+      every at in first + 1..end { ways.is_plain(walked[at - 1], walked[at]) }
     }
   }
 
   // Uneventful stretches are merged: an instruction ends at the first place that needs a word.
   claim if succeeds {
     every instruction in result {
-      stretches.runs_until_needed(segments, instruction.first, instruction.end)
+      (first, end) = (ground.count_before(instruction.first), ground.count_before(instruction.end))
+      stretches.runs_until_needed(walked, first, end)
     }
   }
 
   // Each text is true of its own segments. Its action picks out the route and no other exit, and
   // with its count, no earlier junction or corner. Its distance and landmarks are the true ones.
   claim if succeeds {
-    any plan: List<stretches.Stretch> {
-      plan.size == result.size
-        and stretches.are_all_found(plan, segments)
-        and every at, stretch in plan {
-          stretches.is_sound(stretch, segments, options.facing)
-            and (stretch.first, stretch.end) == (result[at].first, result[at].end)
-            and reading.is_instruction(words, result[at].text, segments, plan, at, options)
-        }
+    any walk: Walk {
+      walk.given == segments and walk.is_faithful() and are_true_of(walk, result, words, options)
     }
   }
 
   // A route is refused only for a fault that it really has, and a bad one is never described.
-  claim if fails error { route.has_fault(segments, options.destination, error) }
+  claim if fails error { ground.has_fault(options.destination, error) }
   claim if succeeds { route.is_well_formed(segments, options.destination) }
 
-  route.check(segments, options.destination)
   walk = Walk(segments)
-  all = stretches.split(walk.segments(), options.facing) catch e { fail walk.renumbered(e) }
-  List.filled_by(all.size, at => Instruction {
+  route.check(segments, options.destination)
+  prove every segment in walk.segments() { segment.length >= 0 }
+  all = stretches.split(walk.segments(), options.facing) catch e {
+    proof points.fault_carries_over(walk, options.destination, e)
+    fail walk.renumbered(e)
+  }
+
+  prove every stretch in all { walk.is_same_span(stretch.first, stretch.end) } by {
+    points.span_carries_over(walk, stretch.first, stretch.end)
+  }
+
+  instructions = List.filled_by(all.size, at => Instruction {
     text: wording.text_for(words, walk.segments(), all, at, options),
     first: walk.boundary(all[at].first),
     end: walk.boundary(all[at].end),
     length: all[at].length,
   })
+
+  prove are_true_of(walk, instructions, words, options)
+  instructions
+}
+
+// Says that each instruction gives one stretch of a walk, and has the caller's numbers for it.
+spec fn are_true_of(
+  walk: Walk,
+  instructions: [Instruction],
+  words: Phrases,
+  options: Options,
+) -> Bool {
+  walked = walk.segments()
+  any plan: List<stretches.Stretch> {
+    plan.size == instructions.size
+      and stretches.are_all_found(plan, walked)
+      and every at, stretch in plan {
+        stretches.is_sound(stretch, walked, options.facing)
+          and instructions[at].first == walk.boundary(stretch.first)
+          and instructions[at].end == walk.boundary(stretch.end)
+          and reading.is_instruction(words, instructions[at].text, walked, plan, at, options)
+      }
+  }
 }

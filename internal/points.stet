@@ -1,20 +1,25 @@
 // A segment of no length is just a point, and has no real heading or name. This takes the points
 // out of a route, so that no other module has to know about them.
-import ./route { Landmark, RouteError, Segment }
+import ./route { Destination, Landmark, RouteError, Segment }
+
+part proofs/points
 
 // The segments that are really walked, out of those that the caller gave.
 pub type Walk {
-  given: [Segment],
+  pub readonly given: [Segment],
 
   // The caller's number for each.
-  numbers: List<Size>,
+  pub readonly numbers: List<Size>,
 
   // This is none if there are no points, since copying a route can take longer than describing it.
   without_points: List<Segment>? = none,
 }
 
 pub fn Walk.new(given: [Segment]) -> Walk {
+  claim result.given == given and result.is_faithful()
+
   var walk = Walk { given, numbers: numbers_walked(given) }
+  proof if walk.numbers.size >= given.size { nothing_to_gather(walk) }
   if walk.numbers.size < given.size {
     walk.without_points = List.filled_by(walk.numbers.size, at => walk.gather(at))
   }
@@ -24,8 +29,12 @@ pub fn Walk.new(given: [Segment]) -> Walk {
 
 // With nothing but points, the first is treated as though it had a length.
 fn numbers_walked(given: [Segment]) -> List<Size> {
+  claim are_walked(result, given)
+
   var numbers = List<Size>()
   for number, segment in given {
+    invariant are_lengths_before(numbers, given, number)
+
     if segment.length != 0 { numbers.push(number) }
   }
 
@@ -70,5 +79,60 @@ pub fn Walk.renumbered(self, error: RouteError) -> RouteError {
     :unnamed_landmark(at) => :unnamed_landmark(@numbers[at])
     :misplaced_landmark(at) => :misplaced_landmark(@numbers[at])
     :unnamed_destination => :unnamed_destination
+  }
+}
+
+// Says that a walk has each segment that's walked, with all that the points around it bring.
+pub spec fn Walk.is_faithful(self) -> Bool {
+  opaque
+
+  are_walked(@numbers, @given)
+    and @segments().size == @numbers.size
+    and every at, segment in @segments() { @is_gathered(at, segment) }
+}
+
+spec fn are_walked(numbers: [Size], given: [Segment]) -> Bool {
+  if given.size > 0 and every segment in given { segment.length == 0 } { return numbers == [0] }
+  are_lengths_before(numbers, given, given.size)
+}
+
+// Says that the numbers are those of just the segments before `end` that have a length, in order.
+spec fn are_lengths_before(numbers: [Size], given: [Segment], end: Int) -> Bool {
+  require 0 <= end <= given.size
+
+  (every at, number in numbers {
+    number < end and every earlier in 0..at { numbers[earlier] < number }
+  }) and every number in 0..end { numbers.has(number) == (given[number].length != 0) }
+}
+
+// Says that a segment keeps its own name, length and heading. Its exits are all those since the
+// segment before. Its landmarks are those of its points and its own, in order, and the ones that
+// come after it are seen from its end.
+spec fn Walk.is_gathered(self, at: Int, segment: Segment) -> Bool {
+  require are_walked(@numbers, @given), 0 <= at < @numbers.size
+
+  number = @numbers[at]
+  own = @given[number]
+  since = if at == 0 { 0 } else { @numbers[at - 1] + 1 }
+  (first, end) = (if at == 0 { 0 } else { number }, @numbers.get(at + 1) else @given.size)
+  later = @given[number + 1..end].flat_map(point => point.landmarks)
+  segment.name == own.name
+    and segment.length == own.length
+    and segment.heading == own.heading
+    and segment.exits == @given[since..=number].flat_map(each => each.exits)
+    and segment.landmarks
+      == @given[first..=number].flat_map(each => each.landmarks)
+        + later.map(landmark => Landmark { ..landmark, along: own.length })
+}
+
+// How many of the walk's segments come before one of the caller's.
+pub spec fn Walk.count_before(self, number: Int) -> Int { @numbers.count(each => each < number) }
+
+// Says that an error is true of the route, by the caller's numbers. A junction is judged with the
+// exits of its points.
+pub spec fn Walk.has_fault(self, destination: Destination?, error: RouteError) -> Bool {
+  :indistinguishable_exit(number) = error else return route.has_fault(@given, destination, error)
+  any at, each in @numbers {
+    each == number and route.is_indistinguishable(@segments(), at)
   }
 }

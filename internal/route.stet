@@ -52,6 +52,7 @@ RouteError is Shown {
 pub fn check(segments: [Segment], destination: Destination?) fails RouteError {
   claim succeeds == is_well_formed(segments, destination)
   claim if fails error { has_fault(segments, destination, error) }
+  claim if fails error { error is not :indistinguishable_exit(_) }
 
   if destination is some(place) and not is_named(place.name) { fail :unnamed_destination }
   for at, segment in segments {

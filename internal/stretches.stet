@@ -22,7 +22,7 @@ pub data Stretch {
 
 pub fn split(segments: [Segment], facing: Heading? = none) -> List<Stretch> fails RouteError {
   claim if fails error and segments.all(segment => segment.length >= 0) {
-    error != :unnamed_destination and has_fault(segments, none, error)
+    error is :too_long(_) | :indistinguishable_exit(_) and has_fault(segments, none, error)
   }
 
   claim if succeeds { covers(result, segments.size) }
@@ -55,7 +55,7 @@ pub fn split(segments: [Segment], facing: Heading? = none) -> List<Stretch> fail
 fn stretch_from(segments: [Segment], first: Size, facing: Heading?) -> Stretch fails RouteError {
   require first < segments.size
   claim if fails error and segments.all(segment => segment.length >= 0) {
-    error != :unnamed_destination and has_fault(segments, none, error)
+    error is :too_long(_) | :indistinguishable_exit(_) and has_fault(segments, none, error)
   }
 
   claim if succeeds { result.first == first and first < result.end }
