@@ -1,4 +1,4 @@
-import directions { Landmark, Phrase, Phrases }
+import directions { Landmark, Options, Phrase, Phrases }
 
 import ./helpers { segment }
 
@@ -19,4 +19,16 @@ test "every word comes from the supplied set or the route" {
     "depart_on(north,A,kilometers(1,2)) landmark(B,on_right)",
     `go_onto(nth_left(second),{name},meters(5)) arrive`,
   ]
+}
+
+test "a name or a unit that ends in a period isn't given a second one" {
+  route = [segment("Main St.", 60, 0), segment("Oak Ave.", 40, 0)]
+  words = Phrases.english().reworded([(:feet, `{number} ft.`)])
+  (units, distance) = each((directions.Units.metric, "100 m."), (:imperial, "330 ft."))
+  [instruction] =
+    directions.describe(route, words, Options { units }) else panic("it's one stretch")
+  expect (instruction.first, instruction.end) == (0, 2)
+  expect instruction.text
+    == "Head north on Main St. and go {distance} On the way it becomes Oak Ave. "
+      + "That brings you to your destination."
 }
