@@ -57,6 +57,32 @@ test "each placeholder gets its own value, and the rest of a template is kept" (
   expect text == "é{name}5 m, {action} → {name}"
 }
 
+test "a period is left out just where a value's own runs into the template's" {
+  marks: List<Text> = ["", "a", ".", "a.", ".a", "...", ". ", " .", "!", "?", ",", "。"]
+  for between in marks {
+    for after in marks {
+      template = `{action}` + between + `{distance}` + after
+      phrases = Phrases.english().reworded([(:go, template)])
+      for action in marks {
+        for distance in marks {
+          // The brackets show where each value starts and ends.
+          marked = "[{action}]{between}[{distance}]{after}"
+          expect say(phrases, :go, [("action", action[..]), ("distance", distance[..])])
+            == marked.replace(".].", ".").replace("[", "").replace("]", "")
+        }
+      }
+    }
+  }
+}
+
+test "no phrase doubles a period, whichever of its values end in one" {
+  for phrase in Phrase.all {
+    names = (placeholders(phrase.english) else panic("English is well formed")).keys()
+    text = say(Phrases.english(), phrase, names.map(name => (name[..], "Ave."[..])))
+    expect not text.contains("..") and text.count("Ave.") == names.size
+  }
+}
+
 test "an English phrase names the side that its key does, and not the other" {
   for phrase in Phrase.all {
     words = phrase.english.replace("from the left", "").replace("straight", "")
