@@ -6,7 +6,6 @@
 - **Is one more phrase acceptable, to keep a traveler from turning at a corner?** No phrase that there was could say it, so `not_a_corner` was added. A complete set that was written without it is refused by `Phrases.of`, which names the missing phrase.
 - **Is a hairpin a reversal?** Only exactly 180° is. So a switchback of 179° is "The way bends right", and could be taken for a "Double back" or "Turn around" that comes later. And turning back with a heading that's 1° out is "Turn sharp right". The alternative is to call anything from 160° a reversal, which gives each switchback an instruction where there's no choice.
 - **Is a road that leans 21° to 44° one of "the two rights"?** It is, beside a real right turn, although a traveler may see just one. The alternative is the longer "Of the 2 ways, take the second from the left".
-- **Should a name's last period end the sentence too?** Names are kept as they're given, so the text can say "On the way it becomes Oak Ave.." The alternative is a rule about punctuation that every phrase set would get.
 
 ## Rules that must always hold
 1. No part of my route is left out, told twice or told out of order.

@@ -106,6 +106,9 @@ English ones, or if two that a traveler has to tell apart have the same words. T
 file of your own, `Phrase.from_name("turn_left")` finds a phrase by its key, and `text[..]` lends a
 `Text` as a template.
 
+Where what fills a placeholder ends in a period, and the template has a period straight after it,
+the template's is left out, as in "On the way it becomes Oak Ave." No other punctuation changes.
+
 ## What's proved
 
 These are claims on `describe`, in [directions.stet](directions.stet). They hold for any route, any

@@ -176,8 +176,11 @@ pub fn say(phrases: Phrases, phrase: Phrase, values: [(Str, Str)] = []) -> Text 
     (name, rest) = piece.cut('}')
     (_, value) =
       values.first_where(((key, _)) => key == name) else panic("every placeholder is given a value")
+    after = rest else panic("the template's braces were checked")
     text.add(value)
-    text.add(rest else panic("the template's braces were checked"))
+
+    // The period of an abbreviation ends the sentence too.
+    text.add(if value.ends_with(".") { after.trim_prefix(".") } else { after })
   }
 
   text
