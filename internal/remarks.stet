@@ -13,6 +13,7 @@ const most_bends = 2
 // Takes the segments of one stretch, and returns its remarks in travel order.
 pub fn along(segments: [Segment], most_landmarks: Size) -> List<Remark> {
   claim every remark in result { is_true(remark, segments) }
+  claim result.count(remark => remark is :bend(_)) <= 2
 
   sightings = landmarks.sightings(segments, most_landmarks)
   var remarks = List<Remark>(), curve = Curve(), name: Str = "", mentioned = 0

@@ -28,6 +28,11 @@ test "two bends are listed, and more are summed up" {
   expect remarks([0, 90, 0, 90, 0]) == "The way winds."
 }
 
+test "three bends are enough for the way to wind" {
+  expect texts([0, 90, 0, 90].map(heading => segment("", 10, heading)))
+    == ["Head north and go 40 m. The way winds."]
+}
+
 test "a new name is mentioned, and isn't a turn" {
   route = [segment("Mill Lane", 5, 0), segment("Oak Road", 5, 0, [90]), segment("Oak Road", 5, 90)]
   expect texts(route)

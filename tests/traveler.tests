@@ -208,7 +208,9 @@ fn check_landmarks(text: Str, walked: [Segment], options: Options) {
 }
 
 // A corner of 45 degrees is mentioned, and no bend is mentioned unless the way swings that far.
+// Nobody wants to hear of more than two.
 fn check_bends(text: Str, walked: [Segment]) {
+  expect text.count("The way bends") <= if text.contains("The way winds.") { 0 } else { 2 }
   for (side, sign) in [("left", -1), ("right", 1)] {
     swings = List.filled_by(
       walked.size - 1,
