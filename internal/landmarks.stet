@@ -1,7 +1,7 @@
 // Picks the landmarks to mention along a stretch, and works out where the traveler sees each one.
 import ./angles { Position, position_of }
 import ./names { is_same_name }
-import ./route { Segment }
+import ./route { Landmark, Segment }
 
 // `at` is the index of the segment that it's seen from.
 pub data Sighting { at: Size, name: Text, position: Position }
@@ -13,9 +13,18 @@ pub fn sightings(segments: [Segment], limit: Size) -> List<Sighting> {
   claim every sighting in result { is_true(sighting, segments) }
   claim if limit > 0 and segments.any(segment => segment.landmarks.size > 0) { result.size > 0 }
 
+  // While there's room, a landmark is mentioned in each position that it's seen in.
+  claim if result.size < limit { are_all_seen(result, segments) }
+
   var seen = List<Sighting>()
   for at, segment in segments {
-    for landmark in segment.landmarks.sorted_by(landmark => landmark.along.units) {
+    invariant are_all_seen(seen, segments[..at])
+
+    in_order = segment.landmarks.sorted_by(landmark => landmark.along.units)
+    for done, landmark in in_order {
+      invariant are_all_seen(seen, segments[..at])
+      invariant every earlier in in_order[..done] { is_seen(seen, earlier, segment.heading) }
+
       position = position_of(segment.heading, landmark.bearing)
 
       // A long building may be listed for each segment that runs beside it.
@@ -35,5 +44,18 @@ pub spec fn is_true(sighting: Sighting, segments: [Segment]) -> Bool {
   any landmark in segment.landmarks {
     landmark.name == sighting.name
       and sighting.position == position_of(segment.heading, landmark.bearing)
+  }
+}
+
+spec fn are_all_seen(sightings: [Sighting], segments: [Segment]) -> Bool {
+  every segment in segments {
+    every landmark in segment.landmarks { is_seen(sightings, landmark, segment.heading) }
+  }
+}
+
+spec fn is_seen(sightings: [Sighting], landmark: Landmark, heading: Int) -> Bool {
+  any sighting in sightings {
+    sighting.position == position_of(heading, landmark.bearing)
+      and (sighting.name == landmark.name or is_same_name(sighting.name, landmark.name))
   }
 }

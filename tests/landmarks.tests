@@ -42,6 +42,12 @@ test "a landmark that's listed for several segments is mentioned once" {
     == ["Head north and go 30 m. Look for the wall on your right."]
 }
 
+test "a landmark is mentioned again once it's in another position" {
+  shore = Segment { ..path(0, [("the lake", 20, 270), ("the lake", 80, 90)]), length: 100 }
+  expect texts([shore])
+    == ["Head north and go 100 m. Look for the lake on your left. Look for the lake on your right."]
+}
+
 test "a landmark needs a name, and a place on its segment" {
   expect texts([path(0, [(" ", 5, 90)])]) fails :unnamed_landmark(0)
   expect texts([path(0, [("the mill", 10.001, 90)])]) fails :misplaced_landmark(0)

@@ -203,6 +203,7 @@ fn check_landmarks(text: Str, walked: [Segment], options: Options) {
     }
   }
 
+  seen.dedup()
   told = text.split_text("Look for ").list()[1..].map(rest => Text(rest.cut('.').0))
   expect told == seen.last_items(options.landmarks_per_instruction)
 }
@@ -329,13 +330,13 @@ fn random_angle(edit rng: random.Rng) -> Int {
 
 fn random_name(edit rng: random.Rng) -> Str { ["", "", "Ash", "Elm", "Oak"][rng.below(5)] }
 
-// One in five is a point. Each landmark has a name of its own.
+// One in five is a point. The lake is seen again and again, and each statue only once.
 fn random_segment(edit rng: random.Rng, at: Int, heading: Int, take exits: List<Exit>) -> Segment {
   millimeters = rng.below(pick(edit rng, [1, 900, 9_000, 90_000, 900_000]))
   var landmarks = List<Landmark>()
   for number in 0..pick(edit rng, [0, 0, 0, 1, 3]) {
     landmarks.push(Landmark {
-      name: "statue {at}-{number}",
+      name: if rng.below(3) == 0 { "the lake" } else { "statue {at}-{number}" },
       along: Meters.units(rng.below(millimeters + 1)),
       bearing: heading + random_angle(edit rng),
     })
