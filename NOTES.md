@@ -1,11 +1,7 @@
 # Notes
 
 ## Open questions
-- **What should happen when another exit has exactly the route's heading,** as with stairs beside a ramp? No word about direction can tell them apart. The route's way is picked out by its name, and if that can't be done the route is refused, since a guess could send someone the wrong way.
-- **Does "two exits on the same side" mean at one junction, or one after another along a corridor?** Both are told apart: the first by their angles, and the second by counting.
-- **Is one more phrase acceptable, to keep a traveler from turning at a corner?** No phrase that there was could say it, so `not_a_corner` was added. A complete set that was written without it is refused by `Phrases.of`, which names the missing phrase.
-- **Is a hairpin a reversal?** Only exactly 180° is. So a switchback of 179° is "The way bends right", and could be taken for a "Double back" or "Turn around" that comes later. And turning back with a heading that's 1° out is "Turn sharp right". The alternative is to call anything from 160° a reversal, which gives each switchback an instruction where there's no choice.
-- **Is a road that leans 21° to 44° one of "the two rights"?** It is, beside a real right turn, although a traveler may see just one. The alternative is the longer "Of the 2 ways, take the second from the left".
+None.
 
 ## Rules that must always hold
 1. No part of my route is left out, told twice or told out of order.
@@ -20,9 +16,14 @@
 ## Other rules
 - A way within 20° of straight ahead is straight. It's passed without a word unless another way is less than 45° from straight ahead, or the name being followed turns off there. That's the last name that the instruction has been on.
 - A turn of less than 60° is slight, and one of more than 120° is sharp.
+- Only exactly 180° is a reversal. A switchback of 179° with no other way out is a bend.
+- A way that leans 21° to 44° is one of "the two rights" or "the two lefts".
+- "The same side" means both at one junction, where exits are told apart by their angles, and along a corridor, where they're counted.
+- An exit with exactly the route's heading is told apart by name, or else the route is refused.
 - An exit that leads straight back is taken to be the way in, and ignored, unless the route leads straight back too.
 - Names are compared without regard to case or surrounding spaces. A blank name is no name.
 - A point is a segment whose length is exactly 0, and README.md says what becomes of it. A millimeter is a length, and its heading counts. The other rules here are about the route without its points.
+- A complete phrase set has to supply `not_a_corner`, as it will any new phrase.
 - If a phrase is given twice, the later template is used. A template can't hold a brace that isn't part of a placeholder.
 - No two phrases with the same role may have the same words, even `under_a_meter` and `under_a_foot`. The exceptions are those that only join others, and `turn_around` with `double_back`.
 - Side passages are counted from the start of the instruction before, leaving out the exits of the junction where that starts. Two on one side of a junction count as two.

@@ -36,6 +36,8 @@ Headings and bearings are whole degrees clockwise from north, and any number wil
 `Meters`, a decimal that's exact to the millimeter. From a float, write
 `Meters.from_float(x, :half_up)`, which is none if the number doesn't fit.
 
+Turning back needs exactly the opposite heading. One that's a degree off is a sharp turn or a bend.
+
 | Type | Fields |
 |-|-|
 | `Segment` | A straight piece of the route: `length`, `heading`, and optionally `name`, `exits` and `landmarks`. Give a curve as several segments. |
