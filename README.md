@@ -118,7 +118,8 @@ options and any phrase set, in every call that doesn't panic.
 
 - **Points.** The claims on merging, the exit, counting and sides are about the route without its
   points. That has just the segments that have a length, with the points' exits and landmarks placed
-  as described above, and none of their headings or names. Ranges and errors have your own numbers.
+  as described above, and none of their headings or names. Ranges and errors have your own numbers,
+  and no instruction but the first starts at a point.
 - **Coverage.** Every segment belongs to exactly one instruction, in travel order.
 - **Merging.** After the first, an instruction starts exactly where one is needed. That's where the
   route reverses, or where there's another way out and the route doesn't go straight, another way is
@@ -140,6 +141,10 @@ options and any phrase set, in every call that doesn't panic.
   names. A negative length, a misplaced landmark, or a landmark or destination with no name is
   always refused.
 
+Two more are claims on the functions that pick an instruction's remarks. At most two bends are
+picked. If fewer landmarks are picked than the limit, each is picked in every position that it's
+seen in. That those remarks reach the text is only tested.
+
 ### Where the proofs stop
 
 - They show which phrases a text is made of, in what order and with what values
@@ -155,9 +160,12 @@ options and any phrase set, in every call that doesn't panic.
 ## What's only tested
 
 - Which landmarks are mentioned, and in what order. Bends and changes of name.
+- That a repeated point changes no word. One is tried at every place in random routes.
+- Leaving out a doubled period.
 - That the shortest wording is chosen, and that a count or a warning is left out if it isn't needed.
 - The checks on phrase sets, and the messages of errors.
 - The English text as a whole. A simulated traveler who has nothing else follows 1,500 random routes
   from the start, and tries each turn at corners too. They then check every distance, landmark, bend
-  and name against what they've walked. They follow 500 more whose corners are rounded off.
+  and name against what they've walked. They follow 500 more whose corners are rounded off. One in
+  five of the segments that are drawn is a point.
 - That a program which imports the package, and relies on a claim, can be proved.

@@ -49,6 +49,13 @@ pub fn describe(
     }
   }
 
+  // A point never starts an instruction, unless it opens the route.
+  claim if succeeds {
+    every instruction in result {
+      instruction.first == 0 or segments[instruction.first].length > 0
+    }
+  }
+
   // No length is rounded as it's added.
   claim if succeeds {
     every instruction in result {

@@ -18,6 +18,7 @@ pub spec fn Walk.is_same_span(self, first: Int, end: Int) -> Bool {
 
   (from, to) = (@boundary(first), @boundary(end))
   from < to <= @given.size
+    and (first == 0 or @given[from].length != 0)
     and @count_before(from) == first
     and @count_before(to) == end
     and @segments()[first..end].sum(each => each.length)
