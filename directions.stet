@@ -93,7 +93,9 @@ pub fn describe(
   // with its count, no earlier junction or corner. Its distance and landmarks are the true ones.
   claim if succeeds {
     any walk: Walk {
-      walk.given == segments and walk.is_faithful() and are_true_of(walk, result, words, options)
+      walk.given == segments
+        and walk.is_faithful()
+        and any plan: List<stretches.Stretch> { are_true_of(walk, plan, result, words, options) }
     }
   }
 
@@ -120,26 +122,25 @@ pub fn describe(
     length: all[at].length,
   })
 
-  prove are_true_of(walk, instructions, words, options)
+  prove are_true_of(walk, all, instructions, words, options)
   instructions
 }
 
-// Says that each instruction gives one stretch of a walk, and has the caller's numbers for it.
+// Says that each instruction gives its stretch of a walk, and has the caller's numbers for it.
 spec fn are_true_of(
   walk: Walk,
+  plan: [stretches.Stretch],
   instructions: [Instruction],
   words: Phrases,
   options: Options,
 ) -> Bool {
   walked = walk.segments()
-  any plan: List<stretches.Stretch> {
-    plan.size == instructions.size
-      and stretches.are_all_found(plan, walked)
-      and every at, stretch in plan {
-        stretches.is_sound(stretch, walked, options.facing)
-          and instructions[at].first == walk.boundary(stretch.first)
-          and instructions[at].end == walk.boundary(stretch.end)
-          and reading.is_instruction(words, instructions[at].text, walked, plan, at, options)
-      }
-  }
+  plan.size == instructions.size
+    and stretches.are_all_found(plan, walked)
+    and every at, stretch in plan {
+      stretches.is_sound(stretch, walked, options.facing)
+        and instructions[at].first == walk.boundary(stretch.first)
+        and instructions[at].end == walk.boundary(stretch.end)
+        and reading.is_instruction(words, instructions[at].text, walked, plan, at, options)
+    }
 }
