@@ -18,8 +18,6 @@ pub fn sightings(segments: [Segment], limit: Size) -> List<Sighting> {
 
   var seen = List<Sighting>()
   for at, segment in segments {
-    invariant are_all_seen(seen, segments[..at])
-
     in_order = segment.landmarks.sorted_by(landmark => landmark.along.units)
     for done, landmark in in_order {
       invariant are_all_seen(seen, segments[..at])

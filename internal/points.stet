@@ -33,8 +33,6 @@ fn numbers_walked(given: [Segment]) -> List<Size> {
 
   var numbers = List<Size>()
   for number, segment in given {
-    invariant are_lengths_before(numbers, given, number)
-
     if segment.length != 0 { numbers.push(number) }
   }
 

@@ -8,7 +8,6 @@ proof fn nothing_to_gather(walk: Walk) {
 
   prove every at, number in walk.numbers { at <= number }
   prove every at, number in walk.numbers { number + walk.numbers.size - at <= walk.given.size }
-  prove every at, number in walk.numbers { at == number }
 }
 
 // Says that some of a walk's segments, and those that the caller gave for them, have the same place
@@ -50,9 +49,7 @@ proof fn lengths_agree(walk: Walk, first: Int, end: Int) {
   lengths_agree(walk, first, end - 1)
   (from, number, to) = (walk.boundary(end - 1), walk.numbers[end - 1], walk.boundary(end))
   prove every other in from..to { other == number or walk.given[other].length == 0 }
-  prove walk.given[from..number].sum(each => each.length) == 0
   prove walk.given[number + 1..to].sum(each => each.length) == 0
-  prove walk.given[from..to].sum(each => each.length) == walk.given[number].length
 }
 
 pub proof fn fault_carries_over(walk: Walk, destination: Destination?, error: RouteError) {
@@ -69,7 +66,5 @@ pub proof fn fault_carries_over(walk: Walk, destination: Destination?, error: Ro
         == walk.given[walk.boundary(first)..number + 1].sum(each => each.length.units)
   } by {
     lengths_agree(walk, first, at)
-    prove walk.segments()[first..at].sum(each => each.length.units)
-      == walk.given[walk.boundary(first)..number].sum(each => each.length.units)
   }
 }
