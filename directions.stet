@@ -17,6 +17,9 @@ pub type Heading = angles.Heading
 pub type Meters = distance.Meters
 pub type Units = distance.Units
 pub type Segment = route.Segment
+pub type FloorChange = route.FloorChange
+pub type Means = route.Means
+pub type Vertical = route.Vertical
 pub type Exit = route.Exit
 pub type Landmark = route.Landmark
 pub type Destination = route.Destination

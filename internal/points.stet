@@ -1,5 +1,5 @@
-// A segment of no length is just a point, and has no real heading or name. This takes the points
-// out of a route, so that no other module has to know about them.
+// A segment of no length is just a point, and has no real heading or name, unless it's a change of
+// floor. This takes the points out of a route, so that no other module has to know about them.
 import ./route { Destination, Landmark, RouteError, Segment }
 
 part proofs/points
@@ -33,7 +33,7 @@ fn numbers_walked(given: [Segment]) -> List<Size> {
 
   var numbers = List<Size>()
   for number, segment in given {
-    if segment.length != 0 { numbers.push(number) }
+    if segment.length != 0 or segment.floor_change is not none { numbers.push(number) }
   }
 
   if numbers.is_empty() and not given.is_empty() { [0] } else { numbers }
@@ -77,6 +77,7 @@ pub fn Walk.renumbered(self, error: RouteError) -> RouteError {
     :unnamed_landmark(at) => :unnamed_landmark(@numbers[at])
     :misplaced_landmark(at) => :misplaced_landmark(@numbers[at])
     :unnamed_destination => :unnamed_destination
+    :unnamed_floor(at) => :unnamed_floor(@numbers[at])
   }
 }
 

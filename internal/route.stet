@@ -13,7 +13,16 @@ pub data Segment {
   // The other ways out of the junction where this segment starts.
   exits: List<Exit> = [],
   landmarks: List<Landmark> = [],
+
+  // With this, the heading is the way that the traveler faces on getting on.
+  floor_change: FloorChange? = none,
 }
+
+pub type Means = elevator | stairs | escalator | ramp
+pub type Vertical = up | down
+
+// `floor` is the name of the floor that it leads to.
+pub data FloorChange { means: Means, going: Vertical, floor: Text }
 
 // The heading is the direction in which the exit leads away from the junction.
 pub data Exit { name: Text = "", heading: Heading }
@@ -34,6 +43,7 @@ pub type RouteError =
   | unnamed_landmark(Int)
   | misplaced_landmark(Int)
   | unnamed_destination
+  | unnamed_floor(Int)
 
 RouteError is Shown {
   fn text(self) -> Text {
@@ -45,6 +55,7 @@ RouteError is Shown {
       :unnamed_landmark(at) => "a landmark of segment {at} has no name"
       :misplaced_landmark(at) => "a landmark of segment {at} is beyond one of its ends"
       :unnamed_destination => "the destination has no name"
+      :unnamed_floor(at) => "segment {at} leads to a floor with no name"
     }
   }
 }
@@ -57,6 +68,10 @@ pub fn check(segments: [Segment], destination: Destination?) fails RouteError {
   if destination is some(place) and not is_named(place.name) { fail :unnamed_destination }
   for at, segment in segments {
     if segment.length < 0 { fail :negative_length(at) }
+    if segment.floor_change is some(change) and not is_named(change.floor) {
+      fail :unnamed_floor(at)
+    }
+
     for landmark in segment.landmarks {
       if not is_named(landmark.name) { fail :unnamed_landmark(at) }
       if not (0 <= landmark.along <= segment.length) { fail :misplaced_landmark(at) }
@@ -67,9 +82,11 @@ pub fn check(segments: [Segment], destination: Destination?) fails RouteError {
 pub spec fn is_well_formed(segments: [Segment], destination: Destination?) -> Bool {
   (if destination is some(place) { is_named(place.name) } else { true })
     and every segment in segments {
-      segment.length >= 0 and every landmark in segment.landmarks {
-        is_named(landmark.name) and 0 <= landmark.along <= segment.length
-      }
+      segment.length >= 0
+        and (if segment.floor_change is some(change) { is_named(change.floor) } else { true })
+        and every landmark in segment.landmarks {
+          is_named(landmark.name) and 0 <= landmark.along <= segment.length
+        }
     }
 }
 
@@ -88,6 +105,9 @@ pub spec fn has_fault(segments: [Segment], destination: Destination?, error: Rou
         landmark.along < 0 or landmark.along > segment.length
       }
     :unnamed_destination => destination is some(place) and not is_named(place.name)
+    :unnamed_floor(at) => segments.get(at) is some(segment)
+      and segment.floor_change is some(change)
+      and not is_named(change.floor)
   }
 }
 

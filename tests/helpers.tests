@@ -1,4 +1,4 @@
-import directions { Exit, Heading, Meters, Options, Phrases, Segment }
+import directions { Exit, Heading, Landmark, Meters, Options, Phrases, Segment }
 
 pub fn segment(name: Str, length: Meters, heading: Heading, exits: [Heading] = []) -> Segment {
   Segment { name, length, heading, exits: exits.map(exit => Exit { heading: exit }) }
@@ -8,4 +8,18 @@ pub fn segment(name: Str, length: Meters, heading: Heading, exits: [Heading] = [
 pub fn texts(segments: [Segment], options: Options = Options {}) -> List<Text> {
   directions.describe(segments, Phrases.english(), options)
     .map(instruction => Text(instruction.text.trim_suffix(" That brings you to your destination.")))
+}
+
+// Returns each instruction in English, after its range of segments.
+pub fn numbered(route: [Segment], options: Options = Options {}) -> List<Text> {
+  directions.describe(route, Phrases.english(), options)
+    .map(instruction => "{instruction.first}..{instruction.end} {instruction.text}")
+}
+
+pub fn landmark(name: Str, along: Meters, bearing: Heading) -> Landmark {
+  Landmark { name, along, bearing }
+}
+
+pub fn point_by(name: Str, bearing: Heading) -> Segment {
+  Segment { length: 0, heading: 0, landmarks: [landmark(name, 0, bearing)] }
 }

@@ -1,21 +1,7 @@
 // A segment of no length is just a point.
-import directions { Destination, Exit, Heading, Landmark, Meters, Options, Phrases, Segment }
+import directions { Destination, Exit, Meters, Options, Segment }
 
-import ./helpers { segment, texts }
-
-// Returns each instruction in English, after its range of segments.
-fn numbered(route: [Segment], options: Options = Options {}) -> List<Text> {
-  directions.describe(route, Phrases.english(), options)
-    .map(instruction => "{instruction.first}..{instruction.end} {instruction.text}")
-}
-
-fn landmark(name: Str, along: Meters, bearing: Heading) -> Landmark {
-  Landmark { name, along, bearing }
-}
-
-fn point_by(name: Str, bearing: Heading) -> Segment {
-  Segment { length: 0, heading: 0, landmarks: [landmark(name, 0, bearing)] }
-}
+import ./helpers { landmark, numbered, point_by, segment, texts }
 
 test "a repeated point doesn't turn the traveler around" {
   expect numbered([segment("Ash", 80, 180), segment("Ash", 0, 0), segment("Ash", 50, 180)])
