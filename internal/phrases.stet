@@ -3,7 +3,16 @@ import ./names { is_named, is_same_name }
 
 // The place that a phrase takes in the text. Two that can take the same place have to be worded
 // differently, or a traveler couldn't tell them apart. Glue only joins other phrases.
-pub type Role = glue | action | sentence | position | ordinal | direction | distance
+pub type Role =
+  | glue
+  | action
+  | sentence
+  | position
+  | ordinal
+  | direction
+  | distance
+  | means
+  | vertical
 
 // A phrase in any language has the same placeholders as the English one, in any order.
 pub table Phrase   | role: Role | english: Str {
@@ -14,7 +23,15 @@ pub table Phrase   | role: Role | english: Str {
   go_onto          | :glue      | `{action} onto {name} and go {distance}.`
   go_staying_on    | :glue      | `{action} to stay on {name} and go {distance}.`
 
-  // Its {action}.
+  // The same, after a ride, where there's only one way on.
+  walk             | :glue      | `Go {distance}.`
+  walk_along       | :glue      | `Follow {name} for {distance}.`
+
+  // The way onto a ride.
+  depart_to_ride   | :glue      | `Head {direction}.`
+  go_to_ride       | :glue      | `{action}.`
+
+  // An {action}.
   straight         | :action    | "Continue straight"
   slight_left      | :action    | "Bear left"
   slight_right     | :action    | "Bear right"
@@ -50,6 +67,9 @@ pub table Phrase   | role: Role | english: Str {
   pass_many_left   | :sentence  | `Go past {number} openings on your left.`
   pass_many_right  | :sentence  | `Go past {number} openings on your right.`
   not_a_corner     | :sentence  | "The next turn is at a junction, not a corner."
+  ride             | :sentence  | `Take {means} {up_or_down} to {floor}.`
+  ride_named       | :sentence  | `Take {means} ({name}) {up_or_down} to {floor}.`
+  step_out         | :sentence  | "Step out."
   arrive           | :sentence  | "That brings you to your destination."
   arrive_at        | :sentence  | `You will then find {name} {position}.`
 
@@ -91,6 +111,16 @@ pub table Phrase   | role: Role | english: Str {
   under_a_foot     | :distance  | "less than 1 ft"
   feet             | :distance  | `{number} ft`
   miles            | :distance  | `{whole}.{tenths} mi`
+
+  // A ride's {means}.
+  elevator         | :means     | "the elevator"
+  stairs           | :means     | "the stairs"
+  escalator        | :means     | "the escalator"
+  ramp             | :means     | "the ramp"
+
+  // Its {up_or_down}.
+  up               | :vertical  | "up"
+  down             | :vertical  | "down"
 
   // What goes between two sentences.
   separator        | :glue      | " "

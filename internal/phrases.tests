@@ -30,6 +30,18 @@ test "two phrases that can take the same place can't have the same words" {
   )
 }
 
+test "up and down can't have the same words, and nor can two means" {
+  english = Phrases.english()
+  expect english.reworded([(:down, "up")]) fails :same_words(:up, :down)
+  expect english.reworded([(:stairs, "the elevator")]) fails :same_words(:elevator, :stairs)
+  expect english.reworded([(:escalator, "the ramp")]) fails :same_words(:escalator, :ramp)
+}
+
+test "a ride's sentence can't leave out which way it goes" {
+  changes: List<(Phrase, Str)> = [(:ride, `Take {means} to {floor}.`)]
+  expect Phrases.english().reworded(changes) fails :wrong_placeholders(:ride)
+}
+
 test "phrases that can't be mistaken for each other may have the same words" {
   french = Phrases.english().reworded([
     (:on_left, "à gauche"),
