@@ -124,6 +124,7 @@ pub spec fn gives_action(words: Phrases, text: Str, stretch: Stretch, options: O
       ])
     :choose(choice) => gives_choice(words, text, choice)
     :double_back => text == say(words, :double_back)
+    :carry_on => false
   }
 }
 

@@ -21,8 +21,16 @@ pub data Segment {
 pub type Means = elevator | stairs | escalator | ramp
 pub type Vertical = up | down
 
-// `floor` is the name of the floor that it leads to.
-pub data FloorChange { means: Means, going: Vertical, floor: Text }
+// `floor` is the name of the floor that it leads to, and `heading_off` is the way that the traveler
+// faces on leaving it. By default they leave an elevator by the door that they came in at.
+pub data FloorChange { means: Means, going: Vertical, floor: Text, heading_off: Heading? = none }
+
+// Returns the way that a traveler faces at the end of a segment.
+pub fn heading_off(segment: Segment) -> Heading {
+  change = segment.floor_change else return segment.heading
+  if change.heading_off is some(heading) { return heading }
+  if change.means == :elevator { segment.heading.floor_mod(360) + 180 } else { segment.heading }
+}
 
 // The heading is the direction in which the exit leads away from the junction.
 pub data Exit { name: Text = "", heading: Heading }

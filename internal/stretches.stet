@@ -1,4 +1,5 @@
 // Splits a route into stretches, each of which a traveler can follow without deciding anything.
+// A stretch is either a walk or a ride to another floor.
 import ./angles { Heading, straight_limit }
 import ./approach { Approach, approach_to, finds_junction }
 import ./departure { Departure, sets_off_along }
@@ -8,8 +9,9 @@ import ./names { is_named, is_same_name }
 import ./route { RouteError, Segment, has_fault, is_indistinguishable }
 import ./ways { exits_seen, has_choice, is_plain, other_ways, route_seen, swing, way_on }
 
-// What the traveler does at the start of a stretch.
-pub type Action = depart(Departure) | choose(Choice) | double_back
+// What the traveler does at the start of a stretch. They just carry on where they get on or off a
+// ride with no other way to go.
+pub type Action = depart(Departure) | choose(Choice) | double_back | carry_on
 
 // Covers the segments from `first` up to `end`, which isn't included.
 pub data Stretch {
@@ -85,15 +87,28 @@ fn action_at(segments: [Segment], at: Size, facing: Heading?) -> Action? {
 
   if at == 0 { return :depart(try departure.depart(segments[0], facing)) }
   (previous, next) = (segments[at - 1], segments[at])
+  way = way_on(previous, next)
   others = other_ways(previous, next)
-  if others.is_empty() { return :double_back }
-  :choose(try junction.choose(way_on(previous, next), others))
+  if others.is_empty() {
+    return if way.angle == 180 { :double_back } else { :carry_on }
+  }
+
+  choice = try junction.choose(way, others)
+
+  // Someone who has just got off a ride is already at the junction.
+  if previous.floor_change is not none and choice is :turn_at_end(side) {
+    return :choose(:turn(side, :square))
+  }
+
+  :choose(choice)
 }
 
 // Says whether a traveler who is following a name gets from one segment to the next without being
 // told anything.
 fn is_uneventful(followed: Str, previous: Segment, next: Segment) -> Bool {
   claim result == (is_plain(previous, next) and not turns_off(followed, previous, next))
+
+  if previous.floor_change is not none or next.floor_change is not none { return false }
 
   way = way_on(previous, next)
   others = other_ways(previous, next)
@@ -140,6 +155,7 @@ spec fn leads_onto(action: Action, segments: [Segment], at: Int, facing: Heading
     :choose(choice) => has_choice(previous, next)
       and junction.singles_out(choice, route_seen(previous, next), exits_seen(previous, next))
     :double_back => not has_choice(previous, next) and swing(previous, next.heading) == 180
+    :carry_on => not has_choice(previous, next) and swing(previous, next.heading) != 180
   }
 }
 

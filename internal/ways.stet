@@ -1,10 +1,10 @@
 // The ways out of the junction between two segments, as they look to a traveler who arrives there.
 import ./angles { Heading, angle_between, relative }
 import ./junction { Way }
-import ./route { Segment }
+import ./route { Segment, heading_off }
 
 pub fn way_on(previous: Segment, next: Segment) -> Way {
-  Way { angle: angle_between(previous.heading, next.heading), name: next.name }
+  Way { angle: angle_between(heading_off(previous), next.heading), name: next.name }
 }
 
 // An exit that leads straight back is the way in, which is no choice. It's kept only if the route
@@ -14,7 +14,7 @@ pub fn other_ways(previous: Segment, next: Segment) -> List<Way> {
 
   is_reversing = way_on(previous, next).angle == 180
   next.exits
-    .map(exit => Way { angle: angle_between(previous.heading, exit.heading), name: exit.name })
+    .map(exit => Way { angle: angle_between(heading_off(previous), exit.heading), name: exit.name })
     .filter(way => way.angle != 180 or is_reversing)
 }
 

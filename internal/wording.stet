@@ -4,12 +4,13 @@ import unicode
 import ./angles { Heading, Position, Side, position_of }
 import ./counting { Count }
 import ./distance { Meters, Units }
+import ./departure { Departure }
 import ./junction { Choice, Sharpness }
 import ./names { is_named, is_same_name }
 import ./phrases { Phrase, Phrases, say }
 import ./reading
 import ./remarks { Remark }
-import ./route { Destination, Segment }
+import ./route { Destination, FloorChange, Means, Segment, heading_off }
 import ./stretches { Action, Stretch }
 
 const ordinals: [Phrase; 5] = [:first, :second, :third, :fourth, :fifth]
@@ -58,9 +59,17 @@ pub fn text_for(
 
   stretch = all[at]
   walked = segments[stretch.first..stretch.end]
-  var sentences: List<Text> = [opening(words, segments, stretch, options)]
-  sentences.append(remark_texts(words, walked, options.landmarks_per_instruction))
-  sentences.append(closing(words, segments[stretch.end - 1], all.get(at + 1), options))
+  last = segments[stretch.end - 1]
+  var sentences = List<Text>()
+  if last.floor_change is some(change) {
+    sentences.append(way_onto_ride(words, stretch, options))
+    sentences.append(ride_texts(words, segments[stretch.first].name, change))
+  } else {
+    sentences.push(opening(words, segments, stretch, options))
+    sentences.append(remark_texts(words, walked, options.landmarks_per_instruction))
+  }
+
+  sentences.append(closing(words, last, all.get(at + 1), options))
   sentences.join(say(words, :separator))
 }
 
@@ -78,17 +87,59 @@ fn closing(words: Phrases, last: Segment, next: read Stretch?, options: Options)
   sentences
 }
 
-// Returns the sentence that says how to get onto a stretch, and how long it is.
+// Returns the sentence that says how to get onto a walk, and how long it is.
 fn opening(words: Phrases, segments: [Segment], stretch: Stretch, options: Options) -> Text {
   claim reading.is_opening(words, result, segments, stretch, options)
 
   name = unicode.trim(segments[stretch.first].name)
   how_far = distance_text(words, stretch.length, options.units)
-  action = match stretch.action {
+  if stretch.action is :depart(start) and start.rank is none {
+    return setting_off(words, direction_text(words, start, options), name, how_far)
+  }
+
+  action = action_text(words, stretch, options) else return walking_on(words, name, how_far)
+  is_staying = stretch.first > 0 and is_same_name(name, segments[stretch.first - 1].name)
+  frame: Phrase = if is_staying { :go_staying_on } else if is_named(name) { :go_onto } else { :go }
+  say(words, frame, [("action", action), ("name", name), ("distance", how_far)])
+}
+
+fn setting_off(words: Phrases, direction: Str, name: Str, how_far: Str) -> Text {
+  frame: Phrase = if is_named(name) { :depart_on } else { :depart }
+  say(words, frame, [("direction", direction), ("name", name), ("distance", how_far)])
+}
+
+fn walking_on(words: Phrases, name: Str, how_far: Str) -> Text {
+  frame: Phrase = if is_named(name) { :walk_along } else { :walk }
+  say(words, frame, [("name", name), ("distance", how_far)])
+}
+
+// Returns the sentence that says how to get onto a ride, if it needs one.
+fn way_onto_ride(words: Phrases, stretch: Stretch, options: Options) -> List<Text> {
+  if stretch.action is :depart(start) and start.rank is none {
+    return [say(words, :depart_to_ride, [("direction", direction_text(words, start, options))])]
+  }
+
+  action = action_text(words, stretch, options) else return []
+  [say(words, :go_to_ride, [("action", action)])]
+}
+
+fn ride_texts(words: Phrases, name: Str, change: FloorChange) -> List<Text> {
+  ride = say(words, if is_named(name) { :ride_named } else { :ride }, [
+    ("means", say(words, means_phrase(change.means))),
+    ("name", unicode.trim(name)),
+    ("up_or_down", say(words, if change.going == :up { :up } else { :down })),
+    ("floor", unicode.trim(change.floor)),
+  ])
+
+  if change.means == :elevator { [ride, say(words, :step_out)] } else { [ride] }
+}
+
+// Returns the words that pick out the way onto a stretch, or none if there's no need to.
+fn action_text(words: Phrases, stretch: Stretch, options: Options) -> Text? {
+  match stretch.action {
     :depart(start) => {
-      points = if options.facing is none { compass_points } else { relative_points }
-      direction = say(words, points[start.toward])
-      rank = start.rank else return heading_off(words, direction, name, how_far)
+      rank = try start.rank
+      direction = direction_text(words, start, options)
       values = [("count", "{rank.among}"[..]), ("direction", direction[..])]
       say_nth(words, rank.from_left, :depart_ranked, :depart_by_number, values)
     }
@@ -96,17 +147,13 @@ fn opening(words: Phrases, segments: [Segment], stretch: Stretch, options: Optio
     :choose(choice) =>
       nth_turn(words, stretch.action, stretch.approach.count) else choice_text(words, choice)
     :double_back => say(words, :double_back)
+    :carry_on => none
   }
-
-  prove reading.gives_action(words, action, stretch, options)
-  is_staying = stretch.first > 0 and is_same_name(name, segments[stretch.first - 1].name)
-  frame: Phrase = if is_staying { :go_staying_on } else if is_named(name) { :go_onto } else { :go }
-  say(words, frame, [("action", action), ("name", name), ("distance", how_far)])
 }
 
-fn heading_off(words: Phrases, direction: Str, name: Str, how_far: Str) -> Text {
-  frame: Phrase = if is_named(name) { :depart_on } else { :depart }
-  say(words, frame, [("direction", direction), ("name", name), ("distance", how_far)])
+fn direction_text(words: Phrases, start: Departure, options: Options) -> Text {
+  points = if options.facing is none { compass_points } else { relative_points }
+  say(words, points[start.toward])
 }
 
 // Returns words such as "Take the third left", if the count fits into the turn itself. Any other
@@ -137,7 +184,7 @@ fn arrival_text(words: Phrases, last: Segment, destination: Destination?) -> Tex
   claim reading.is_arrival(words, result, last, destination)
 
   place = destination else return say(words, :arrive)
-  place_text(words, :arrive_at, place.name, position_of(last.heading, place.bearing))
+  place_text(words, :arrive_at, place.name, position_of(heading_off(last), place.bearing))
 }
 
 fn place_text(words: Phrases, frame: Phrase, name: Str, position: Position) -> Text {
@@ -218,6 +265,13 @@ fn position_phrase(position: Position) -> Phrase {
     :beside(side) => by_side(side, :on_left, :on_right)
     :behind => :behind
   }
+}
+
+table means_phrase(means: Means) -> Phrase {
+  :elevator  => :elevator
+  :stairs    => :stairs
+  :escalator => :escalator
+  :ramp      => :ramp
 }
 
 table turn_phrase(side: Side, sharpness: Sharpness) -> Phrase {

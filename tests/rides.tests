@@ -1,10 +1,17 @@
 // Elevators, stairs and other changes of floor.
-import directions { FloorChange, Means, RouteError, Segment, Vertical }
+import directions {
+  Destination, Exit, FloorChange, Heading, Means, Options, RouteError, Segment, Vertical,
+}
 
 import ./helpers { numbered, segment, texts }
 
 fn ride(means: Means, going: Vertical, floor: Str, way: Segment) -> Segment {
   Segment { ..way, floor_change: FloorChange { means, going, floor } }
+}
+
+fn leaving(heading_off: Heading, flight: Segment) -> Segment {
+  change = flight.floor_change else panic("it's a change of floor")
+  Segment { ..flight, floor_change: FloorChange { ..change, heading_off } }
 }
 
 const point = segment("", 0, 0)
@@ -18,4 +25,108 @@ test "a floor needs a name" {
 test "a change of floor is never a point" {
   lines = numbered([segment("", 10, 0), ride(:elevator, :up, "floor 2", segment("", 0, 90, [0]))])
   expect lines.map(line => Text(line.cut(' ').0)) == ["0..1", "1..2"]
+}
+
+test "an elevator is counted to like any turn, and is left by the door that it was entered at" {
+  route = [
+    segment("the lobby", 14, 0),
+    segment("the lobby", 8, 0, [270]),
+    ride(:elevator, :up, "floor 3", segment("", 0, 270, [0])),
+    segment("the east wing", 30, 180, [0]),
+  ]
+
+  options = Options { facing: 0, destination: Destination { name: "Room 312", bearing: 90 } }
+  expect numbered(route, options) == [
+    "0..2 Head straight ahead on the lobby and go 20 m.",
+    "2..3 Take the second left. Take the elevator up to floor 3. Step out.",
+    "3..4 Turn right onto the east wing and go 30 m. You will then find Room 312 on your left.",
+  ]
+}
+
+test "going straight on or off a ride is told if there's another way" {
+  expect numbered([
+    segment("", 10, 90),
+    segment("", 10, 90, [180]),
+    ride(:escalator, :up, "the mezzanine", segment("", 15, 90, [0])),
+    segment("", 8, 90, [180]),
+  ])
+    == [
+      "0..2 Head east and go 20 m. Go past the first opening on your right.",
+      "2..3 Continue straight. Take the escalator up to the mezzanine.",
+      "3..4 Continue straight and go 8 m. That brings you to your destination.",
+    ]
+}
+
+test "one ride may follow another, and a corner at either end of one isn't mentioned" {
+  expect numbered([
+    segment("", 10, 0),
+    ride(:stairs, :up, "the bridge", segment("", 6, 90)),
+    ride(:stairs, :down, "the platform", segment("", 6, 180, [0])),
+    ride(:ramp, :down, "the street", segment("", 20, 180)),
+    segment("", 7, 270),
+  ])
+    == [
+      "0..1 Head north and go 10 m.",
+      "1..2 Take the stairs up to the bridge.",
+      "2..3 Turn right. Take the stairs down to the platform.",
+      "3..4 Take the ramp down to the street.",
+      "4..5 Go 7 m. That brings you to your destination.",
+    ]
+}
+
+test "two elevators side by side are told apart by name, or not at all" {
+  exits: List<Exit> = [Exit { name: "Car A", heading: 90 }, Exit { heading: 0 }]
+  car = ride(:elevator, :up, "floor 9", Segment { name: "Car B", length: 2, heading: 90, exits })
+  var route = [segment("", 10, 0), car, segment("the foyer", 5, 270)]
+  expect numbered(route) == [
+    "0..1 Head north and go 10 m.",
+    "1..2 Turn right. Take the elevator (Car B) up to floor 9. Step out.",
+    "2..3 Follow the foyer for 5 m. That brings you to your destination.",
+  ]
+
+  route[1].name = ""
+  expect texts(route) fails :indistinguishable_exit(1)
+}
+
+test "a ride that opens the route has the usual departure" {
+  expect numbered([point, ride(:elevator, :up, " Mezz. ", segment(" ", 0, 270))]) == [
+    "0..2 Head west. Take the elevator up to Mezz. Step out. That brings you to your destination.",
+  ]
+
+  stairs = ride(:stairs, :down, "B1", segment(" Stair C ", 4, 10, [350]))
+  expect texts([stairs], Options { facing: 90 }) == [
+    "Of the 2 ways leading to your left, take the second from the left. "
+      + "Take the stairs (Stair C) down to B1.",
+  ]
+}
+
+test "the way onto a ride may reverse, be at the end, or come after a corner" {
+  (hall, ramp) = (segment("", 5, 0), ride(:ramp, :up, "L2", segment("", 5, 180)))
+  expect texts([hall, ramp])[1] == "Double back. Take the ramp up to L2."
+  expect texts([hall, ride(:ramp, :up, "L2", segment("", 5, 90, [270]))])[1]
+    == "At the end, turn right. Take the ramp up to L2."
+  expect texts([hall, segment("", 5, 90), Segment { ..ramp, exits: [Exit { heading: 90 }] }]) == [
+    "Head north and go 10 m. The way bends right. The next turn is at a junction, not a corner.",
+    "Turn right. Take the ramp up to L2.",
+  ]
+}
+
+test "the junction after a ride is judged from the heading off" {
+  car = ride(:elevator, :up, "L2", segment("", 0, 0))
+  expect texts([car, segment("", 5, 90, [270])])[1] == "Turn left and go 5 m."
+  expect texts([leaving(0, car), segment("", 5, 90, [270])])[1] == "Turn right and go 5 m."
+  expect texts([car, segment("", 5, 0)])[1] == "Double back and go 5 m."
+  expect texts([leaving(0, car), segment("", 5, 0)])[1] == "Go 5 m."
+
+  // The elevator's own door is the way in, and no choice.
+  expect texts([car, segment("", 5, 90, [0])])[1] == "Go 5 m."
+}
+
+test "an elevator may have any number as its heading" (heading: Int) {
+  room = Destination { name: "Room 1", bearing: heading }
+  [text] = texts([ride(:elevator, :up, "L2", segment("", 0, heading))], Options {
+    destination: room,
+  }) else panic("it's one ride")
+
+  expect text.ends_with("You will then find Room 1 behind you.")
 }
