@@ -6,6 +6,7 @@ import ./departure { Departure, sets_off_along }
 import ./distance { Meters }
 import ./junction { Choice }
 import ./names { is_named, is_same_name }
+import ./rides
 import ./route { RouteError, Segment, has_fault, is_indistinguishable }
 import ./ways { exits_seen, has_choice, is_plain, other_ways, route_seen, swing, way_on }
 
@@ -43,7 +44,11 @@ pub fn split(segments: [Segment], facing: Heading? = none) -> List<Stretch> fail
     decreases segments.size - first
 
     var stretch = stretch_from(segments, first, facing)
-    if stretch.action is :choose(choice) and stretches.last() is some(before) {
+
+    // Nothing within a ride is counted or warned of.
+    if stretch.action is :choose(choice)
+        and stretches.last() is some(before)
+        and segments[first - 1].floor_change is none {
       stretch.approach = approach_to(segments, before.first, first, choice)
     }
 
@@ -108,7 +113,8 @@ fn action_at(segments: [Segment], at: Size, facing: Heading?) -> Action? {
 fn is_uneventful(followed: Str, previous: Segment, next: Segment) -> Bool {
   claim result == (is_plain(previous, next) and not turns_off(followed, previous, next))
 
-  if previous.floor_change is not none or next.floor_change is not none { return false }
+  if previous.floor_change is not none { return rides.goes_on(previous, next) }
+  if next.floor_change is not none { return false }
 
   way = way_on(previous, next)
   others = other_ways(previous, next)

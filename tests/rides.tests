@@ -1,9 +1,10 @@
 // Elevators, stairs and other changes of floor.
 import directions {
-  Destination, Exit, FloorChange, Heading, Means, Options, RouteError, Segment, Vertical,
+  Destination, Exit, FloorChange, Heading, Means, Meters, Options, Phrases, RouteError, Segment,
+  Vertical,
 }
 
-import ./helpers { numbered, segment, texts }
+import ./helpers { numbered, point_by, segment, texts }
 
 fn ride(means: Means, going: Vertical, floor: Str, way: Segment) -> Segment {
   Segment { ..way, floor_change: FloorChange { means, going, floor } }
@@ -129,4 +130,66 @@ test "an elevator may have any number as its heading" (heading: Int) {
   }) else panic("it's one ride")
 
   expect text.ends_with("You will then find Room 1 behind you.")
+}
+
+test "a stairwell's flights are one ride, to the floor of the last" {
+  flight = segment("Stair B", 9, 90, [0])
+  route = [
+    segment("the hall", 20, 0),
+    leaving(270, ride(:stairs, :up, "floor 2", flight)),
+    Segment { ..point_by("the mural", 0), exits: [Exit { heading: 180 }] },
+    leaving(270, ride(:stairs, :up, "floor 3", flight)),
+    segment("the gallery", 12, 0, [270]),
+  ]
+
+  expect numbered(route) == [
+    "0..1 Head north on the hall and go 20 m.",
+    "1..4 Turn right. Take the stairs (Stair B) up to floor 3.",
+    "4..5 Turn right onto the gallery and go 12 m. That brings you to your destination.",
+  ]
+
+  expect directions.describe(route, Phrases.english())[1].length == 18
+}
+
+test "flights are one ride only with the same means, direction and name" {
+  (first, way) = (ride(:stairs, :up, "L1", segment("B", 3, 0)), segment(" b ", 3, 90))
+  expect texts([first, ride(:stairs, :up, "L2", way)])
+    == ["Head north. Take the stairs (B) up to L2."]
+
+  (second, told) = each(
+    (ride(:ramp, :up, "L2", way), "Take the ramp (b) up to L2."),
+    (ride(:stairs, :down, "L2", way), "Take the stairs (b) down to L2."),
+    (ride(:stairs, :up, "L2", segment("C", 3, 90)), "Take the stairs (C) up to L2."),
+    (ride(:stairs, :up, "L2", segment("", 3, 90)), "Take the stairs up to L2."),
+  )
+
+  expect texts([first, second]) == ["Head north. Take the stairs (B) up to L1.", told]
+  expect texts([second, first])[1] == "Take the stairs (B) up to L1."
+}
+
+test "a landing that's given as a walk splits a staircase" {
+  flight = ride(:stairs, :up, "L2", segment("", 3, 0))
+  expect texts([flight, segment("", 2, 90, [270]), flight]) == [
+    "Head north. Take the stairs up to L2.",
+    "Turn right and go 2 m.",
+    "Take the stairs up to L2.",
+  ]
+}
+
+test "nothing within a ride is counted, warned of or refused as an exit" {
+  expect texts([
+    ride(:stairs, :up, "L1", segment("", 3, 0)),
+    ride(:stairs, :up, "L2", segment(" ", 3, 0, [0, 90])),
+    ride(:stairs, :up, "L3", segment("", 3, 90)),
+    segment("", 5, 180, [90]),
+  ]) == ["Head north. Take the stairs up to L3.", "Turn right and go 5 m."]
+}
+
+test "each flight of a ride is checked for faults" {
+  flight = ride(:stairs, :up, "L2", segment("", 3, 0))
+  expect texts([flight, ride(:stairs, :up, "", flight), flight]) fails :unnamed_floor(1)
+  expect texts([flight, Segment { ..flight, length: -1 }]) fails :negative_length(1)
+
+  longest = Segment { ..flight, length: Meters.units(Int.max_value()) }
+  expect texts([flight, point, longest]) fails :too_long(2)
 }
