@@ -1,13 +1,13 @@
 // Picks the landmarks to mention along a stretch, and works out where the traveler sees each one.
 import ./angles { Position, position_of }
 import ./names { is_same_name }
-import ./route { Landmark, Segment }
+import ./route { Landmark, Segment, heading_off }
 
 // `at` is the index of the segment that it's seen from.
 pub data Sighting { at: Size, name: Text, position: Position }
 
 // Returns up to `limit` sightings, in travel order. It keeps the last ones, since those tell the
-// traveler that the next instruction is near.
+// traveler that the next instruction is near. Those of a change of floor are seen on getting off.
 pub fn sightings(segments: [Segment], limit: Size) -> List<Sighting> {
   claim result.size <= limit
   claim every sighting in result { is_true(sighting, segments) }
@@ -23,7 +23,7 @@ pub fn sightings(segments: [Segment], limit: Size) -> List<Sighting> {
       invariant are_all_seen(seen, segments[..at])
       invariant every earlier in in_order[..done] { is_seen(seen, earlier, segment.heading) }
 
-      position = position_of(segment.heading, landmark.bearing)
+      position = position_of(heading_off(segment), landmark.bearing)
 
       // A long building may be listed for each segment that runs beside it.
       is_repeat = seen.last() is some(last)

@@ -11,17 +11,19 @@ pub type Walk {
   // The caller's number for each.
   pub readonly numbers: List<Size>,
 
-  // This is none if there are no points, since copying a route can take longer than describing it.
-  without_points: List<Segment>? = none,
+  // This is none if the route needs no change, since copying it can take longer than describing it.
+  gathered: List<Segment>? = none,
 }
 
 pub fn Walk.new(given: [Segment]) -> Walk {
   claim result.given == given and result.is_faithful()
 
   var walk = Walk { given, numbers: numbers_walked(given) }
-  proof if walk.numbers.size >= given.size { nothing_to_gather(walk) }
-  if walk.numbers.size < given.size {
-    walk.without_points = List.filled_by(walk.numbers.size, at => walk.gather(at))
+  needs_change =
+    walk.numbers.size < given.size or given.any(segment => segment.floor_change is not none)
+  proof if not needs_change { nothing_to_gather(walk) }
+  if needs_change {
+    walk.gathered = List.filled_by(walk.numbers.size, at => walk.gather(at))
   }
 
   walk
@@ -40,7 +42,7 @@ fn numbers_walked(given: [Segment]) -> List<Size> {
 }
 
 // Returns a segment with the exits of the points before it, and the landmarks of those that go with
-// it.
+// it. A change of floor keeps only the landmarks that are seen on getting off.
 fn Walk.gather(self, at: Size) -> Segment {
   number = @numbers[at]
   segment = @given[number]
@@ -50,7 +52,11 @@ fn Walk.gather(self, at: Size) -> Segment {
   Segment {
     ..segment,
     exits: junction.flat_map(each => each.exits),
-    landmarks: landmarks_of(@given[@boundary(at)..=number]) + at_end,
+    landmarks: if segment.floor_change is none {
+      landmarks_of(@given[@boundary(at)..=number]) + at_end
+    } else {
+      at_end
+    },
   }
 }
 
@@ -59,7 +65,7 @@ fn landmarks_of(segments: [Segment]) -> List<Landmark> {
 }
 
 pub fn Walk.segments(self) -> [Segment] {
-  if @without_points is some(segments) { segments } else { @given }
+  if @gathered is some(segments) { segments } else { @given }
 }
 
 // Returns the caller's number for the place where the first `count` segments end. A point goes with

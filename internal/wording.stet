@@ -3,9 +3,10 @@ import unicode
 
 import ./angles { Heading, Position, Side, position_of }
 import ./counting { Count }
-import ./distance { Meters, Units }
 import ./departure { Departure }
+import ./distance { Meters, Units }
 import ./junction { Choice, Sharpness }
+import ./landmarks
 import ./names { is_named, is_same_name }
 import ./phrases { Phrase, Phrases, say }
 import ./reading
@@ -64,6 +65,13 @@ pub fn text_for(
   if last.floor_change is some(change) {
     sentences.append(way_onto_ride(words, stretch, options))
     sentences.append(ride_texts(words, segments[stretch.first].name, change))
+    sentences.append(
+      landmark_texts(
+        words,
+        segments[stretch.end - 1..stretch.end],
+        options.landmarks_per_instruction,
+      )
+    )
   } else {
     sentences.push(opening(words, segments, stretch, options))
     sentences.append(remark_texts(words, walked, options.landmarks_per_instruction))
@@ -169,6 +177,10 @@ fn remark_texts(words: Phrases, walked: [Segment], most_landmarks: Size) -> List
   claim every text in result { reading.is_remark(words, text, walked) }
 
   remarks.along(walked, most_landmarks).map(remark => remark_text(words, remark))
+}
+
+fn landmark_texts(words: Phrases, segments: [Segment], limit: Size) -> List<Text> {
+  landmarks.sightings(segments, limit).map(sighting => remark_text(words, :landmark(sighting)))
 }
 
 fn remark_text(words: Phrases, remark: Remark) -> Text {

@@ -4,7 +4,7 @@ import directions {
   Vertical,
 }
 
-import ./helpers { numbered, point_by, segment, texts }
+import ./helpers { landmark, numbered, point_by, segment, texts }
 
 fn ride(means: Means, going: Vertical, floor: Str, way: Segment) -> Segment {
   Segment { ..way, floor_change: FloorChange { means, going, floor } }
@@ -192,4 +192,45 @@ test "each flight of a ride is checked for faults" {
 
   longest = Segment { ..flight, length: Meters.units(Int.max_value()) }
   expect texts([flight, point, longest]) fails :too_long(2)
+}
+
+test "landmarks after a ride, and the destination, are placed from the heading off" {
+  inside = Segment { length: 0, heading: 0, landmarks: [landmark("the mirror", 0, 90)] }
+  (car, desk) = (ride(:elevator, :down, "the basement", inside), point_by("the desk", 90))
+  options = Options { destination: Destination { name: "Lab 2", bearing: 270 } }
+  expect numbered([car, desk], options) == [
+    "0..2 Head north. Take the elevator down to the basement. Step out. "
+      + "Look for the desk on your left. You will then find Lab 2 on your right.",
+  ]
+
+  expect numbered([leaving(0, car), desk], options) == [
+    "0..2 Head north. Take the elevator down to the basement. Step out. "
+      + "Look for the desk on your right. You will then find Lab 2 on your left.",
+  ]
+}
+
+test "a ride mentions only the last landmarks of the points just after it" {
+  flight =
+    ride(:stairs, :up, "L2", Segment { length: 3, heading: 0, landmarks: [landmark("X", 3, 90)] })
+  expect texts([flight]) == ["Head north. Take the stairs up to L2."]
+
+  hidden = point_by("Y", 90)
+  route = [hidden, flight, hidden, flight, point_by("A", 0), point_by("B", 90), point_by("C", 270)]
+  told = "Head north. Take the stairs up to L2."
+  expect texts(route) == ["{told} Look for B on your right. Look for C on your left."]
+  expect texts(route, Options { landmarks_per_instruction: 0 }) == [told]
+  expect texts(route, Options { landmarks_per_instruction: 9 })[0].count("Look for") == 3
+}
+
+test "a point just before a ride is seen from the walk that leads to it" {
+  expect texts([segment("", 5, 0), point_by("A", 90), ride(:elevator, :up, "L2", point)])
+    == ["Head north and go 5 m. Look for A on your right.", "Take the elevator up to L2. Step out."]
+}
+
+test "the landmarks that a ride doesn't mention are checked for faults" {
+  flight = ride(:stairs, :up, "L2", segment("", 3, 0))
+  expect texts([flight, point_by(" ", 0), flight]) fails :unnamed_landmark(1)
+  expect texts([Segment { ..flight, landmarks: [landmark("X", 4, 0)] }]) fails :misplaced_landmark(
+    0
+  )
 }
