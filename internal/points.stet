@@ -18,9 +18,9 @@ pub type Walk {
 pub fn Walk.new(given: [Segment]) -> Walk {
   claim result.given == given and result.is_faithful()
 
-  var walk = Walk { given, numbers: numbers_walked(given) }
-  needs_change =
-    walk.numbers.size < given.size or given.any(segment => segment.floor_change is not none)
+  (numbers, has_ride) = survey(given)
+  var walk = Walk { given, numbers }
+  needs_change = walk.numbers.size < given.size or has_ride
   proof if not needs_change { nothing_to_gather(walk) }
   if needs_change {
     walk.gathered = List.filled_by(walk.numbers.size, at => walk.gather(at))
@@ -29,16 +29,21 @@ pub fn Walk.new(given: [Segment]) -> Walk {
   walk
 }
 
-// With nothing but points, the first is treated as though it had a length.
-fn numbers_walked(given: [Segment]) -> List<Size> {
-  claim are_walked(result, given)
+// Returns the numbers of the segments that are walked, and whether any is a change of floor. It's
+// one pass, since a second one slows a long route. With nothing but points, the first is treated as
+// though it had a length.
+fn survey(given: [Segment]) -> (List<Size>, Bool) {
+  claim are_walked(result.0, given)
+  claim result.1 == given.any(segment => segment.floor_change is not none)
 
-  var numbers = List<Size>()
+  var numbers = List<Size>(), has_ride = false
   for number, segment in given {
+    if segment.floor_change is not none { has_ride = true }
     if segment.length != 0 or segment.floor_change is not none { numbers.push(number) }
   }
 
-  if numbers.is_empty() and not given.is_empty() { [0] } else { numbers }
+  if numbers.is_empty() and not given.is_empty() { numbers.push(0) }
+  (numbers, has_ride)
 }
 
 // Returns a segment with the exits of the points before it, and the landmarks of those that go with
