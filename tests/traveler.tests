@@ -3,7 +3,9 @@
 // they've walked. They use nothing of the package's.
 import random
 
-import directions { Destination, Exit, Landmark, Meters, Options, Phrases, Segment }
+import directions {
+  Destination, Exit, FloorChange, Landmark, Means, Meters, Options, Phrases, Segment,
+}
 
 data Way { angle: Int, name: Text, is_route: Bool }
 
@@ -29,6 +31,31 @@ fn ways_out(facing: Int, next: Segment) -> List<Way> {
 }
 
 fn relative(facing: Int, heading: Int) -> Int { 180 - (180 + facing - heading).floor_mod(360) }
+
+// Returns the way that someone faces at the end of a segment.
+fn facing_after(segment: Segment) -> Int {
+  change = segment.floor_change else return segment.heading
+  change.heading_off else (segment.heading + if change.means == :elevator { 180 } else { 0 })
+}
+
+// Returns where a text's sentence about a ride starts.
+fn find_ride(text: Str) -> Int? {
+  Means.all.filter_map(means => text.find_bytes("Take the {means.name} ")).min()
+}
+
+// Returns an instruction's first words as a walk would have them, since a ride has its name in a
+// later sentence. They're empty if it says nothing of which way to take.
+fn way_told(text: Str) -> Text {
+  at = find_ride(text) else {
+    return if text.starts_with("Follow ") or text.starts_with("Go ") { "" } else { text }
+  }
+
+  action = text[..at].trim_suffix(". ")
+  expect not action.contains(".") and not action.contains(" and go ")
+  name = text.cut('(').1 else return action
+  if action == "" { return "" }
+  "{action} {if action.starts_with("Head ") { "on" } else { "onto" }} {name.cut(')').0}"
+}
 
 // Reads the number or the ordinal that comes after some words.
 fn number_after(text: Str, words: Str) -> Int? {
@@ -158,7 +185,15 @@ fn check_sharpness(text: Str, angle: Int) {
 }
 
 fn check_distance(text: Str, walked: [Segment], options: Options) {
-  said = (text.cut_text(" and go ").1 else panic("no distance in {text}")).cut_text(". ").0
+  before = if text.starts_with("Follow ") {
+    " for "
+  } else if text.starts_with("Go ") {
+    "Go "
+  } else {
+    " and go "
+  }
+
+  said = (text.cut_text(before).1 else panic("no distance in {text}")).cut_text(". ").0
   (number, unit) = said.trim_suffix(".").replace("less than 1", "0").cut(' ')
   amount = number.to_float() else panic("no number in {text}")
   (meters_each, is_large) = match (unit, options.units) {
@@ -199,7 +234,7 @@ fn check_landmarks(text: Str, walked: [Segment], options: Options) {
   var seen = List<Text>()
   for segment in walked {
     for landmark in segment.landmarks.sorted_by(landmark => landmark.along.units) {
-      seen.push("{landmark.name} {whereabouts(segment.heading, landmark.bearing)}")
+      seen.push("{landmark.name} {whereabouts(facing_after(segment), landmark.bearing)}")
     }
   }
 
@@ -230,21 +265,38 @@ fn check_names(text: Str, walked: [Segment]) {
   expect told == names[Int(walked[0].name != "")..]
 }
 
+// After the ride itself there are only landmarks and the arrival.
+fn check_ride(text: Str, ride: Segment, change: FloorChange) {
+  name = if ride.name == "" { "" } else { " ({ride.name})" }
+  step_out = if change.means == :elevator { " Step out." } else { "" }
+  told = text[(find_ride(text) else panic("no ride in {text}"))..]
+  expected = "Take the {change.means.name}{name} {change.going.name} to {change.floor}.{step_out}"
+  expect told.starts_with(expected)
+  for sentence in told[expected.size..].split('.') {
+    expect sentence == ""
+      or [" Look for ", " You will then", " That brings"].any(words => sentence.starts_with(words))
+  }
+}
+
 fn check_arrival(text: Str, last: Segment, options: Options) {
   expect text.ends_with(match options.destination {
-    some(place) => "You will then find {place.name} {whereabouts(last.heading, place.bearing)}."
+    some(place) =>
+      "You will then find {place.name} {whereabouts(facing_after(last), place.bearing)}."
     none => "That brings you to your destination."
   })
 }
 
 // Returns the numbers of the segments that are really walked. The others are just points on a map.
 fn numbers_walked(given: [Segment]) -> List<Int> {
-  numbers = List.filled_by(given.size, at => Int(at)).filter(at => given[at].length > 0)
+  numbers = List
+    .filled_by(given.size, at => Int(at))
+    .filter(at => given[at].length > 0 or given[at].floor_change is not none)
   if numbers.is_empty() { [0] } else { numbers }
 }
 
 // Returns those segments as they are on the ground. A point's exits are where the next one starts,
-// and its landmarks are where the one before ends, or else where the first starts.
+// and its landmarks are where the one before ends, or else where the first starts. Nobody looks
+// for one until they're off a change of floor.
 fn on_the_ground(given: [Segment], numbers: [Int]) -> List<Segment> {
   var route = numbers.map(at => Segment { ..given[at], exits: [], landmarks: [] })
   for at, segment in given {
@@ -253,6 +305,7 @@ fn on_the_ground(given: [Segment], numbers: [Int]) -> List<Segment> {
     }
 
     from = numbers.find_last_where(number => number <= at) else 0
+    if route[from].floor_change is not none and at <= numbers[from] { continue }
     behind = if numbers[from] < at { route[from].length } else { 0 }
     for landmark in segment.landmarks {
       route[from].landmarks.push(Landmark { ..landmark, along: behind + landmark.along })
@@ -262,10 +315,27 @@ fn on_the_ground(given: [Segment], numbers: [Int]) -> List<Segment> {
   route
 }
 
+// Makes one segment of each ride, which is got on at its first flight and left at its last.
+fn join_flights(edit route: List<Segment>, edit numbers: List<Int>) {
+  for at in reverse 1..route.size {
+    below = route[at - 1].floor_change else continue
+    above = route[at].floor_change else continue
+    if (below.means, below.going) != (above.means, above.going) { continue }
+    if route[at - 1].name != route[at].name { continue }
+
+    rest = route.remove(at)
+    _ = numbers.remove(at)
+    route[at - 1].length += rest.length
+    route[at - 1].landmarks = rest.landmarks
+    route[at - 1].floor_change = FloorChange { ..above, heading_off: facing_after(rest) }
+  }
+}
+
 // Walks the route, and returns all of its text.
 fn follow(given: [Segment], options: Options) -> Text {
-  numbers = numbers_walked(given)
-  route = on_the_ground(given, numbers)
+  var numbers = numbers_walked(given)
+  var route = on_the_ground(given, numbers)
+  join_flights(edit route, edit numbers)
   instructions = directions.describe(given, Phrases.english(), options) catch e {
     :indistinguishable_exit(number) = e else panic("{e}")
     at = numbers.find(number) else panic("a point is refused: {e}")
@@ -273,16 +343,21 @@ fn follow(given: [Segment], options: Options) -> Text {
     return ""
   }
 
-  start = first_steps(instructions[0].text, route[0], options.facing)
+  start = first_steps(way_told(instructions[0].text), route[0], options.facing)
   expect start.map(way => way.is_route) == [true]
 
   var current = 0, first = 0, passed = Passed {}
   for at in 1..route.size {
-    ways = ways_out(route[at - 1].heading, route[at])
-    next = instructions.get(current + 1)?.text else ""
+    ways = ways_out(facing_after(route[at - 1]), route[at])
+    next = way_told(instructions.get(current + 1)?.text else "")
+    is_off_ride = route[at - 1].floor_change is not none
+    is_at_ride = is_off_ride or route[at].floor_change is not none
     is_ready = next != "" and has_gone_past(instructions[current].text, passed)
     meant = if ways.size == 1 and ways[0].angle == 180 {
       ways.filter(_ => next.starts_with("Double back"))
+    } else if ways.size == 1 and is_at_ride {
+      expect next == ""
+      ways
     } else if is_ready and ways.size > 1 {
       candidates(next, ways, passed)
     } else if is_ready and tries_corner(instructions[current].text, next) {
@@ -292,12 +367,14 @@ fn follow(given: [Segment], options: Options) -> Text {
     }
 
     if meant.is_empty() {
+      expect not is_at_ride
       onward = by_default(ways, route[first..at])
       expect onward.map(way => way.is_route) == [true]
       passed.left += ways.count(way => not way.is_route and way.angle < 0)
       passed.right += ways.count(way => not way.is_route and way.angle > 0)
     } else {
       expect meant.map(way => way.is_route) == [true]
+      expect not (is_off_ride and next.starts_with("At the end"))
       check_sharpness(next, meant[0].angle)
       current += 1
       first = at
@@ -310,10 +387,16 @@ fn follow(given: [Segment], options: Options) -> Text {
   for instruction in instructions {
     walked =
       route[numbers.count(at => at < instruction.first)..numbers.count(at => at < instruction.end)]
-    check_distance(instruction.text, walked, options)
     check_landmarks(instruction.text, walked, options)
-    check_bends(instruction.text, walked)
-    check_names(instruction.text, walked)
+    if walked[0].floor_change is some(change) {
+      expect instruction.length == walked[0].length
+      check_ride(instruction.text, walked[0], change)
+    } else {
+      expect find_ride(instruction.text) is none
+      check_distance(instruction.text, walked, options)
+      check_bends(instruction.text, walked)
+      check_names(instruction.text, walked)
+    }
   }
 
   check_arrival(instructions[current].text, route[route.size - 1], options)
@@ -372,6 +455,39 @@ fn random_route(edit rng: random.Rng) -> List<Segment> {
   route
 }
 
+// Makes some segments changes of floor, often as further flights of the last one. What follows is
+// turned with the traveler, so that each junction keeps its angles.
+fn with_rides(edit rng: random.Rng, take route: List<Segment>) -> List<Segment> {
+  var turned = 0, last: Segment? = none
+  one_in = pick(edit rng, [2, 4, 10])  // With few rides, there's more to count on the way to one.
+  for at in 0..route.size {
+    edit segment = route[at]
+    segment.heading += turned
+    for edit exit in segment.exits { exit.heading += turned }
+    for edit landmark in segment.landmarks { landmark.bearing += turned }
+    if rng.below(one_in) > 0 { continue }
+
+    var change = FloorChange {
+      means: Means.all[rng.below(4)],
+      going: if rng.below(2) == 0 { :up } else { :down },
+      floor: "floor {at}",
+      heading_off: if rng.below(2) == 0 { segment.heading + random_angle(edit rng) } else { none },
+    }
+
+    if last is some(flight) and flight.floor_change is some(before) {
+      if rng.below(5) > 0 { change.means = before.means }
+      if rng.below(5) > 0 { change.going = before.going }
+      if rng.below(5) > 0 { segment.name = flight.name }
+    }
+
+    segment.floor_change = change
+    turned += facing_after(segment) - segment.heading
+    last = segment
+  }
+
+  route
+}
+
 // Draws each corner as a curve, in steps of a given number of degrees.
 fn round_off(route: [Segment], step: Int) -> List<Segment> {
   var rounded = List<Segment>()
@@ -408,6 +524,15 @@ fn random_walk(seed: u64) -> Text {
 
 test "a traveler stays on any route" (seed: u64) { _ = random_walk(seed) }
 
+fn random_trip(seed: u64) -> Text {
+  var rng = random.new(seed)
+  route = random_route(edit rng)
+  trip = with_rides(edit rng, route)
+  follow(trip, random_options(edit rng))
+}
+
+test "a traveler stays on any route between floors" (seed: u64) { _ = random_trip(seed) }
+
 // Returns each instruction's text, or none if the route is refused.
 fn wording(route: [Segment], options: Options) -> List<Text>? {
   instructions = directions.describe(route, Phrases.english(), options) catch _ { return none }
@@ -416,13 +541,14 @@ fn wording(route: [Segment], options: Options) -> List<Text>? {
 
 test "a repeated point never changes a word, wherever it is" (seed: u64, name: Str, heading: Int) {
   var rng = random.new(seed)
-  route = random_route(edit rng)
+  level = random_route(edit rng)
   options = random_options(edit rng)
-  if route.all(segment => segment.length == 0) { return }
-
   point = Segment { name, length: 0, heading }
-  for at in 0..=route.size {
-    expect wording(route[..at] + [point] + route[at..], options) == wording(route, options)
+  for route in [level, with_rides(edit rng, level)] {
+    if route.all(segment => segment.length == 0 and segment.floor_change is none) { continue }
+    for at in 0..=route.size {
+      expect wording(route[..at] + [point] + route[at..], options) == wording(route, options)
+    }
   }
 }
 
@@ -474,6 +600,32 @@ test "a traveler meets every kind of wording, and stays on the route" {
     " mi.",
     "behind you",
     "Room 12 on your left",
+  ] {
+    expect heard.contains(words)
+  }
+}
+
+test "a traveler meets every kind of ride, and gets off at the right floor" {
+  var heard = ""
+  for seed in 0..1_500 { heard.add(random_trip(u64(seed))) }
+
+  for words in [
+    "Head west. Take the elevator",
+    "Continue straight. Take the escalator down",
+    "Double back. Take the",
+    "Turn around. Take the",
+    "At the end, turn left. Take the",
+    "Take the second right. Take the",
+    "Take the ramp (Ash) up",
+    "at the fork. Take the",
+    "from the left. Take the",
+    "not a corner. Turn left. Take the",
+    "Step out. Look for",
+    "Step out. You will then find",
+    "Step out. Take the stairs",
+    "Step out. Double back",
+    "Step out. Follow Elm for",
+    "Step out. Go ",
   ] {
     expect heard.contains(words)
   }
