@@ -8,6 +8,7 @@ import ./internal/distance
 import ./internal/phrases
 import ./internal/points { Walk }
 import ./internal/reading
+import ./internal/rides
 import ./internal/route
 import ./internal/stretches
 import ./internal/wording
@@ -55,7 +56,9 @@ pub fn describe(
   // A point never starts an instruction, unless it opens the route.
   claim if succeeds {
     every instruction in result {
-      instruction.first == 0 or segments[instruction.first].length > 0
+      instruction.first == 0
+        or segments[instruction.first].length > 0
+        or segments[instruction.first].floor_change is not none
     }
   }
 
@@ -66,21 +69,26 @@ pub fn describe(
     }
   }
 
-  // A new instruction starts only at a choice, or where the route reverses.
+  // A new instruction starts only at a choice, where the route reverses, or at one end of a ride.
   claim if succeeds {
     every instruction in result {
       at = ground.count_before(instruction.first)
       at == 0
         or ways.has_choice(walked[at - 1], walked[at])
         or ways.swing(walked[at - 1], walked[at].heading) == 180
+        or rides.starts_or_ends(walked[at - 1], walked[at])
     }
   }
 
-  // No junction is passed in silence unless the way on is plain.
+  // No junction is passed in silence unless the way on is plain, or it's within a ride.
   claim if succeeds {
     every instruction in result {
       (first, end) = (ground.count_before(instruction.first), ground.count_before(instruction.end))
-      every at in first + 1..end { ways.is_plain(walked[at - 1], walked[at]) }
+      every at in first + 1..end {
+        (previous, next) = (walked[at - 1], walked[at])
+        rides.is_one_ride(previous, next)
+          or (rides.are_on_foot(previous, next) and ways.is_plain(previous, next))
+      }
     }
   }
 
@@ -92,8 +100,17 @@ pub fn describe(
     }
   }
 
+  // No change of floor is hidden in a walk, or in a ride of another means or direction.
+  claim if succeeds {
+    every instruction in result {
+      (first, end) = (ground.count_before(instruction.first), ground.count_before(instruction.end))
+      every at in first..end { rides.are_alike(walked[first], walked[at]) }
+    }
+  }
+
   // Each text is true of its own segments. Its action picks out the route and no other exit, and
-  // with its count, no earlier junction or corner. Its distance and landmarks are the true ones.
+  // with its count, no earlier junction or corner. Its distance and landmarks are the true ones,
+  // and so are a ride's means, direction and floor.
   claim if succeeds {
     any walk: Walk {
       walk.given == segments

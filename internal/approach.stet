@@ -12,10 +12,13 @@ part proofs/approach
 // What a traveler has to be told about the stretch before, so as not to act too soon.
 pub data Approach { count: Count? = none, has_misleading_corner: Bool = false }
 
-// Takes the stretch from `first` up to `end`, and the choice that's made where it ends.
+// Takes the walk from `first` up to `end`, and the choice that's made where it ends.
 pub fn approach_to(segments: [Segment], first: Size, end: Size, choice: Choice) -> Approach {
   require first < end < segments.size
-  spec is_one_stretch = every at in first + 1..end { is_plain(segments[at - 1], segments[at]) }
+  spec is_one_stretch = every at in first + 1..end {
+    segments[at - 1].floor_change is none and is_plain(segments[at - 1], segments[at])
+  }
+
   spec has_rival = if choice is :ranked(rank) { rank.among > 1 } else { true }
 
   claim if is_one_stretch and has_rival { finds_junction(result, choice, segments, first, end) }

@@ -21,7 +21,7 @@ pub fn sightings(segments: [Segment], limit: Size) -> List<Sighting> {
     in_order = segment.landmarks.sorted_by(landmark => landmark.along.units)
     for done, landmark in in_order {
       invariant are_all_seen(seen, segments[..at])
-      invariant every earlier in in_order[..done] { is_seen(seen, earlier, segment.heading) }
+      invariant every earlier in in_order[..done] { is_seen(seen, earlier, heading_off(segment)) }
 
       position = position_of(heading_off(segment), landmark.bearing)
 
@@ -41,13 +41,13 @@ pub spec fn is_true(sighting: Sighting, segments: [Segment]) -> Bool {
   segment = segments.get(sighting.at) else return false
   any landmark in segment.landmarks {
     landmark.name == sighting.name
-      and sighting.position == position_of(segment.heading, landmark.bearing)
+      and sighting.position == position_of(heading_off(segment), landmark.bearing)
   }
 }
 
 spec fn are_all_seen(sightings: [Sighting], segments: [Segment]) -> Bool {
   every segment in segments {
-    every landmark in segment.landmarks { is_seen(sightings, landmark, segment.heading) }
+    every landmark in segment.landmarks { is_seen(sightings, landmark, heading_off(segment)) }
   }
 }
 

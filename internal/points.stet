@@ -101,23 +101,27 @@ pub spec fn Walk.is_faithful(self) -> Bool {
     and every at, segment in @segments() { @is_gathered(at, segment) }
 }
 
+pub spec fn is_point(segment: Segment) -> Bool {
+  segment.length == 0 and segment.floor_change is none
+}
+
 spec fn are_walked(numbers: [Size], given: [Segment]) -> Bool {
-  if given.size > 0 and every segment in given { segment.length == 0 } { return numbers == [0] }
+  if given.size > 0 and every segment in given { is_point(segment) } { return numbers == [0] }
   are_lengths_before(numbers, given, given.size)
 }
 
-// Says that the numbers are those of just the segments before `end` that have a length, in order.
+// Says that the numbers are those of just the segments before `end` that aren't points, in order.
 spec fn are_lengths_before(numbers: [Size], given: [Segment], end: Int) -> Bool {
   require 0 <= end <= given.size
 
   (every at, number in numbers {
     number < end and every earlier in 0..at { numbers[earlier] < number }
-  }) and every number in 0..end { numbers.has(number) == (given[number].length != 0) }
+  }) and every number in 0..end { numbers.has(number) == not is_point(given[number]) }
 }
 
-// Says that a segment keeps its own name, length and heading. Its exits are all those since the
-// segment before. Its landmarks are those of its points and its own, in order, and the ones that
-// come after it are seen from its end.
+// Says that a segment keeps its own name, length, heading and change of floor. Its exits are all
+// those since the segment before. Its landmarks are those of its points and its own, in order, and
+// the ones that come after it are seen from its end. A change of floor has only those.
 spec fn Walk.is_gathered(self, at: Int, segment: Segment) -> Bool {
   require are_walked(@numbers, @given), 0 <= at < @numbers.size
 
@@ -125,14 +129,20 @@ spec fn Walk.is_gathered(self, at: Int, segment: Segment) -> Bool {
   own = @given[number]
   since = if at == 0 { 0 } else { @numbers[at - 1] + 1 }
   (first, end) = (if at == 0 { 0 } else { number }, @numbers.get(at + 1) else @given.size)
+  earlier = if own.floor_change is none {
+    @given[first..=number].flat_map(each => each.landmarks)
+  } else {
+    []
+  }
+
   later = @given[number + 1..end].flat_map(point => point.landmarks)
   segment.name == own.name
     and segment.length == own.length
     and segment.heading == own.heading
+    and segment.floor_change == own.floor_change
     and segment.exits == @given[since..=number].flat_map(each => each.exits)
     and segment.landmarks
-      == @given[first..=number].flat_map(each => each.landmarks)
-        + later.map(landmark => Landmark { ..landmark, along: own.length })
+      == earlier + later.map(landmark => Landmark { ..landmark, along: own.length })
 }
 
 // How many of the walk's segments come before one of the caller's.

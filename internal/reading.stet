@@ -9,12 +9,12 @@ import ./distance { Distance, Meters, Units, is_nearest }
 import ./junction { Choice }
 import ./names { is_named, is_same_name }
 import ./phrases { Phrase, Phrases, say }
-import ./route { Destination, Segment }
+import ./route { Destination, FloorChange, Segment, heading_off }
 import ./stretches { Stretch }
 import ./wording { Options }
 
-// Says that a text is an opening sentence, then any remarks, and then all that a traveler needs in
-// order to know where the stretch ends. It holds nothing else.
+// Says that a text tells a walk or a ride, and then all that a traveler needs in order to know
+// where it ends. It holds nothing else.
 pub spec fn is_instruction(
   words: Phrases,
   text: Str,
@@ -26,15 +26,90 @@ pub spec fn is_instruction(
   stretch = all.get(at) else return false
   if not (stretch.first < stretch.end <= segments.size) { return false }
 
-  walked = segments[stretch.first..stretch.end]
-  any opening: Text {
-    is_opening(words, opening, segments, stretch, options) and any remarks: List<Text> {
-      (every remark in remarks { is_remark(words, remark, walked) }) and any closing: List<Text> {
-        is_closing(words, closing, segments[stretch.end - 1], all.get(at + 1), options)
-          and text == ([opening] + remarks + closing).join(say(words, :separator))
+  last = segments[stretch.end - 1]
+  any body: List<Text> {
+    (match last.floor_change {
+      some(change) => tells_ride(words, body, segments, stretch, change, options)
+      none => tells_walk(words, body, segments, stretch, options)
+    })
+      and any closing: List<Text> {
+        is_closing(words, closing, last, all.get(at + 1), options)
+          and text == (body + closing).join(say(words, :separator))
       }
-    }
   }
+}
+
+// Says that the sentences are an opening one, and then any remarks.
+pub spec fn tells_walk(
+  words: Phrases,
+  sentences: [Text],
+  segments: [Segment],
+  stretch: Stretch,
+  options: Options,
+) -> Bool {
+  require stretch.first < stretch.end <= segments.size
+
+  walked = segments[stretch.first..stretch.end]
+  sentences.size > 0
+    and is_opening(words, sentences[0], segments, stretch, options)
+    and every remark in sentences[1..] { is_remark(words, remark, walked) }
+}
+
+// Says that the sentences are the way on if it's needed, the ride just once, and then landmarks
+// that are seen on getting off. `change` is that of its last flight.
+pub spec fn tells_ride(
+  words: Phrases,
+  sentences: [Text],
+  segments: [Segment],
+  stretch: Stretch,
+  change: FloorChange,
+  options: Options,
+) -> Bool {
+  require stretch.first < stretch.end <= segments.size
+
+  start = Int(stretch.action != :carry_on)
+  end = start + if change.means == :elevator { 2 } else { 1 }
+  end <= sentences.size <= end + options.landmarks_per_instruction
+    and (start == 0 or is_way_on(words, sentences[0], stretch, options))
+    and gives_ride(words, sentences[start], segments[stretch.first].name, change)
+    and (change.means != :elevator or sentences[start + 1] == say(words, :step_out))
+    and every sentence in sentences[end..] {
+      is_landmark(words, sentence, segments[stretch.end - 1])
+    }
+}
+
+// Says that a sentence gives a stretch's action, with no name or distance.
+pub spec fn is_way_on(words: Phrases, text: Str, stretch: Stretch, options: Options) -> Bool {
+  if stretch.action is :depart(start) and start.rank is none {
+    return text
+      == say(words, :depart_to_ride, [("direction", say(words, direction(start, options)))])
+  }
+
+  any action: Text {
+    gives_action(words, action, stretch, options)
+      and text == say(words, :go_to_ride, [("action", action)])
+  }
+}
+
+pub spec fn gives_ride(words: Phrases, text: Str, name: Str, change: FloorChange) -> Bool {
+  means: Phrase = match change.means {
+    :elevator => :elevator
+    :stairs => :stairs
+    :escalator => :escalator
+    :ramp => :ramp
+  }
+
+  up_or_down: Phrase = match change.going {
+    :up => :up
+    :down => :down
+  }
+
+  text == say(words, if is_named(name) { :ride_named } else { :ride }, [
+    ("means", say(words, means)),
+    ("name", unicode.trim(name)),
+    ("up_or_down", say(words, up_or_down)),
+    ("floor", unicode.trim(change.floor)),
+  ])
 }
 
 // Says that the sentences warn of a misleading corner, and give a count that isn't part of the next
@@ -89,6 +164,11 @@ pub spec fn is_opening(
       and if stretch.action is :depart(start) and start.rank is none {
         text == say(words, if is_named(name) { :depart_on } else { :depart }, [
           ("direction", say(words, direction(start, options))),
+          ("name", name),
+          ("distance", how_far),
+        ])
+      } else if stretch.action == :carry_on {
+        text == say(words, if is_named(name) { :walk_along } else { :walk }, [
           ("name", name),
           ("distance", how_far),
         ])
@@ -230,10 +310,14 @@ pub spec fn is_remark(words: Phrases, text: Str, walked: [Segment]) -> Bool {
     or text == say(words, :winding)
     or any segment in walked {
       text == say(words, :new_name, [("name", unicode.trim(segment.name))])
-        or any landmark in segment.landmarks {
-          places(words, text, :landmark, landmark.name, relative(segment.heading, landmark.bearing))
-        }
+        or is_landmark(words, text, segment)
     }
+}
+
+pub spec fn is_landmark(words: Phrases, text: Str, segment: Segment) -> Bool {
+  any landmark in segment.landmarks {
+    places(words, text, :landmark, landmark.name, relative(heading_off(segment), landmark.bearing))
+  }
 }
 
 pub spec fn is_arrival(
@@ -243,7 +327,7 @@ pub spec fn is_arrival(
   destination: Destination?,
 ) -> Bool {
   place = destination else return text == say(words, :arrive)
-  places(words, text, :arrive_at, place.name, relative(last.heading, place.bearing))
+  places(words, text, :arrive_at, place.name, relative(heading_off(last), place.bearing))
 }
 
 // Says that a sentence puts something where it is, at an angle from straight ahead.

@@ -27,6 +27,14 @@ pub data FloorChange { means: Means, going: Vertical, floor: Text, heading_off: 
 
 // Returns the way that a traveler faces at the end of a segment.
 pub fn heading_off(segment: Segment) -> Heading {
+  claim if segment.floor_change is none { result == segment.heading }
+  claim if segment.floor_change is some(change) {
+    match change.heading_off {
+      some(given) => result == given
+      none => relative(segment.heading, result) == if change.means == :elevator { 180 } else { 0 }
+    }
+  }
+
   change = segment.floor_change else return segment.heading
   if change.heading_off is some(heading) { return heading }
   if change.means == :elevator { segment.heading.floor_mod(360) + 180 } else { segment.heading }
@@ -128,7 +136,7 @@ pub spec fn is_indistinguishable(segments: [Segment], at: Int) -> Bool {
       and if at == 0 {
         sets_off_alike(segment, exit)
       } else {
-        facing = segments[at - 1].heading
+        facing = heading_off(segments[at - 1])
         look_alike(relative(facing, segment.heading), relative(facing, exit.heading))
       }
   }

@@ -6,7 +6,7 @@ import ./departure { Departure, sets_off_along }
 import ./distance { Meters }
 import ./junction { Choice }
 import ./names { is_named, is_same_name }
-import ./rides
+import ./rides { are_alike, are_on_foot, is_one_ride }
 import ./route { RouteError, Segment, has_fault, is_indistinguishable }
 import ./ways { exits_seen, has_choice, is_plain, other_ways, route_seen, swing, way_on }
 
@@ -111,7 +111,12 @@ fn action_at(segments: [Segment], at: Size, facing: Heading?) -> Action? {
 // Says whether a traveler who is following a name gets from one segment to the next without being
 // told anything.
 fn is_uneventful(followed: Str, previous: Segment, next: Segment) -> Bool {
-  claim result == (is_plain(previous, next) and not turns_off(followed, previous, next))
+  claim result
+    == if are_on_foot(previous, next) {
+      is_plain(previous, next) and not turns_off(followed, previous, next)
+    } else {
+      is_one_ride(previous, next)
+    }
 
   if previous.floor_change is not none { return rides.goes_on(previous, next) }
   if next.floor_change is not none { return false }
@@ -136,7 +141,7 @@ pub spec fn covers(stretches: [Stretch], end: Int) -> Bool {
 }
 
 // Says that a stretch starts with the right action, runs just until a word is needed, and has the
-// exact length of its segments.
+// exact length of its segments. It's all walked, or all the same kind of ride.
 pub spec fn is_sound(stretch: Stretch, segments: [Segment], facing: Heading?) -> Bool {
   (first, end) = (stretch.first, stretch.end)
   if not (first < end <= segments.size) { return false }
@@ -144,10 +149,11 @@ pub spec fn is_sound(stretch: Stretch, segments: [Segment], facing: Heading?) ->
   leads_onto(stretch.action, segments, first, facing)
     and stretch.length == segments[first..end].sum(segment => segment.length)
     and runs_until_needed(segments, first, end)
+    and every at in first..end { are_alike(segments[first], segments[at]) }
 }
 
 // Says that an action takes a traveler onto segment `at`, and no other way. It's a turn only if
-// they have a choice.
+// they have a choice, and never "at the end" for someone who has just got off a ride.
 spec fn leads_onto(action: Action, segments: [Segment], at: Int, facing: Heading?) -> Bool {
   require 0 <= at < segments.size
 
@@ -160,15 +166,21 @@ spec fn leads_onto(action: Action, segments: [Segment], at: Int, facing: Heading
     :depart(_) => false
     :choose(choice) => has_choice(previous, next)
       and junction.singles_out(choice, route_seen(previous, next), exits_seen(previous, next))
+      and (previous.floor_change is none or choice is not :turn_at_end(_))
     :double_back => not has_choice(previous, next) and swing(previous, next.heading) == 180
-    :carry_on => not has_choice(previous, next) and swing(previous, next.heading) != 180
+    :carry_on => not has_choice(previous, next)
+      and swing(previous, next.heading) != 180
+      and not are_on_foot(previous, next)
   }
 }
 
-// Says that a traveler is told enough along each stretch to find where the next one starts.
+// Says that a traveler is told enough along each walk to find where the next stretch starts. A ride
+// leaves them at that very junction.
 pub spec fn are_all_found(stretches: [Stretch], segments: [Segment]) -> Bool {
   every at, stretch in stretches {
-    if at > 0 and stretch.action is :choose(choice) {
+    is_after_ride =
+      segments.get(stretch.first - 1) is some(previous) and previous.floor_change is not none
+    if at > 0 and stretch.action is :choose(choice) and not is_after_ride {
       finds_junction(stretch.approach, choice, segments, stretches[at - 1].first, stretch.first)
     } else {
       stretch.approach == Approach {}
@@ -188,6 +200,7 @@ spec fn needs_word(segments: [Segment], first: Int, at: Int) -> Bool {
   require 0 <= first < at < segments.size
 
   (previous, next) = (segments[at - 1], segments[at])
+  if not are_on_foot(previous, next) { return not is_one_ride(previous, next) }
   not is_plain(previous, next) or turns_off(name_followed(segments, first, at), previous, next)
 }
 
@@ -206,11 +219,14 @@ spec fn turns_off(name: Str, previous: Segment, next: Segment) -> Bool {
   }
 }
 
-// Says that there's something to tell a traveler here: the start, a choice, or a reversal.
+// Says that there's something to tell a traveler here: the start, a choice, a reversal, or one end
+// of a ride.
 spec fn can_start(segments: [Segment], at: Int) -> Bool {
   require 0 <= at < segments.size
 
   if at == 0 { return true }
   (previous, next) = (segments[at - 1], segments[at])
-  has_choice(previous, next) or swing(previous, next.heading) == 180
+  has_choice(previous, next)
+    or swing(previous, next.heading) == 180
+    or not are_on_foot(previous, next)
 }

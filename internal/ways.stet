@@ -20,13 +20,13 @@ pub fn other_ways(previous: Segment, next: Segment) -> List<Way> {
 
 // How the route looks from the end of the segment before.
 pub spec fn route_seen(previous: Segment, next: Segment) -> Way {
-  Way { angle: relative(previous.heading, next.heading), name: next.name }
+  Way { angle: relative(heading_off(previous), next.heading), name: next.name }
 }
 
 // How the other exits look from there, without the way in.
 pub spec fn exits_seen(previous: Segment, next: Segment) -> [Way] {
   next.exits
-    .map(exit => Way { angle: relative(previous.heading, exit.heading), name: exit.name })
+    .map(exit => Way { angle: relative(heading_off(previous), exit.heading), name: exit.name })
     .filter(way => way.angle != 180 or swing(previous, next.heading) == 180)
 }
 
@@ -47,5 +47,5 @@ pub spec fn is_plain(previous: Segment, next: Segment) -> Bool {
 
 // Degrees clockwise, from 0 to 359.
 pub spec fn swing(previous: Segment, heading: Heading) -> Int {
-  (heading - previous.heading).floor_mod(360)
+  (heading - heading_off(previous)).floor_mod(360)
 }

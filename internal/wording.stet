@@ -59,26 +59,50 @@ pub fn text_for(
   claim reading.is_instruction(words, result, segments, all, at, options)
 
   stretch = all[at]
-  walked = segments[stretch.first..stretch.end]
   last = segments[stretch.end - 1]
-  var sentences = List<Text>()
-  if last.floor_change is some(change) {
-    sentences.append(way_onto_ride(words, stretch, options))
-    sentences.append(ride_texts(words, segments[stretch.first].name, change))
-    sentences.append(
-      landmark_texts(
-        words,
-        segments[stretch.end - 1..stretch.end],
-        options.landmarks_per_instruction,
-      )
-    )
-  } else {
-    sentences.push(opening(words, segments, stretch, options))
-    sentences.append(remark_texts(words, walked, options.landmarks_per_instruction))
+  var sentences = match last.floor_change {
+    some(change) => ride_sentences(words, segments, stretch, change, options)
+    none => walk_sentences(words, segments, stretch, options)
   }
 
   sentences.append(closing(words, last, all.get(at + 1), options))
   sentences.join(say(words, :separator))
+}
+
+fn walk_sentences(
+  words: Phrases,
+  segments: [Segment],
+  stretch: Stretch,
+  options: Options,
+) -> List<Text> {
+  require stretch.first < stretch.end <= segments.size
+  claim reading.tells_walk(words, result, segments, stretch, options)
+
+  walked = segments[stretch.first..stretch.end]
+  var sentences: List<Text> = [opening(words, segments, stretch, options)]
+  sentences.append(remark_texts(words, walked, options.landmarks_per_instruction))
+  sentences
+}
+
+// `change` is that of the ride's last flight.
+fn ride_sentences(
+  words: Phrases,
+  segments: [Segment],
+  stretch: Stretch,
+  change: FloorChange,
+  options: Options,
+) -> List<Text> {
+  require stretch.first < stretch.end <= segments.size
+  claim reading.tells_ride(words, result, segments, stretch, change, options)
+
+  var sentences = List<Text>()
+  if way_onto_ride(words, stretch, options) is some(way) { sentences.push(way) }
+  sentences.push(ride_text(words, segments[stretch.first].name, change))
+  if change.means == :elevator { sentences.push(say(words, :step_out)) }
+  sentences.append(
+    landmark_texts(words, segments[stretch.end - 1..stretch.end], options.landmarks_per_instruction)
+  )
+  sentences
 }
 
 // Returns the sentences that tell a traveler where a stretch ends.
@@ -122,28 +146,33 @@ fn walking_on(words: Phrases, name: Str, how_far: Str) -> Text {
 }
 
 // Returns the sentence that says how to get onto a ride, if it needs one.
-fn way_onto_ride(words: Phrases, stretch: Stretch, options: Options) -> List<Text> {
+fn way_onto_ride(words: Phrases, stretch: Stretch, options: Options) -> Text? {
+  claim (result is none) == (stretch.action == :carry_on)
+  claim if result is some(text) { reading.is_way_on(words, text, stretch, options) }
+
   if stretch.action is :depart(start) and start.rank is none {
-    return [say(words, :depart_to_ride, [("direction", direction_text(words, start, options))])]
+    return say(words, :depart_to_ride, [("direction", direction_text(words, start, options))])
   }
 
-  action = action_text(words, stretch, options) else return []
-  [say(words, :go_to_ride, [("action", action)])]
+  action = try action_text(words, stretch, options)
+  say(words, :go_to_ride, [("action", action)])
 }
 
-fn ride_texts(words: Phrases, name: Str, change: FloorChange) -> List<Text> {
-  ride = say(words, if is_named(name) { :ride_named } else { :ride }, [
+fn ride_text(words: Phrases, name: Str, change: FloorChange) -> Text {
+  claim reading.gives_ride(words, result, name, change)
+
+  say(words, if is_named(name) { :ride_named } else { :ride }, [
     ("means", say(words, means_phrase(change.means))),
     ("name", unicode.trim(name)),
     ("up_or_down", say(words, if change.going == :up { :up } else { :down })),
     ("floor", unicode.trim(change.floor)),
   ])
-
-  if change.means == :elevator { [ride, say(words, :step_out)] } else { [ride] }
 }
 
 // Returns the words that pick out the way onto a stretch, or none if there's no need to.
 fn action_text(words: Phrases, stretch: Stretch, options: Options) -> Text? {
+  claim if result is some(text) { reading.gives_action(words, text, stretch, options) }
+
   match stretch.action {
     :depart(start) => {
       rank = try start.rank
@@ -180,6 +209,11 @@ fn remark_texts(words: Phrases, walked: [Segment], most_landmarks: Size) -> List
 }
 
 fn landmark_texts(words: Phrases, segments: [Segment], limit: Size) -> List<Text> {
+  claim result.size <= limit
+  claim every text in result {
+    any segment in segments { reading.is_landmark(words, text, segment) }
+  }
+
   landmarks.sightings(segments, limit).map(sighting => remark_text(words, :landmark(sighting)))
 }
 

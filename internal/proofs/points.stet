@@ -3,6 +3,7 @@ part of points
 
 proof fn nothing_to_gather(walk: Walk) {
   require are_walked(walk.numbers, walk.given), walk.numbers.size >= walk.given.size
+  require every segment in walk.given { segment.floor_change is none }
   claim walk.numbers.size == walk.given.size
   claim every at, segment in walk.given { walk.is_gathered(at, segment) }
 
@@ -17,7 +18,7 @@ pub spec fn Walk.is_same_span(self, first: Int, end: Int) -> Bool {
 
   (from, to) = (@boundary(first), @boundary(end))
   from < to <= @given.size
-    and (first == 0 or @given[from].length != 0)
+    and (first == 0 or not is_point(@given[from]))
     and @count_before(from) == first
     and @count_before(to) == end
     and @segments()[first..end].sum(each => each.length)
