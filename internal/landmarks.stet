@@ -20,6 +20,7 @@ pub fn sightings(segments: [Segment], limit: Size) -> List<Sighting> {
   for at, segment in segments {
     in_order = segment.landmarks.sorted_by(landmark => landmark.along.units)
     for done, landmark in in_order {
+      // Those of the segments before are seen, and so are this one's so far.
       invariant are_all_seen(seen, segments[..at])
       invariant every earlier in in_order[..done] { is_seen(seen, earlier, heading_off(segment)) }
 
