@@ -40,13 +40,15 @@ Turning back needs exactly the opposite heading. One that's a degree off is a sh
 
 | Type | Fields |
 |-|-|
-| `Segment` | A straight piece of the route: `length`, `heading`, and optionally `name`, `exits` and `landmarks`. Give a curve as several segments. |
+| `Segment` | A straight piece of the route: `length`, `heading`, and optionally `name`, `exits`, `landmarks` and `floor_change`. Give a curve as several segments. |
 | `Exit` | Another way out of the junction **where its segment starts**: the `heading` in which it leads away, and optionally `name`. List every way that a traveler would see, apart from the route and the way in, or the counts will be off. Name each one that has a name, since a long count is left out if no passage has the name of the turn. |
 | `Landmark` | `name`, how far `along` the segment it's nearest, and its compass `bearing` from there. The package works out the side. |
+| `FloorChange` | Its `means` (`:elevator`, `:stairs`, `:escalator` or `:ramp`), whether it's `going` `:up` or `:down`, the name of the `floor` that it leads to, and optionally `heading_off`. See [Changes of floor](#changes-of-floor). |
 
 A segment of no length is just a **point**, such as one that a recorded track repeats. So a real
-step, such as into an elevator, needs a length. A point's heading and name are ignored, and the text
-is that of the same route without it, except as follows.
+step, such as through a door, needs a length. A change of floor is never a point, and counts as
+having a length even at 0 m. A point's heading and name are ignored, and the text is that of the
+same route without it, except as follows.
 
 - Its exits join those of the next segment that has a length, as one junction, so list each exit at
   one spot just once. If no such segment follows, they're ignored.
@@ -67,9 +69,52 @@ is that of the same route without it, except as follows.
 | `facing` | none | The traveler's heading at the start, for "Head to your left" in place of "Head west". |
 
 It fails with a `RouteError` if a length is negative, if lengths overflow, if a landmark is off its
-segment, or if a landmark or the destination has no name. It also fails if an exit has exactly the
-route's heading and the route has no name of its own to tell them apart. An empty route has no
-instructions.
+segment, or if a landmark, a floor or the destination has no name. It also fails if an exit has
+exactly the route's heading and the route has no name of its own to tell them apart. An empty route
+has no instructions.
+
+## Changes of floor
+
+```stet
+up = FloorChange { means: :elevator, going: :up, floor: "floor 3" }
+route = [
+  Segment { name: "the lobby", length: 14, heading: 0 },
+  Segment { length: 0, heading: 270, exits: [Exit { heading: 0 }], floor_change: up },
+  Segment { name: "the east wing", length: 30, heading: 90 },
+]
+```
+```text
+0..1  Head north on the lobby and go 14 m.
+1..2  Turn left. Take the elevator up to floor 3. Step out.
+2..3  Follow the east wing for 30 m. That brings you to your destination.
+```
+
+The segment's `heading` is the way that the traveler faces on getting on, and `heading_off` is the
+way they face on getting off. By default that's the opposite for an elevator, and otherwise the
+same, so give it for a rear door or for stairs that turn.
+
+Changes of floor in a row, points aside, are one **ride** if they have the same means, all go up or
+all go down, and all have the same name or none. Its floor and heading off are those of the last.
+Exits between them are taken for doors to other floors, and ignored. So a landing is part of its
+flight, but give it as an ordinary segment where the staircase itself forks. Likewise, where a
+traveler changes elevators, name the two or give the walk between them.
+
+Each ride is an instruction of its own. It has its exact `length`, but its text gives no distance,
+bend or change of name. In order, the text has:
+
+1. The way on, such as "Head west." or "Take the second left." After the start of the route, that's
+   given only if there's another way out or the route reverses.
+2. The ride, with any name: "Take the stairs (Stair B) down to the basement."
+3. For an elevator, "Step out."
+4. The landmarks of the points just after the ride, up to the usual limit. It mentions no others,
+   though all are checked for faults.
+5. The arrival, if the route ends here.
+
+Those landmarks, the destination and the next junction are all judged from the heading off. That
+junction always starts an instruction, and nothing within the ride is counted or warned of. If
+there's another way out or the route reverses, it has the usual action, but with "Turn left" for "At
+the end, turn left", and likewise for right. Otherwise a walk opens with "Follow the east wing for
+30 m.", or with no name, "Go 30 m."
 
 ## What it says
 
@@ -117,40 +162,50 @@ These are claims on `describe`, in [directions.stet](directions.stet). They hold
 options and any phrase set, in every call that doesn't panic.
 
 - **Points.** The claims on merging, the exit, counting and sides are about the route without its
-  points. That has just the segments that have a length, with the points' exits and landmarks placed
-  as described above, and none of their headings or names. Ranges and errors have your own numbers,
-  and no instruction but the first starts at a point.
+  points. That has just the segments that have a length or change floor, with the points' exits and
+  landmarks placed as described above, and none of their headings or names. Ranges and errors have
+  your own numbers, and no instruction but the first starts at a point.
 - **Coverage.** Every segment belongs to exactly one instruction, in travel order.
-- **Merging.** After the first, an instruction starts exactly where one is needed. That's where the
-  route reverses, or where there's another way out and the route doesn't go straight, another way is
-  ahead too, or the name being followed turns off.
+- **Merging.** After the first, an instruction starts exactly where one is needed. That's at
+  either end of a ride, and never within one. On a walk, it's where the route reverses, or where
+  there's another way out and the route doesn't go straight, another way is ahead too, or the name
+  being followed turns off.
+- **Rides.** An instruction is either a walk with no change of floor in it, or one whole ride. A
+  ride's text tells it once, with the means and direction of all its flights and the floor of the
+  last, and says to step out only of an elevator. A walk's text tells of no ride. At either end of a
+  ride there's an action just where there's another way out, or the route starts or reverses. After
+  one, it's judged from the heading off, and is never "at the end".
 - **The exit.** An instruction's action fits the route and no other exit of the junction where it
   starts. What it says of that junction is true: "at the end" has no way ahead, "the fork" has two,
   and "the two lefts" are two. The first instruction names the nearest direction, and tells the
   route from any exit that's less than 45° from that, by its place among them or by its name.
 - **Counting.** A count is the exact number of side passages on its side since the instruction
-  before. Someone who counts as they're told to finds that the words fit no earlier junction, even if
-  they take any two ways under 75° for a fork. The way ahead is never "the second right". They have
-  to look for a name instead only after more than four passages. If a left or a right could be taken
-  at a corner between two segments, they're warned of it. The warning for a curve is only tested.
+  before, and there's none after a ride. Someone who counts as they're told to finds that the words
+  fit no earlier junction, even if they take any two ways under 75° for a fork. The way ahead is
+  never "the second right". They have to look for a name instead only after more than four passages.
+  If a left or a right could be taken at a corner between two segments of the walk before, they're
+  warned of it. The warning for a curve is only tested.
 - **Distances.** An instruction's length is the exact sum of its segments' lengths. The distance in
-  its text is that sum, rounded to the nearest step, in the units that were asked for.
+  a walk's text is that sum, rounded to the nearest step, in the units that were asked for.
 - **Sides.** A landmark that's mentioned belongs to one of the instruction's segments, and the text
-  puts it where it is for that segment's heading. So does the text for the destination.
+  puts it where it is for that segment's heading. In a ride, it belongs to a point just after the
+  last flight, and is placed by the heading off. The destination is placed likewise.
 - **Refusals.** A route is refused only for a fault that it has, in the segment that the error
-  names. A negative length, a misplaced landmark, or a landmark or destination with no name is
-  always refused.
+  names. A negative length, a misplaced landmark, or a landmark, floor or destination with no
+  name is always refused.
 
 Two more are claims on the functions that pick an instruction's remarks. At most two bends are
 picked. If fewer landmarks are picked than the limit, each is picked in every position that it's
-seen in. That those remarks reach the text is only tested.
+seen in, though a ride picks only from the points just after it. That those remarks reach the text
+is only tested.
 
 ### Where the proofs stop
 
 - They show which phrases a text is made of, in what order and with what values
   ([internal/reading.stet](internal/reading.stet)). Filling in a template is only tested, and so is
   what the English ones say. Nothing checks that your own `turn_left` means left.
-- They compare names with the same functions as the code does, which are only tested.
+- They compare names with the same functions as the code does, which are only tested. That includes
+  the names that make flights one ride.
 - Their traveler sees every exit that you list and no other, and judges angles exactly, as `fits` in
   [internal/junction.stet](internal/junction.stet) defines. So they don't take a hairpin of 179° for
   "Double back" or "Turn around", or any corner for "Continue straight". A real one might.
@@ -167,5 +222,5 @@ seen in. That those remarks reach the text is only tested.
 - The English text as a whole. A simulated traveler who has nothing else follows 1,500 random routes
   from the start, and tries each turn at corners too. They then check every distance, landmark, bend
   and name against what they've walked. They follow 500 more whose corners are rounded off. One in
-  five of the segments that are drawn is a point.
+  five of the segments that are drawn is a point. Another 1,500 routes have rides.
 - That a program which imports the package, and relies on a claim, can be proved.
