@@ -1,7 +1,8 @@
 # Notes
 
 ## Open questions
-None.
+- **May a shortened instruction lose a count, a corner's warning or its ride?** The ticket on small screens keeps only the first sentence and the arrival. But without "Go past the second opening on your left." or "The next turn is at a junction, not a corner.", the next turn's words can fit an earlier place, against rules 2 to 4. And "Turn left." without "Take the elevator up to floor 3." breaks rule 9. So those stay too, even if the text is then over the limit.
+- **Should a change of name stay where the old name turns off further on?** It's left out like any other, as the ticket says, since a traveler is taken to follow the last name that they've been on, and the route goes straight there. But someone who reads only "Head north on Ash", and doesn't notice that it has become Elm, might turn off with Ash.
 
 ## Rules that must always hold
 1. No part of my route is left out, told twice or told out of order.
@@ -15,6 +16,9 @@ None.
 9. I'm told of every ride once, with its true means and direction, and the floor where I'm to get off. No other instruction takes me to another floor.
 10. Rules 1 to 8 hold for routes with rides too. After a ride, left and right are mine as I get off.
 11. A route with no change of floor needs nothing about floors, and has no word of them.
+12. With no limit on its length, or where it already fits, an instruction reads in full.
+13. A shortened instruction is made of whole sentences of the full one, in the same order, and nothing more is left out once it fits.
+14. Rules 1 to 11 hold at any limit.
 
 ## Other rules
 - A way within 20° of straight ahead is straight. On a walk, it's passed without a word unless another way is less than 45° from straight ahead, or the name being followed turns off there. That's the last name that the instruction has been on.
@@ -41,3 +45,5 @@ None.
 - At the start, the first segment is told apart from the exits that are less than 45° from the direction that's named, or less than 30° from the segment. Where those are counted, so is any exit that's as near that direction as one of them.
 - A ride's name is spelled as on its first flight. It's what tells the ride from an exit with the same heading, and what stands in for a long count.
 - Every change of floor needs a floor's name, even a flight in the middle of a ride.
+- "Step out." may be left out of a text that's too long, as a bend, a change of name or a landmark may.
+- A phrase counts as one sentence when a text is shortened, even if its template has several.
