@@ -12,6 +12,7 @@ import ./phrases { Phrase, Phrases, say }
 import ./reading
 import ./remarks { Remark }
 import ./route { Destination, FloorChange, Means, Segment, heading_off }
+import ./shortening { shorten }
 import ./stretches { Action, Stretch }
 
 const ordinals: [Phrase; 5] = [:first, :second, :third, :fourth, :fifth]
@@ -45,6 +46,10 @@ pub data Options {
 
   // The way that the traveler faces at the start, as at a kiosk. With it, they need no compass.
   facing: Heading? = none,
+
+  // The most code points that a text should have. It may still have more, since only whole
+  // sentences are left out, and never one that a traveler needs.
+  characters_per_instruction: Size? = none,
 }
 
 // Returns the text for one of a route's stretches.
@@ -65,8 +70,18 @@ pub fn text_for(
     none => walk_sentences(words, segments, stretch, options)
   }
 
+  // What follows the opening sentence, or a ride's own, is only a help. The closing ones aren't,
+  // since without them a traveler could turn too soon.
+  first_spare = if last.floor_change is not none and stretch.action != :carry_on { 2 } else { 1 }
+  end_spare = sentences.size
   sentences.append(closing(words, last, all.get(at + 1), options))
-  sentences.join(say(words, :separator))
+
+  separator = say(words, :separator)
+  if options.characters_per_instruction is some(limit) {
+    shorten(edit sentences, first_spare, end_spare, separator, limit)
+  }
+
+  sentences.join(separator)
 }
 
 fn walk_sentences(

@@ -1,7 +1,13 @@
-import directions { Exit, Heading, Landmark, Meters, Options, Phrases, Segment }
+import directions {
+  Exit, FloorChange, Heading, Landmark, Means, Meters, Options, Phrases, Segment, Vertical,
+}
 
 pub fn segment(name: Str, length: Meters, heading: Heading, exits: [Heading] = []) -> Segment {
   Segment { name, length, heading, exits: exits.map(exit => Exit { heading: exit }) }
+}
+
+pub fn ride(means: Means, going: Vertical, floor: Str, way: Segment) -> Segment {
+  Segment { ..way, floor_change: FloorChange { means, going, floor } }
 }
 
 // Returns the text of each instruction in English, without the usual last sentence.

@@ -4,11 +4,7 @@ import directions {
   Vertical,
 }
 
-import ./helpers { landmark, numbered, point_by, segment, texts }
-
-fn ride(means: Means, going: Vertical, floor: Str, way: Segment) -> Segment {
-  Segment { ..way, floor_change: FloorChange { means, going, floor } }
-}
+import ./helpers { landmark, numbered, point_by, ride, segment, texts }
 
 fn leaving(heading_off: Heading, flight: Segment) -> Segment {
   change = flight.floor_change else panic("it's a change of floor")

@@ -1,0 +1,132 @@
+// Instructions for small screens.
+import directions { Destination, Landmark, Options, Phrases, Segment }
+
+import ./helpers { landmark, numbered, point_by, ride, segment }
+
+fn within(limit: Size?) -> Options { Options { characters_per_instruction: limit } }
+
+fn passing(take landmarks: List<Landmark>, way: Segment) -> Segment { Segment { ..way, landmarks } }
+
+fn college_walk() -> List<Segment> {
+  [
+    passing(
+      [landmark("the old gymnasium", 20, 90), landmark("the well", 199, 270)],
+      segment("College Walk", 200, 0),
+    ),
+    segment("Mill Lane", 50, 270, [0]),
+  ]
+}
+
+test "the earliest sentences are left out until the text fits" {
+  (gymnasium, well) =
+    (" Look for the old gymnasium on your right.", " Look for the well on your left.")
+  cases: List<(Size?, Text)> = [
+    (none, gymnasium + well),
+    (114, gymnasium + well),
+    (113, well),
+    (71, ""),
+  ]
+  for (limit, rest) in cases {
+    expect numbered(college_walk(), within(limit)) == [
+      "0..1 Head north on College Walk and go 200 m.{rest}",
+      "1..2 Turn left onto Mill Lane and go 50 m. That brings you to your destination.",
+    ]
+  }
+}
+
+test "separators are counted, in code points" {
+  separator = each(" | ", " • ")
+  words = Phrases.english().reworded([(:separator, separator)])
+  expect directions.describe(college_walk(), words, within(74))[0].text
+    == "Head north on College Walk and go 200 m.{separator}Look for the well on your left."
+  expect directions.describe(college_walk(), words, within(73))[0].text
+    == "Head north on College Walk and go 200 m."
+}
+
+test "the first sentence and the arrival stay, even if they don't fit" {
+  route = [
+    passing(
+      [landmark("the hut", 10, 90), landmark("the old fire tower", 250, 270)],
+      segment("Ridge Trail", 300, 0),
+    ),
+    segment("Fox Path", 100, 60),
+  ]
+
+  (limit, middle) = each(
+    (140, "The way bends right. On the way it becomes Fox Path. "),
+    (120, "On the way it becomes Fox Path. "),
+    (0, ""),
+  )
+
+  lake = Destination { name: "the lake", bearing: 60 }
+  expect numbered(route, Options { ..within(limit), destination: lake }) == [
+    "0..2 Head north on Ridge Trail and go 400 m. {middle}You will then find the lake ahead of you.",
+  ]
+}
+
+test "a period in a name doesn't end a sentence" {
+  route = [
+    passing([landmark("St. Anne's Hall", 30, 90)], segment("St. Mary's Walk", 60, 0)),
+    segment("Oak Ave.", 40, 0),
+    segment("", 10, 90, [0]),
+  ]
+
+  expect numbered(route, within(100))[0]
+    == "0..2 Head north on St. Mary's Walk and go 100 m. On the way it becomes Oak Ave."
+}
+
+test "an accented letter is one character" {
+  route = [
+    passing([landmark("the café", 10, 0)], segment("Allée Émile", 30, 90)),
+    segment("", 10, 180, [90]),
+  ]
+
+  expect numbered(route, within(69))[0]
+    == "0..1 Head east on Allée Émile and go 30 m. Look for the café on your left."
+  expect numbered(route, within(68))[0] == "0..1 Head east on Allée Émile and go 30 m."
+}
+
+test "a landmark that's left out isn't replaced by one that would fit" {
+  route = [
+    passing(
+      [landmark("the gym", 10, 90), landmark("the old observatory", 80, 270)],
+      segment("", 90, 0),
+    ),
+    segment("", 50, 270, [0]),
+  ]
+
+  expect numbered(route, Options { ..within(60), landmarks_per_instruction: 1 })[0]
+    == "0..1 Head north and go 90 m."
+}
+
+test "a count and a corner's warning stay, since the next turn can't be found without them" {
+  route = [
+    segment("", 5, 90),
+    segment("", 5, 0),
+    segment("", 5, 0, [270]),
+    segment("", 5, 320, [50]),
+  ]
+
+  expect numbered(route)[0].contains("The way bends left.")
+  expect numbered(route, within(0)) == [
+    "0..3 Head east and go 15 m. The next turn is at a junction, not a corner. "
+      + "Go past the first opening on your left.",
+    "3..4 Bear left and go 5 m. That brings you to your destination.",
+  ]
+}
+
+test "a ride is always told, whether or not the way on comes before it" {
+  (exits, way_on): (List<Int>, Str) = each(([0], "Turn left. "), ([], ""))
+  route = [
+    segment("", 14, 0),
+    ride(:elevator, :up, "floor 3", segment("", 0, 270, exits)),
+    point_by("the desk", 0),
+    segment("", 30, 90),
+  ]
+
+  (told, desk) = ("{way_on}Take the elevator up to floor 3.", "Look for the desk on your left.")
+  full = "{told} Step out. {desk}"
+  expect numbered(route, within(full.size))[1] == "1..3 {full}"
+  expect numbered(route, within(full.size - 1))[1] == "1..3 {told} {desk}"
+  expect numbered(route, within(0))[1] == "1..3 {told}"
+}
