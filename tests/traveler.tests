@@ -4,7 +4,7 @@
 import random
 
 import directions {
-  Destination, Exit, FloorChange, Landmark, Means, Meters, Options, Phrases, Segment,
+  Destination, Exit, FloorChange, Instruction, Landmark, Means, Meters, Options, Phrases, Segment,
 }
 
 data Way { angle: Int, name: Text, is_route: Bool }
@@ -266,9 +266,10 @@ fn check_names(text: Str, walked: [Segment]) {
 }
 
 // After the ride itself there are only landmarks and the arrival.
-fn check_ride(text: Str, ride: Segment, change: FloorChange) {
+fn check_ride(text: Str, ride: Segment, change: FloorChange, is_full: Bool) {
   name = if ride.name == "" { "" } else { " ({ride.name})" }
-  step_out = if change.means == :elevator { " Step out." } else { "" }
+  steps_out = change.means == :elevator and (is_full or text.contains("Step out."))
+  step_out = if steps_out { " Step out." } else { "" }
   told = text[(find_ride(text) else panic("no ride in {text}"))..]
   expected = "Take the {change.means.name}{name} {change.going.name} to {change.floor}.{step_out}"
   expect told.starts_with(expected)
@@ -384,18 +385,23 @@ fn follow(given: [Segment], options: Options) -> Text {
   }
 
   expect current == instructions.size - 1
+
+  // What's left of a shortened text's remarks is checked against the full one, by another test.
+  is_full = options.characters_per_instruction is none
   for instruction in instructions {
     walked =
       route[numbers.count(at => at < instruction.first)..numbers.count(at => at < instruction.end)]
-    check_landmarks(instruction.text, walked, options)
+    if is_full { check_landmarks(instruction.text, walked, options) }
     if walked[0].floor_change is some(change) {
       expect instruction.length == walked[0].length
-      check_ride(instruction.text, walked[0], change)
+      check_ride(instruction.text, walked[0], change, is_full)
     } else {
       expect find_ride(instruction.text) is none
       check_distance(instruction.text, walked, options)
-      check_bends(instruction.text, walked)
-      check_names(instruction.text, walked)
+      if is_full {
+        check_bends(instruction.text, walked)
+        check_names(instruction.text, walked)
+      }
     }
   }
 
@@ -628,5 +634,56 @@ test "a traveler meets every kind of ride, and gets off at the right floor" {
     "Step out. Go ",
   ] {
     expect heard.contains(words)
+  }
+}
+
+test "a traveler stays on the route, however small their screen" {
+  for seed in 0..1_500 {
+    var rng = random.new(u64(seed))
+    level = random_route(edit rng)
+    route = if seed % 2 == 0 { level } else { with_rides(edit rng, level) }
+    limit = pick(edit rng, [0, 60, 80, 120])
+    _ = follow(route, Options { ..random_options(edit rng), characters_per_instruction: limit })
+  }
+}
+
+// Shortens a text as a reader would, by striking out a sentence and counting again.
+fn struck_out(take sentences: List<Text>, separator: Str, limit: Int) -> Text {
+  spare = ["The way ", "On the way it becomes ", "Look for ", "Step out."]
+  while sentences.join(separator).char_list().size > limit {
+    at = sentences.find_where(text => spare.any(words => text.starts_with(words))) else break
+    _ = sentences.remove(at)
+  }
+
+  sentences.join(separator)
+}
+
+test "a limit strikes out the earliest spare sentences, and changes nothing else" (seed: u64) {
+  var rng = random.new(seed)
+  level = random_route(edit rng)
+  options = random_options(edit rng)
+  separator = ["", " ", " • "][rng.below(3)]
+  words = Phrases.english().reworded([(:separator, separator)])
+  in_lines = Phrases.english().reworded([(:separator, "\n")])
+  for route in [level, with_rides(edit rng, level)] {
+    full = directions.describe(route, in_lines, options) catch e {
+      limited = Options { ..options, characters_per_instruction: 0 }
+      expect directions.describe(route, words, limited) fails e
+      continue
+    }
+
+    // Each text is tried at just the size that it shrinks to, and at one less.
+    sentences = full.map(instruction => instruction.text.lines().map(line => Text(line)))
+    for own in sentences {
+      size = struck_out(own, separator, rng.below(250)).char_count()
+      for limit in [size, size - 1] {
+        limited = Options { ..options, characters_per_instruction: limit }
+        expect directions.describe(route, words, limited)
+          == List.filled_by(full.size, at => Instruction {
+            ..full[at],
+            text: struck_out(sentences[at], separator, limit),
+          })
+      }
+    }
   }
 }
