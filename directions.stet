@@ -110,7 +110,8 @@ pub fn describe(
 
   // Each text is true of its own segments. Its action picks out the route and no other exit, and
   // with its count, no earlier junction or corner. Its distance and landmarks are the true ones,
-  // and so are a ride's means, direction and floor.
+  // and so are a ride's means, direction and floor. All that holds at any limit on its characters,
+  // and it's over the limit only if nothing more can go.
   claim if succeeds {
     any walk: Walk {
       walk.given == segments

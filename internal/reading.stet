@@ -10,11 +10,13 @@ import ./junction { Choice }
 import ./names { is_named, is_same_name }
 import ./phrases { Phrase, Phrases, say }
 import ./route { Destination, FloorChange, Segment, heading_off }
+import ./shortening { is_shortened }
 import ./stretches { Stretch }
 import ./wording { Options }
 
 // Says that a text tells a walk or a ride, and then all that a traveler needs in order to know
-// where it ends. It holds nothing else.
+// where it ends. It holds nothing else. A limit may cost it remarks and "Step out.", but never its
+// opening, its ride or its closing.
 pub spec fn is_instruction(
   words: Phrases,
   text: Str,
@@ -27,6 +29,8 @@ pub spec fn is_instruction(
   if not (stretch.first < stretch.end <= segments.size) { return false }
 
   last = segments[stretch.end - 1]
+  separator = say(words, :separator)
+  needed = if last.floor_change is none { 1 } else { Int(stretch.action != :carry_on) + 1 }
   any body: List<Text> {
     (match last.floor_change {
       some(change) => tells_ride(words, body, segments, stretch, change, options)
@@ -34,7 +38,13 @@ pub spec fn is_instruction(
     })
       and any closing: List<Text> {
         is_closing(words, closing, last, all.get(at + 1), options)
-          and text == (body + closing).join(say(words, :separator))
+          and match options.characters_per_instruction {
+            none => text == (body + closing).join(separator)
+            some(limit) => any kept: List<Text> {
+              is_shortened(kept, body + closing, needed, body.size, separator, limit)
+                and text == kept.join(separator)
+            }
+          }
       }
   }
 }
