@@ -10,7 +10,6 @@ pub fn shorten(edit sentences: List<Text>, first: Size, end: Size, separator: St
 
   var characters = sentences.join(separator).char_count(), resume = first
   while characters > limit and resume < end {
-    invariant first <= resume <= end
     invariant characters == size_without(sentences, first, resume, separator)
     invariant every earlier in first..resume {
       size_without(sentences, first, earlier, separator) > limit

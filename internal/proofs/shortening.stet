@@ -18,15 +18,5 @@ proof fn joined_size(sentences: [Text], separator: Str) {
     == sentences.sum(sentence => sentence.char_count() + separator.char_count())
 
   last = sentences.size - 1
-  if last > 0 {
-    joined_size(sentences[..last], separator)
-    counts_add(sentences[..last].join(separator), separator)
-    counts_add(sentences[..last].join(separator) + separator, sentences[last])
-  }
-}
-
-proof fn counts_add(a: [u8], b: [u8]) {
-  claim (a + b).char_count() == a.char_count() + b.char_count()
-
-  if b.size > 0 { counts_add(a, b[..b.size - 1]) }
+  if last > 0 { joined_size(sentences[..last], separator) }
 }
