@@ -67,6 +67,7 @@ same route without it, except as follows.
 | `landmarks_per_instruction` | 2 | If a stretch has more, its last ones are mentioned. |
 | `destination` | none | A `Destination { name, bearing }`, for "You will then find Room 12 on your right." |
 | `facing` | none | The traveler's heading at the start, for "Head to your left" in place of "Head west". |
+| `characters_per_instruction` | none | The most that a text should have, 0 or more. **A text may still be over it.** See [Small screens](#small-screens). |
 
 It fails with a `RouteError` if a length is negative, if lengths overflow, if a landmark is off its
 segment, or if a landmark, a floor or the destination has no name. It also fails if an exit has
@@ -115,6 +116,29 @@ junction always starts an instruction, and nothing within the ride is counted or
 there's another way out or the route reverses, it has the usual action, but with "Turn left" for "At
 the end, turn left", and likewise for right. Otherwise a walk opens with "Follow the east wing for
 30 m.", or with no name, "Go 30 m."
+
+## Small screens
+
+With `Options { characters_per_instruction: 80 }`, a longer text loses whole sentences, earliest
+first, until it fits. Characters are Unicode code points, and the separators between sentences
+count. A sentence is what one phrase makes, so a period in a name doesn't end it.
+
+```text
+none  Head north on College Walk and go 200 m. Look for the old gymnasium on your right. Look for the well on your left.
+80    Head north on College Walk and go 200 m. Look for the well on your left.
+0     Head north on College Walk and go 200 m.
+```
+
+Bends, changes of name, landmarks and "Step out." can go. These always stay:
+
+- The first sentence, and the arrival.
+- The ride itself, such as "Take the elevator up to floor 3."
+- "Go past the second opening on your left." and "The next turn is at a junction, not a corner.",
+  since a traveler could turn too soon without them.
+
+**So a text may still be over the limit,** and your screen should be ready to wrap or scroll it. No
+sentence is cut, and no route is refused for its text's length. Landmarks are chosen before the text
+is shortened, so one that's left out isn't replaced. Ranges and lengths don't change.
 
 ## What it says
 
@@ -190,6 +214,8 @@ options and any phrase set, in every call that doesn't panic.
 - **Sides.** A landmark that's mentioned belongs to one of the instruction's segments, and the text
   puts it where it is for that segment's heading. In a ride, it belongs to a point just after the
   last flight, and is placed by the heading off. The destination is placed likewise.
+- **Shortening.** A text is made of whole sentences. At any limit it has its first one, its ride,
+  its count, its warning and its arrival. It's over the limit only if it has no others.
 - **Refusals.** A route is refused only for a fault that it has, in the segment that the error
   names. A negative length, a misplaced landmark, or a landmark, floor or destination with no
   name is always refused.
@@ -198,6 +224,10 @@ Two more are claims on the functions that pick an instruction's remarks. At most
 picked. If fewer landmarks are picked than the limit, each is picked in every position that it's
 seen in, though a ride picks only from the points just after it. That those remarks reach the text
 is only tested.
+
+Another is on the function that shortens a list of sentences. It leaves out the earliest of those
+that can go, keeps the rest in order, and stops as soon as the text fits, so one that already fits
+loses nothing. That it's given the same sentences as there'd be with no limit is only tested.
 
 ### Where the proofs stop
 
@@ -217,10 +247,13 @@ is only tested.
 - Which landmarks are mentioned, and in what order. Bends and changes of name.
 - That a repeated point changes no word. One is tried at every place in random routes.
 - Leaving out a doubled period.
+- That a limit changes nothing but which sentences are left out. Random routes are described with
+  and without one, and compared by a slow model that strikes out a sentence at a time.
 - That the shortest wording is chosen, and that a count or a warning is left out if it isn't needed.
 - The checks on phrase sets, and the messages of errors.
 - The English text as a whole. A simulated traveler who has nothing else follows 1,500 random routes
   from the start, and tries each turn at corners too. They then check every distance, landmark, bend
   and name against what they've walked. They follow 500 more whose corners are rounded off. One in
-  five of the segments that are drawn is a point. Another 1,500 routes have rides.
+  five of the segments that are drawn is a point. Another 1,500 routes have rides, and 1,500 more
+  have shortened texts.
 - That a program which imports the package, and relies on a claim, can be proved.
