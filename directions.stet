@@ -136,6 +136,12 @@ pub fn describe(
     points.span_carries_over(walk, stretch.first, stretch.end)
   }
 
+  // A stretch starts where the one before had to end. Without this, the prover searches at length.
+  prove every at in 1..all.size {
+    all[at].first == all[at - 1].end
+      and not rides.is_one_ride(walked[all[at].first - 1], walked[all[at].first])
+  }
+
   instructions = List.filled_by(all.size, at => Instruction {
     text: wording.text_for(words, walk.segments(), all, at, options),
     first: walk.boundary(all[at].first),
