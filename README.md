@@ -183,62 +183,69 @@ the template's is left out, as in "On the way it becomes Oak Ave." No other punc
 ## What's proved
 
 These are claims on `describe`, in [directions.stet](directions.stet). They hold for any route, any
-options and any phrase set, in every call that doesn't panic.
+options and any phrase set, in every call that doesn't panic. Here a way is *ahead* if it's less
+than 45° from straight on. [Two kinds of exit](#where-the-proofs-stop) are left out of them all.
 
-- **Points.** The claims on merging, the exit, counting and sides are about the route without its
-  points. That has just the segments that have a length or change floor, with the points' exits and
-  landmarks placed as described above, and none of their headings or names. Ranges and errors have
-  your own numbers, and no instruction but the first starts at a point.
 - **Coverage.** Every segment belongs to exactly one instruction, in travel order.
-- **Merging.** After the first, an instruction starts exactly where one is needed. That's at
-  either end of a ride, and never within one. On a walk, it's where the route reverses, or where
-  there's another way out and the route doesn't go straight, another way is ahead too, or the name
-  being followed turns off.
+- **Points.** A point's heading and name are ignored, and its exits and landmarks are placed as
+  described above. The rules below are about the route that's left. Ranges and errors have your own
+  numbers, and no instruction but the first starts at a point.
+- **Merging.** A new instruction starts at either end of a ride, and where a walk reverses. One also
+  starts at a junction where the route turns by more than 20°, where another way is ahead too, or
+  where the name that the traveler is on turns off. None starts anywhere else.
 - **Rides.** An instruction is either a walk with no change of floor in it, or one whole ride. A
-  ride's text tells it once, with the means and direction of all its flights and the floor of the
-  last, and says to step out only of an elevator. A walk's text tells of no ride. At either end of a
-  ride there's an action just where there's another way out, or the route starts or reverses. After
-  one, it's judged from the heading off, and is never "at the end".
-- **The exit.** An instruction's action fits the route and no other exit of the junction where it
-  starts. What it says of that junction is true: "at the end" has no way ahead, "the fork" has two,
-  and "the two lefts" are two. The first instruction names the nearest direction, and tells the
-  route from any exit that's less than 45° from that, by its place among them or by its name.
+  ride is told once, with its true means and direction and the floor where it ends. Only an elevator
+  has "Step out." The traveler is told which way to go, getting on or off, just where there's
+  another way out, or the route starts or reverses. On getting off, that's judged from the heading
+  off, and is never "at the end".
+- **The exit.** The words for a turn fit the route and no other exit of that junction, though it may
+  take the way's name to tell. What they say of the junction is true: "at the end" has no way ahead,
+  "the fork" has two, and "the two lefts" are two. The first instruction names the nearest
+  direction. If an exit is less than 45° from that too, it gives the route's place among them, or
+  its name.
 - **Counting.** A count is the exact number of side passages on its side since the instruction
   before, and there's none after a ride. Someone who counts as they're told to finds that the words
-  fit no earlier junction, even if they take any two ways under 75° for a fork. The way ahead is
-  never "the second right". They have to look for a name instead only after more than four passages.
-  If a left or a right could be taken at a corner between two segments of the walk before, they're
-  warned of it. The warning for a curve is only tested.
+  fit no earlier junction, even if they take any two ways under 75° for a fork. After more than four
+  passages, or where a turn is told by its name, they may have to look for that name. A slight turn
+  is never "the second right".
+- **Corners.** If a left or a right could be taken too soon, at a corner between two segments, the
+  traveler is warned. The warning for a gradual curve is only tested.
 - **Distances.** An instruction's length is the exact sum of its segments' lengths. The distance in
   a walk's text is that sum, rounded to the nearest step, in the units that were asked for.
 - **Sides.** A landmark that's mentioned belongs to one of the instruction's segments, and the text
   puts it where it is for that segment's heading. In a ride, it belongs to a point just after the
   last flight, and is placed by the heading off. The destination is placed likewise.
-- **Shortening.** A text is made of whole sentences. At any limit it has its first one, its ride,
-  its count, its warning and its arrival. It's over the limit only if it has no others.
+- **Shortening.** A text is made of whole sentences. At any limit it keeps its first one, and any
+  ride, count, warning or arrival. It's over the limit only if nothing else is left.
 - **Refusals.** A route is refused only for a fault that it has, in the segment that the error
   names. A negative length, a misplaced landmark, or a landmark, floor or destination with no
   name is always refused.
 
-Two more are claims on the functions that pick an instruction's remarks. At most two bends are
-picked. If fewer landmarks are picked than the limit, each is picked in every position that it's
-seen in, though a ride picks only from the points just after it. That those remarks reach the text
-is only tested.
+Two more rules are proved only of one step on the way to the text:
 
-Another is on the function that shortens a list of sentences. It leaves out the earliest of those
-that can go, keeps the rest in order, and stops as soon as the text fits, so one that already fits
-loses nothing. That it's given the same sentences as there'd be with no limit is only tested.
+- **Remarks.** At most two bends are picked for an instruction. No landmark is passed over while
+  there's room under `landmarks_per_instruction`, apart from repeats and those within a ride. That
+  what's picked reaches the text is only tested.
+- **What a limit leaves out.** The earliest sentence that can go is left out first, the rest keep
+  their order, and nothing more goes once the text fits. That this starts from the same sentences
+  as there'd be with no limit is only tested.
 
 ### Where the proofs stop
 
+- They ignore two kinds of exit, as the code does, so a traveler is told nothing of them. One leads
+  exactly straight back where the route doesn't, and is taken for the way in even if it's really a
+  gallery beside the stairs. The other is between two flights of one ride.
+- Their traveler sees all the other exits that you list and no more, and judges angles exactly, as
+  `fits` in [internal/junction.stet](internal/junction.stet) defines. So they don't take a hairpin
+  of 179° for "Double back" or "Turn around", or any corner for "Continue straight". A real one
+  might.
+- That traveler also notices each change of name, even one that a shortened text leaves out. A real
+  one might turn off with the old name.
 - They show which phrases a text is made of, in what order and with what values
   ([internal/reading.stet](internal/reading.stet)). Filling in a template is only tested, and so is
   what the English ones say. Nothing checks that your own `turn_left` means left.
 - They compare names with the same functions as the code does, which are only tested. That includes
   the names that make flights one ride.
-- Their traveler sees every exit that you list and no other, and judges angles exactly, as `fits` in
-  [internal/junction.stet](internal/junction.stet) defines. So they don't take a hairpin of 179° for
-  "Double back" or "Turn around", or any corner for "Continue straight". A real one might.
 - They don't rule out a panic. Some indexes and arithmetic are checked at run time, as is that each
   placeholder gets a value.
 
