@@ -184,7 +184,7 @@ fn check_sharpness(text: Str, angle: Int) {
   }
 }
 
-fn check_distance(text: Str, walked: [Segment], options: Options) {
+fn check_distance(text: Str, covered: [Segment], options: Options) {
   before = if text.starts_with("Follow ") {
     " for "
   } else if text.starts_with("Go ") {
@@ -204,7 +204,7 @@ fn check_distance(text: Str, walked: [Segment], options: Options) {
     else => panic("the wrong unit in {text}")
   }
 
-  exact = F64(walked.sum(segment => segment.length.units)) / 1_000.0 / meters_each
+  exact = F64(covered.sum(segment => segment.length.units)) / 1_000.0 / meters_each
   step = if is_large {
     0.1
   } else if exact < 20.0 {
@@ -287,11 +287,23 @@ fn check_arrival(text: Str, last: Segment, options: Options) {
   })
 }
 
+fn is_step(segment: Segment) -> Bool { segment.length >= 0.25 or segment.floor_change is not none }
+
+// Says whether all that lies between the steps around a segment is too little to be a step itself.
+fn is_drift(given: [Segment], at: Int) -> Bool {
+  if is_step(given[at]) or not given.any(is_step) { return false }
+
+  first = given[..at].find_last_where(is_step).map(step => step + 1) else 0
+  end = given[at..].find_where(is_step).map(step => at + step) else given.size
+  given[first..end].sum(segment => segment.length) < 0.25
+}
+
 // Returns the numbers of the segments that are really walked. The others are just points on a map.
 fn numbers_walked(given: [Segment]) -> List<Int> {
   numbers = List
     .filled_by(given.size, at => Int(at))
     .filter(at => given[at].length > 0 or given[at].floor_change is not none)
+    .filter(at => not is_drift(given, at))
   if numbers.is_empty() { [0] } else { numbers }
 }
 
@@ -307,9 +319,10 @@ fn on_the_ground(given: [Segment], numbers: [Int]) -> List<Segment> {
 
     from = numbers.find_last_where(number => number <= at) else 0
     if route[from].floor_change is not none and at <= numbers[from] { continue }
-    behind = if numbers[from] < at { route[from].length } else { 0 }
+    spot = if numbers[from] < at { route[from].length } else { 0 }
     for landmark in segment.landmarks {
-      route[from].landmarks.push(Landmark { ..landmark, along: behind + landmark.along })
+      along = if numbers[from] == at { landmark.along } else { spot }
+      route[from].landmarks.push(Landmark { ..landmark, along })
     }
   }
 
@@ -326,7 +339,6 @@ fn join_flights(edit route: List<Segment>, edit numbers: List<Int>) {
 
     rest = route.remove(at)
     _ = numbers.remove(at)
-    route[at - 1].length += rest.length
     route[at - 1].landmarks = rest.landmarks
     route[at - 1].floor_change = FloorChange { ..above, heading_off: facing_after(rest) }
   }
@@ -391,13 +403,15 @@ fn follow(given: [Segment], options: Options) -> Text {
   for instruction in instructions {
     walked =
       route[numbers.count(at => at < instruction.first)..numbers.count(at => at < instruction.end)]
+    covered = given[instruction.first..instruction.end]
+    expect instruction.length == covered.sum(segment => segment.length)
     if is_full { check_landmarks(instruction.text, walked, options) }
     if walked[0].floor_change is some(change) {
-      expect instruction.length == walked[0].length
+      expect walked.size == 1
       check_ride(instruction.text, walked[0], change, is_full)
     } else {
       expect find_ride(instruction.text) is none
-      check_distance(instruction.text, walked, options)
+      check_distance(instruction.text, covered, options)
       if is_full {
         check_bends(instruction.text, walked)
         check_names(instruction.text, walked)
@@ -556,6 +570,41 @@ test "a repeated point never changes a word, wherever it is" (seed: u64, name: S
       expect wording(route[..at] + [point] + route[at..], options) == wording(route, options)
     }
   }
+}
+
+test "drift beside real steps does just what a longer step would" (seed: u64) {
+  var rng = random.new(seed)
+  level = random_route(edit rng)
+  options = random_options(edit rng)
+  var still = with_rides(edit rng, level)
+  for edit segment in still {
+    if segment.length > 0 and not is_step(segment) { segment.length = 0.25 }
+  }
+
+  // Each point drifts, and in the other route its length goes to the step that it belongs with.
+  var drifting = copy still, step = still.find_where(is_step) else return, room = 249
+  for at in 0..still.size {
+    if is_step(still[at]) {
+      step = at
+      room = 249
+      continue
+    }
+
+    millimeters = if rng.below(3) == 0 { room } else { rng.below(room + 1) }
+    room -= millimeters
+    still[step].length += Meters.units(millimeters)
+    drifting[at].length = Meters.units(millimeters)
+    for edit landmark in drifting[at].landmarks {
+      landmark.along = Meters.units(rng.below(millimeters + 1))
+    }
+  }
+
+  expected = directions.describe(still, Phrases.english(), options) catch e {
+    expect directions.describe(drifting, Phrases.english(), options) fails e
+    return
+  }
+
+  expect directions.describe(drifting, Phrases.english(), options) == expected
 }
 
 test "a traveler stays on a route whose corners are rounded off" {
