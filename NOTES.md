@@ -19,6 +19,7 @@
 12. With no limit on its length, or where it already fits, an instruction reads in full.
 13. A shortened instruction is made of whole sentences of the full one, in the same order, and nothing more is left out once it fits.
 14. Rules 1 to 11 hold at any limit.
+15. Less than 0.25 m of drift beside real steps never changes my turns, counts or sides. My distances still include it.
 
 ## Other rules
 - A way within 20° of straight ahead is straight. On a walk, it's passed without a word unless another way is less than 45° from straight ahead, or the name being followed turns off there. That's the last name that the instruction has been on.
@@ -29,7 +30,8 @@
 - An exit with exactly the route's heading is told apart by name, or else the route is refused.
 - An exit that leads straight back is taken to be the way in, and ignored, unless the route leads straight back too.
 - Names are compared without regard to case or surrounding spaces. A blank name is no name.
-- A point is a segment whose length is exactly 0, unless it's a change of floor, and README.md says what becomes of it. A millimeter is a length, and its heading counts. The other rules here are about the route without its points.
+- README.md says which segments are points, and what becomes of them. In a run of short segments that isn't drift, even a millimeter's heading counts. The other rules here are about the route without its points.
+- A point's landmarks are all seen from one spot, so they're mentioned in the order that they're listed, however far along it they are.
 - A complete phrase set has to supply `not_a_corner` and the phrases for rides, as it will any new phrase.
 - If a phrase is given twice, the later template is used. A template can't hold a brace that isn't part of a placeholder.
 - No two phrases with the same role may have the same words, even `under_a_meter` and `under_a_foot`. The exceptions are those that only join others, and `turn_around` with `double_back`.

@@ -45,19 +45,25 @@ Turning back needs exactly the opposite heading. One that's a degree off is a sh
 | `Landmark` | `name`, how far `along` the segment it's nearest, and its compass `bearing` from there. The package works out the side. |
 | `FloorChange` | Its `means` (`:elevator`, `:stairs`, `:escalator` or `:ramp`), whether it's `going` `:up` or `:down`, the name of the `floor` that it leads to, and optionally `heading_off`. See [Changes of floor](#changes-of-floor). |
 
-A segment of no length is just a **point**, such as one that a recorded track repeats. So a real
-step, such as through a door, needs a length. A change of floor is never a point, and counts as
-having a length even at 0 m. A point's heading and name are ignored, and the text is that of the
-same route without it, except as follows.
+A segment of no length is just a **point**, such as one that a recorded track repeats. So is each
+piece of **drift**, which is a longest run of segments that are each under 0.25 m, if together
+they're under 0.25 m too. A run that totals more, such as a finely sampled curve, isn't drift, and
+nor is one that's the whole route. **So a real step, such as through a door, needs 0.25 m, and you
+have to smooth out larger drift yourself.** A change of floor is never a point or part of a run,
+even at 0 m.
 
-- Its exits join those of the next segment that has a length, as one junction, so list each exit at
+A point's heading and name are ignored, and the text is that of the same route without it, except as
+follows.
+
+- Its exits join those of the next segment that isn't a point, as one junction, so list each exit at
   one spot just once. If no such segment follows, they're ignored.
-- Its landmarks are seen from the end of the last segment before it that has a length, after that
-  segment's own. If there's none, they're seen from the start of the first one that has a length,
-  before its own. They're checked for faults like any others.
+- Its landmarks are seen from the end of the last segment before it that isn't a point, after that
+  segment's own. If there's none, they're seen from the start of the first such segment, before its
+  own. They're checked for faults like any others.
 - It belongs to the same instruction as the segment before it, or to the first instruction if it
-  opens the route. Instructions and errors use your own segment numbers.
-- If no segment has a length, the first is treated as though it had one.
+  opens the route. Any length that it has counts in that instruction's length and distance.
+  Instructions and errors use your own segment numbers.
+- If every segment is a point, the first is treated as though it weren't.
 
 `describe` takes `Options` as a third argument:
 

@@ -56,9 +56,7 @@ pub fn describe(
   // A point never starts an instruction, unless it opens the route.
   claim if succeeds {
     every instruction in result {
-      instruction.first == 0
-        or segments[instruction.first].length > 0
-        or segments[instruction.first].floor_change is not none
+      instruction.first == 0 or not points.is_point(segments, instruction.first)
     }
   }
 
@@ -126,12 +124,7 @@ pub fn describe(
 
   walk = Walk(segments)
   route.check(segments, options.destination)
-  prove every segment in walk.segments() { segment.length >= 0 }
-  all = stretches.split(walk.segments(), options.facing) catch e {
-    proof points.fault_carries_over(walk, options.destination, e)
-    fail walk.renumbered(e)
-  }
-
+  all = stretches.split(walk, options.facing)
   prove every stretch in all { walk.is_same_span(stretch.first, stretch.end) } by {
     points.span_carries_over(walk, stretch.first, stretch.end)
   }
@@ -165,7 +158,7 @@ spec fn are_true_of(
   plan.size == instructions.size
     and stretches.are_all_found(plan, walked)
     and every at, stretch in plan {
-      stretches.is_sound(stretch, walked, options.facing)
+      stretches.is_sound(stretch, walk, options.facing)
         and instructions[at].first == walk.boundary(stretch.first)
         and instructions[at].end == walk.boundary(stretch.end)
         and reading.is_instruction(words, instructions[at].text, walked, plan, at, options)

@@ -1,8 +1,13 @@
 // A segment of no length is just a point, and has no real heading or name, unless it's a change of
-// floor. This takes the points out of a route, so that no other module has to know about them.
+// floor. So is the drift that a track records while someone stands still. This takes the points out
+// of a route, so that no other module has to know about them.
+import ./distance { Meters }
 import ./route { Destination, Landmark, RouteError, Segment }
 
 part proofs/points
+
+// Any less than this, in one segment or several in a row, is taken for drift.
+const shortest_step: Meters = 0.25
 
 // The segments that are really walked, out of those that the caller gave.
 pub type Walk {
@@ -36,14 +41,39 @@ fn survey(given: [Segment]) -> (List<Size>, Bool) {
   claim are_walked(result.0, given)
   claim result.1 == given.any(segment => segment.floor_change is not none)
 
-  var numbers = List<Size>(), has_ride = false
+  var numbers = List<Size>(), has_ride = false, is_drifting = false
   for number, segment in given {
     if segment.floor_change is not none { has_ride = true }
-    if segment.length != 0 or segment.floor_change is not none { numbers.push(number) }
+    if is_short(segment) {
+      if number == 0 or not is_short(given[number - 1]) { is_drifting = drifts_from(given, number) }
+      if is_drifting or segment.length == 0 { continue }
+    }
+
+    numbers.push(number)
   }
 
   if numbers.is_empty() and not given.is_empty() { numbers.push(0) }
   (numbers, has_ride)
+}
+
+fn is_short(segment: Segment) -> Bool {
+  claim result == (0 <= segment.length < 0.25 and segment.floor_change is none)
+
+  0 <= segment.length < shortest_step and segment.floor_change is none
+}
+
+// Says whether the run of short segments that starts at `first` is drift.
+fn drifts_from(given: [Segment], first: Size) -> Bool {
+  require first < given.size
+  claim result == is_drift(given, first, run_end(given, first))
+
+  var end = first, total: Meters = 0
+  while end < given.size and is_short(given[end]) {
+    total += given[end].length
+    end += 1
+  }
+
+  total < shortest_step and end - first < given.size
 }
 
 // Returns a segment with the exits of the points before it, and the landmarks of those that go with
@@ -52,21 +82,21 @@ fn Walk.gather(self, at: Size) -> Segment {
   number = @numbers[at]
   segment = @given[number]
   junction = @given[(if at == 0 { 0 } else { @numbers[at - 1] + 1 })..=number]
-  at_end = landmarks_of(@given[number + 1..@boundary(at + 1)])
-    .map(landmark => Landmark { ..landmark, along: segment.length })
+  at_end = landmarks_at(segment.length, @given[number + 1..@boundary(at + 1)])
   Segment {
     ..segment,
     exits: junction.flat_map(each => each.exits),
     landmarks: if segment.floor_change is none {
-      landmarks_of(@given[@boundary(at)..=number]) + at_end
+      landmarks_at(0, @given[@boundary(at)..number]) + segment.landmarks + at_end
     } else {
       at_end
     },
   }
 }
 
-fn landmarks_of(segments: [Segment]) -> List<Landmark> {
-  segments.flat_map(segment => segment.landmarks)
+// Returns the landmarks of some points, as they're seen from one spot along a segment.
+fn landmarks_at(along: Meters, points: [Segment]) -> List<Landmark> {
+  points.flat_map(point => point.landmarks).map(landmark => Landmark { ..landmark, along })
 }
 
 pub fn Walk.segments(self) -> [Segment] {
@@ -79,17 +109,22 @@ pub fn Walk.boundary(self, count: Size) -> Size {
   if count == 0 { 0 } else if count == @numbers.size { @given.size } else { @numbers[count] }
 }
 
-// Returns an error about one of the walk's segments, with the caller's number for it.
-pub fn Walk.renumbered(self, error: RouteError) -> RouteError {
-  match error {
-    :negative_length(at) => :negative_length(@numbers[at])
-    :too_long(at) => :too_long(@numbers[at])
-    :indistinguishable_exit(at) => :indistinguishable_exit(@numbers[at])
-    :unnamed_landmark(at) => :unnamed_landmark(@numbers[at])
-    :misplaced_landmark(at) => :misplaced_landmark(@numbers[at])
-    :unnamed_destination => :unnamed_destination
-    :unnamed_floor(at) => :unnamed_floor(@numbers[at])
+// Returns the length of the segments from `first` up to `end`, with that of their points.
+pub fn Walk.length_between(self, first: Size, end: Size) -> Meters fails RouteError {
+  claim if succeeds {
+    result == @given[@boundary(first)..@boundary(end)].sum(each => each.length)
   }
+
+  claim if fails error and @given.all(segment => segment.length >= 0) {
+    error is :too_long(_) and route.has_fault(@given, none, error)
+  }
+
+  var length: Meters = 0
+  for number in @boundary(first)..@boundary(end) {
+    length = length.checked_add(@given[number].length) else fail :too_long(number)
+  }
+
+  length
 }
 
 // Says that a walk has each segment that's walked, with all that the points around it bring.
@@ -101,12 +136,39 @@ pub spec fn Walk.is_faithful(self) -> Bool {
     and every at, segment in @segments() { @is_gathered(at, segment) }
 }
 
-pub spec fn is_point(segment: Segment) -> Bool {
-  segment.length == 0 and segment.floor_change is none
+// Says that a segment has no length or is part of some drift, and isn't a change of floor.
+pub spec fn is_point(given: [Segment], at: Int) -> Bool {
+  require 0 <= at < given.size
+
+  is_short(given[at])
+    and (given[at].length == 0 or is_drift(given, run_start(given, at), run_end(given, at)))
+}
+
+// Says that a run of short segments is under 0.25 m in all, and isn't the whole route.
+spec fn is_drift(given: [Segment], first: Int, end: Int) -> Bool {
+  require 0 <= first <= end <= given.size
+
+  given[first..end].sum(segment => segment.length) < 0.25 and (first > 0 or end < given.size)
+}
+
+// Where the short segments that lead up to segment `at` start.
+spec fn run_start(given: [Segment], at: Int) -> Int {
+  require 0 <= at <= given.size
+  claim 0 <= result <= at
+
+  if at > 0 and is_short(given[at - 1]) { run_start(given, at - 1) } else { at }
+}
+
+// Where the short segments from segment `at` on end.
+spec fn run_end(given: [Segment], at: Int) -> Int {
+  require 0 <= at <= given.size
+  claim at <= result <= given.size
+
+  if at < given.size and is_short(given[at]) { run_end(given, at + 1) } else { at }
 }
 
 spec fn are_walked(numbers: [Size], given: [Segment]) -> Bool {
-  if given.size > 0 and every segment in given { is_point(segment) } { return numbers == [0] }
+  if given.size > 0 and every at in 0..given.size { is_point(given, at) } { return numbers == [0] }
   are_lengths_before(numbers, given, given.size)
 }
 
@@ -116,12 +178,13 @@ spec fn are_lengths_before(numbers: [Size], given: [Segment], end: Int) -> Bool 
 
   (every at, number in numbers {
     number < end and every earlier in 0..at { numbers[earlier] < number }
-  }) and every number in 0..end { numbers.has(number) == not is_point(given[number]) }
+  }) and every number in 0..end { numbers.has(number) == not is_point(given, number) }
 }
 
 // Says that a segment keeps its own name, length, heading and change of floor. Its exits are all
-// those since the segment before. Its landmarks are those of its points and its own, in order, and
-// the ones that come after it are seen from its end. A change of floor has only those.
+// those since the segment before. Its landmarks are those of its points and its own, in order. The
+// ones that come before it are seen from its start, and those after it from its end. A change of
+// floor has only the last.
 spec fn Walk.is_gathered(self, at: Int, segment: Segment) -> Bool {
   require are_walked(@numbers, @given), 0 <= at < @numbers.size
 
@@ -130,7 +193,10 @@ spec fn Walk.is_gathered(self, at: Int, segment: Segment) -> Bool {
   since = if at == 0 { 0 } else { @numbers[at - 1] + 1 }
   (first, end) = (if at == 0 { 0 } else { number }, @numbers.get(at + 1) else @given.size)
   earlier = if own.floor_change is none {
-    @given[first..=number].flat_map(each => each.landmarks)
+    @given[first..number]
+        .flat_map(point => point.landmarks)
+        .map(landmark => Landmark { ..landmark, along: 0 })
+      + own.landmarks
   } else {
     []
   }

@@ -6,15 +6,17 @@ import ./departure { Departure, sets_off_along }
 import ./distance { Meters }
 import ./junction { Choice }
 import ./names { is_named, is_same_name }
+import ./points { Walk }
 import ./rides { are_alike, are_on_foot, is_one_ride }
-import ./route { RouteError, Segment, has_fault, is_indistinguishable }
+import ./route { RouteError, Segment, is_indistinguishable }
 import ./ways { exits_seen, has_choice, is_plain, other_ways, route_seen, swing, way_on }
 
 // What the traveler does at the start of a stretch. They just carry on where they get on or off a
 // ride with no other way to go.
 pub type Action = depart(Departure) | choose(Choice) | double_back | carry_on
 
-// Covers the segments from `first` up to `end`, which isn't included.
+// Covers the segments from `first` up to `end`, which isn't included. Its length takes in
+// their points too.
 pub data Stretch {
   action: Action,
   first: Size,
@@ -23,27 +25,28 @@ pub data Stretch {
   approach: Approach = Approach {},
 }
 
-pub fn split(segments: [Segment], facing: Heading? = none) -> List<Stretch> fails RouteError {
-  claim if fails error and segments.all(segment => segment.length >= 0) {
-    error is :too_long(_) | :indistinguishable_exit(_) and has_fault(segments, none, error)
+pub fn split(walk: Walk, facing: Heading? = none) -> List<Stretch> fails RouteError {
+  claim if fails error and walk.given.all(segment => segment.length >= 0) {
+    error is :too_long(_) | :indistinguishable_exit(_) and walk.has_fault(none, error)
   }
 
-  claim if succeeds { covers(result, segments.size) }
+  claim if succeeds { covers(result, walk.segments().size) }
   claim if succeeds {
-    every stretch in result { is_sound(stretch, segments, facing) }
+    every stretch in result { is_sound(stretch, walk, facing) }
   }
 
-  claim if succeeds { are_all_found(result, segments) }
+  claim if succeeds { are_all_found(result, walk.segments()) }
 
+  segments = walk.segments()
   var stretches = List<Stretch>(), first = 0
   while first < segments.size {
     invariant covers(stretches, first) and first <= segments.size
-    invariant every done in stretches { is_sound(done, segments, facing) }
+    invariant every done in stretches { is_sound(done, walk, facing) }
     invariant are_all_found(stretches, segments)
 
     decreases segments.size - first
 
-    var stretch = stretch_from(segments, first, facing)
+    var stretch = stretch_from(walk, first, facing)
 
     // Nothing within a ride is counted or warned of.
     if stretch.action is :choose(choice)
@@ -59,28 +62,28 @@ pub fn split(segments: [Segment], facing: Heading? = none) -> List<Stretch> fail
   stretches
 }
 
-fn stretch_from(segments: [Segment], first: Size, facing: Heading?) -> Stretch fails RouteError {
-  require first < segments.size
-  claim if fails error and segments.all(segment => segment.length >= 0) {
-    error is :too_long(_) | :indistinguishable_exit(_) and has_fault(segments, none, error)
+fn stretch_from(walk: Walk, first: Size, facing: Heading?) -> Stretch fails RouteError {
+  require first < walk.segments().size
+  claim if fails error and walk.given.all(segment => segment.length >= 0) {
+    error is :too_long(_) | :indistinguishable_exit(_) and walk.has_fault(none, error)
   }
 
   claim if succeeds { result.first == first and first < result.end }
-  claim if succeeds and can_start(segments, first) { is_sound(result, segments, facing) }
+  claim if succeeds and can_start(walk.segments(), first) { is_sound(result, walk, facing) }
   claim if succeeds { result.approach == Approach {} }
 
-  action = action_at(segments, first, facing) else fail :indistinguishable_exit(first)
-  var end = first + 1, length = segments[first].length, followed = segments[first].name[..]
+  segments = walk.segments()
+  action = action_at(segments, first, facing) else fail :indistinguishable_exit(walk.numbers[first])
+  var end = first + 1, followed = segments[first].name[..]
   while end < segments.size and is_uneventful(followed, segments[end - 1], segments[end]) {
     invariant followed == name_followed(segments, first, end)
 
     // A segment with no name, such as a bridge, doesn't interrupt the name around it.
     if is_named(segments[end].name) { followed = segments[end].name }
-    length = length.checked_add(segments[end].length) else fail :too_long(end)
     end += 1
   }
 
-  Stretch { action, first, end, length }
+  Stretch { action, first, end, length: walk.length_between(first, end) }
 }
 
 fn action_at(segments: [Segment], at: Size, facing: Heading?) -> Action? {
@@ -141,13 +144,14 @@ pub spec fn covers(stretches: [Stretch], end: Int) -> Bool {
 }
 
 // Says that a stretch starts with the right action, runs just until a word is needed, and has the
-// exact length of its segments. It's all walked, or all the same kind of ride.
-pub spec fn is_sound(stretch: Stretch, segments: [Segment], facing: Heading?) -> Bool {
-  (first, end) = (stretch.first, stretch.end)
+// exact length of its segments and their points. It's all walked, or all the same kind of ride.
+pub spec fn is_sound(stretch: Stretch, walk: Walk, facing: Heading?) -> Bool {
+  (segments, first, end) = (walk.segments(), stretch.first, stretch.end)
   if not (first < end <= segments.size) { return false }
 
   leads_onto(stretch.action, segments, first, facing)
-    and stretch.length == segments[first..end].sum(segment => segment.length)
+    and stretch.length
+      == walk.given[walk.boundary(first)..walk.boundary(end)].sum(each => each.length)
     and runs_until_needed(segments, first, end)
     and every at in first..end { are_alike(segments[first], segments[at]) }
 }

@@ -6,17 +6,19 @@ fn segment(heading: Int, exits: [Int] = []) -> Segment {
   Segment { length: 10.4, heading, exits: exits.map(exit => Exit { heading: exit }) }
 }
 
-fn actions(segments: [Segment]) -> List<Action> { split(segments).map(stretch => stretch.action) }
+fn actions(segments: [Segment]) -> List<Action> {
+  split(Walk(segments)).map(stretch => stretch.action)
+}
 
-expect split([]).is_empty()
+expect split(Walk([])).is_empty()
 
 test "bends and side passages are merged into one stretch" {
   segments = [segment(0), segment(90), segment(95, [0, 180]), segment(265)]
-  expect split(segments) == [Stretch { action: north, first: 0, end: 4, length: 41.6 }]
+  expect split(Walk(segments)) == [Stretch { action: north, first: 0, end: 4, length: 41.6 }]
 }
 
 test "the same corner is a turn if there's another way to go" {
-  expect split([segment(0), segment(0), segment(90, [0])]) == [
+  expect split(Walk([segment(0), segment(0), segment(90, [0])])) == [
     Stretch { action: north, first: 0, end: 2, length: 20.8 },
     Stretch { action: :choose(:turn(:right, :square)), first: 2, end: 3, length: 10.4 },
   ]
@@ -41,11 +43,11 @@ test "a route that reverses starts a new stretch" {
 }
 
 test "an exit that can't be told from the route is refused" {
-  expect split([segment(0), segment(90, [450])]) fails :indistinguishable_exit(1)
-  expect split([segment(0), segment(180, [180])]) fails :indistinguishable_exit(1)
+  expect split(Walk([segment(0), segment(90, [450])])) fails :indistinguishable_exit(1)
+  expect split(Walk([segment(0), segment(180, [180])])) fails :indistinguishable_exit(1)
 }
 
 test "lengths that overflow are refused" {
   longest = Segment { length: Meters.units(Int.max_value()), heading: 0 }
-  expect split([longest, longest]) fails :too_long(1)
+  expect split(Walk([longest, longest])) fails :too_long(1)
 }

@@ -56,8 +56,8 @@ test "with nothing but points, the first is treated as though it had a length" {
     ]
 }
 
-test "a millimeter is a length" {
-  expect texts([segment("", 5, 180), segment("", 0.001, 0)])
+test "a quarter of a meter is a length" {
+  expect texts([segment("", 5, 180), segment("", 0.25, 0)])
     == ["Head south and go 5 m.", "Double back and go less than 1 m."]
 }
 
