@@ -115,8 +115,45 @@ test "the junction after a ride is judged from the heading off" {
   expect texts([car, segment("", 5, 0)])[1] == "Double back and go 5 m."
   expect texts([leaving(0, car), segment("", 5, 0)])[1] == "Go 5 m."
 
-  // The elevator's own door is the way in, and no choice.
-  expect texts([car, segment("", 5, 90, [0])])[1] == "Go 5 m."
+  // An exit that's listed is a choice, even if it's in line with the elevator's own door.
+  expect texts([car, segment("", 5, 90, [0])])[1] == "Turn left and go 5 m."
+}
+
+const stairs_north = ride(:stairs, :up, "floor 2", segment("", 4, 0))
+
+test "a way that leads straight back is a choice on getting off a ride, and only there" {
+  onward = Segment { length: 20, heading: 90, exits: [Exit { name: "the gallery", heading: 180 }] }
+  expect numbered([stairs_north, onward]) == [
+    "0..1 Head north. Take the stairs up to floor 2.",
+    "1..2 Turn right and go 20 m. That brings you to your destination.",
+  ]
+
+  expect texts([stairs_north, segment("", 20, 0, [180])])[1] == "Continue straight and go 20 m."
+  expect numbered([segment("Ash", 30, 0), onward]) == [
+    "0..2 Head north on Ash and go 50 m. The way bends right. That brings you to your destination.",
+  ]
+}
+
+test "a way straight back is a choice between two rides, but not on the way to one or within one" {
+  ramp = ride(:ramp, :up, "floor 3", segment("", 9, 270, [180]))
+  expect texts([stairs_north, ramp])[1] == "Turn left. Take the ramp up to floor 3."
+  expect texts([segment("", 5, 0), ramp])[1] == "Take the ramp up to floor 3."
+  expect texts([stairs_north, ride(:stairs, :up, "floor 3", ramp)])
+    == ["Head north. Take the stairs up to floor 3."]
+}
+
+test "a way straight back from a ride is on neither side, unless it's a degree off" {
+  (heading, exits, action): (Heading, List<Heading>, Str) = each(
+    (30, [180], "Bear right"),
+    (179, [180], "Turn sharp right"),
+    (90, [180, 0], "Turn right"),
+    (0, [30, 180, -30], "Of the 3 ways, take the second from the left"),
+    (90, [179], "Take the gentler of the two rights"),
+    (90, [181], "Turn right"),
+    (180, [0], "Turn around"),
+  )
+
+  expect texts([stairs_north, segment("", 20, heading, exits)])[1] == "{action} and go 20 m."
 }
 
 test "an elevator may have any number as its heading" (heading: Int) {
