@@ -20,7 +20,8 @@ const compass = "north,northeast,east,southeast,south,southwest,west,northwest"
 const around_you = "straight ahead,ahead and to your right,to your right,back and to your right,"
   + "straight back,back and to your left,to your left,ahead and to your left"
 
-// Returns the ways out of a junction from left to right, without the way in.
+// Returns the ways out of a junction from left to right. One that leads straight back is neither,
+// unless the route does too.
 fn ways_out(facing: Int, next: Segment) -> List<Way> {
   route = Way { angle: relative(facing, next.heading), name: next.name, is_route: true }
   var ways = next.exits
@@ -365,13 +366,16 @@ fn follow(given: [Segment], options: Options) -> Text {
     next = way_told(instructions.get(current + 1)?.text else "")
     is_off_ride = route[at - 1].floor_change is not none
     is_at_ride = is_off_ride or route[at].floor_change is not none
+
+    // On foot, the way straight back is the one that they came by. Off a ride, it's another.
+    has_choice = if is_off_ride { not route[at].exits.is_empty() } else { ways.size > 1 }
     is_ready = next != "" and has_gone_past(instructions[current].text, passed)
-    meant = if ways.size == 1 and ways[0].angle == 180 {
+    meant = if not has_choice and ways[0].angle == 180 {
       ways.filter(_ => next.starts_with("Double back"))
-    } else if ways.size == 1 and is_at_ride {
+    } else if not has_choice and is_at_ride {
       expect next == ""
       ways
-    } else if is_ready and ways.size > 1 {
+    } else if is_ready and has_choice {
       candidates(next, ways, passed)
     } else if is_ready and tries_corner(instructions[current].text, next) {
       candidates(next, [corner_seen(route[first..=at])], passed)
