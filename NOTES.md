@@ -28,7 +28,7 @@
 - A way that leans 21° to 44° is one of "the two rights" or "the two lefts".
 - "The same side" means both at one junction, where exits are told apart by their angles, and along a corridor, where they're counted.
 - An exit with exactly the route's heading is told apart by name, or else the route is refused.
-- An exit that leads straight back is taken to be the way in, and ignored, unless the route leads straight back too.
+- An exit that leads straight back is taken to be the way in, and ignored, unless the route leads straight back too or the traveler is getting off a ride.
 - Names are compared without regard to case or surrounding spaces. A blank name is no name.
 - README.md says which segments are points, and what becomes of them. In a run of short segments that isn't drift, even a millimeter's heading counts. The other rules here are about the route without its points.
 - A point's landmarks are all seen from one spot, so they're mentioned in the order that they're listed, however far along it they are.

@@ -123,6 +123,11 @@ there's another way out or the route reverses, it has the usual action, but with
 the end, turn left", and likewise for right. Otherwise a walk opens with "Follow the east wing for
 30 m.", or with no name, "Go 30 m."
 
+On getting off, every exit that you list is another way out, so don't list the ride itself. One that
+leads straight back, such as a gallery beside the stairs, is on neither side. Unless the route
+reverses too, the words are chosen from the route and the remaining exits, and "Of the 3 ways" leaves
+it out. To tell which side it's on, give it a degree off.
+
 ## Small screens
 
 With `Options { characters_per_instruction: 80 }`, a longer text loses whole sentences, earliest

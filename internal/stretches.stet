@@ -15,8 +15,8 @@ import ./ways { exits_seen, has_choice, is_plain, other_ways, route_seen, swing,
 // ride with no other way to go.
 pub type Action = depart(Departure) | choose(Choice) | double_back | carry_on
 
-// Covers the segments from `first` up to `end`, which isn't included. Its length takes in
-// their points too.
+// Covers the segments from `first` up to `end`, which isn't included. Its length takes in their
+// points too.
 pub data Stretch {
   action: Action,
   first: Size,
@@ -97,16 +97,18 @@ fn action_at(segments: [Segment], at: Size, facing: Heading?) -> Action? {
   (previous, next) = (segments[at - 1], segments[at])
   way = way_on(previous, next)
   others = other_ways(previous, next)
-  if others.is_empty() {
+
+  // On a walk, an exit that leads straight back is the way in. Off a ride, it's another way out.
+  is_off_ride = previous.floor_change is not none
+  is_only_way = if is_off_ride { next.exits.is_empty() } else { others.is_empty() }
+  if is_only_way {
     return if way.angle == 180 { :double_back } else { :carry_on }
   }
 
   choice = try junction.choose(way, others)
 
   // Someone who has just got off a ride is already at the junction.
-  if previous.floor_change is not none and choice is :turn_at_end(side) {
-    return :choose(:turn(side, :square))
-  }
+  if is_off_ride and choice is :turn_at_end(side) { return :choose(:turn(side, :square)) }
 
   :choose(choice)
 }

@@ -7,8 +7,8 @@ pub fn way_on(previous: Segment, next: Segment) -> Way {
   Way { angle: angle_between(heading_off(previous), next.heading), name: next.name }
 }
 
-// An exit that leads straight back is the way in, which is no choice. It's kept only if the route
-// leads straight back too, as on a stair landing, since it then has to be told from the route.
+// Returns the exits that the words for a turn have to allow for. One that leads straight back is on
+// neither side, so it's kept only if the route leads straight back too, as on a stair landing.
 pub fn other_ways(previous: Segment, next: Segment) -> List<Way> {
   claim result == exits_seen(previous, next)
 
@@ -23,17 +23,20 @@ pub spec fn route_seen(previous: Segment, next: Segment) -> Way {
   Way { angle: relative(heading_off(previous), next.heading), name: next.name }
 }
 
-// How the other exits look from there, without the way in.
+// How the other exits look from there, leaving out any straight back unless the route is too.
 pub spec fn exits_seen(previous: Segment, next: Segment) -> [Way] {
   next.exits
     .map(exit => Way { angle: relative(heading_off(previous), exit.heading), name: exit.name })
     .filter(way => way.angle != 180 or swing(previous, next.heading) == 180)
 }
 
-// Says that there's a way out other than the route and the way in.
+// Says that there's a way out other than the route and the way in. Only on a walk is an exit that
+// leads straight back taken for the way in.
 pub spec fn has_choice(previous: Segment, next: Segment) -> Bool {
   any exit in next.exits {
-    swing(previous, exit.heading) != 180 or swing(previous, next.heading) == 180
+    swing(previous, exit.heading) != 180
+      or swing(previous, next.heading) == 180
+      or previous.floor_change is not none
   }
 }
 
