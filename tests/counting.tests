@@ -1,6 +1,6 @@
 import directions { Exit, Heading, Segment }
 
-import ./helpers { segment, texts }
+import ./helpers { numbered, ride, segment, texts }
 
 // Returns a corridor that runs north, past a junction for each list of exits.
 fn corridor(junctions: [List<Heading>]) -> List<Segment> {
@@ -44,6 +44,38 @@ test "a long count gives way to a name, unless a passage has that name too" {
 
   passed[2].exits[0].name = "Elm Crescent"
   expect texts(passed + [crescent])[0] == "Head north and go 8 m. Go past 7 openings on your right."
+}
+
+// A trail with five unnamed paths on its left.
+fn ridge_trail() -> List<Segment> {
+  [segment("Ridge Trail", 100, 0)] + List.filled(5, segment("Ridge Trail", 100, 0, [270]))
+}
+
+test "a long count doesn't give way to the name that the traveler is already on" {
+  left = segment("Ridge Trail", 100, 270, [0])
+  expect numbered(ridge_trail() + [left]) == [
+    "0..6 Head north on Ridge Trail and go 600 m. Go past the fifth opening on your left.",
+    "6..7 Turn left to stay on Ridge Trail and go 100 m. That brings you to your destination.",
+  ]
+
+  expect texts(ridge_trail() + [segment("", 10, 0), left]) == [
+    "Head north on Ridge Trail and go 610 m. Go past the fifth opening on your left.",
+    "Turn left onto Ridge Trail and go 100 m.",
+  ]
+
+  expect texts(ridge_trail() + [ride(:ramp, :up, "the ridge", left)])[0]
+    == "Head north on Ridge Trail and go 600 m. Go past the fifth opening on your left."
+}
+
+test "a long count still gives way to any name but the last one of the instruction before" {
+  fox_path = segment("Fox Path", 100, 270, [0])
+  expect texts(ridge_trail() + [fox_path])
+    == ["Head north on Ridge Trail and go 600 m.", "Turn left onto Fox Path and go 100 m."]
+  expect texts([segment("Fox Path", 100, 0)] + ridge_trail() + [fox_path])[0]
+    == "Head north on Fox Path and go 700 m. On the way it becomes Ridge Trail."
+
+  unnamed = [segment("", 1, 0, [90])] + List.filled(5, segment("", 1, 0, [270]))
+  expect texts([segment("Fox Path", 100, 90)] + unnamed + [fox_path])[1] == "Turn left and go 6 m."
 }
 
 test "the fifth turn is the last that's counted in the turn itself" {
