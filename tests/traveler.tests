@@ -72,7 +72,7 @@ fn has_gone_past(text: Str, passed: Passed) -> Bool {
 }
 
 // Returns each way that an instruction could mean here. There are none if this isn't the place.
-fn candidates(text: Str, ways: [Way], passed: Passed) -> List<Way> {
+fn candidates(text: Str, ways: [Way], passed: Passed, followed: Str) -> List<Way> {
   (action, _) = text.cut_text(" and go ")
   is_left = action.contains("left")
   side = ways.filter(way => if is_left { way.angle < -20 } else { 20 < way.angle < 180 })
@@ -115,6 +115,9 @@ fn candidates(text: Str, ways: [Way], passed: Passed) -> List<Way> {
   }
 
   name = action.cut_text(" onto ").1 else action.cut_text(" to stay on ").1 else return fitting
+
+  // Any lone opening might carry on the name that they're following.
+  if name == followed and fitting.size == 1 { return fitting }
   fitting.filter(way => way.name == name)
 }
 
@@ -163,17 +166,12 @@ fn corner_seen(walked: [Segment]) -> Way {
 
 // Returns where a traveler goes with no instruction to follow. They keep to the last name that
 // they've been on, or else take the only way, or the only one ahead.
-fn by_default(ways: [Way], walked: [Segment]) -> List<Way> {
+fn by_default(ways: [Way], followed: Str) -> List<Way> {
   if ways.size == 1 { return ways }
 
   ahead = ways.filter(way => way.angle.abs() < 45)
-  followed = walked.last_where(segment => segment.name != "") else return ahead
-  namesakes = ways.filter(way => way.name == followed.name)
-  if namesakes.is_empty() or ahead.any(way => way.name == followed.name) {
-    ahead
-  } else {
-    namesakes
-  }
+  namesakes = ways.filter(way => followed != "" and way.name == followed)
+  if namesakes.is_empty() or ahead.any(way => way.name == followed) { ahead } else { namesakes }
 }
 
 // Words that say how sharp a turn is have to be true of it.
@@ -369,6 +367,7 @@ fn follow(given: [Segment], options: Options) -> Text {
 
     // On foot, the way straight back is the one that they came by. Off a ride, it's another.
     has_choice = if is_off_ride { not route[at].exits.is_empty() } else { ways.size > 1 }
+    followed = route[first..at].last_where(segment => segment.name != "")?.name else ""
     is_ready = next != "" and has_gone_past(instructions[current].text, passed)
     meant = if not has_choice and ways[0].angle == 180 {
       ways.filter(_ => next.starts_with("Double back"))
@@ -376,16 +375,16 @@ fn follow(given: [Segment], options: Options) -> Text {
       expect next == ""
       ways
     } else if is_ready and has_choice {
-      candidates(next, ways, passed)
+      candidates(next, ways, passed, followed)
     } else if is_ready and tries_corner(instructions[current].text, next) {
-      candidates(next, [corner_seen(route[first..=at])], passed)
+      candidates(next, [corner_seen(route[first..=at])], passed, followed)
     } else {
       []
     }
 
     if meant.is_empty() {
       expect not is_at_ride
-      onward = by_default(ways, route[first..at])
+      onward = by_default(ways, followed)
       expect onward.map(way => way.is_route) == [true]
       passed.left += ways.count(way => not way.is_route and way.angle < 0)
       passed.right += ways.count(way => not way.is_route and way.angle > 0)
