@@ -37,7 +37,7 @@
 - No two phrases with the same role may have the same words, even `under_a_meter` and `under_a_foot`. The exceptions are those that only join others, and `turn_around` with `double_back`.
 - Side passages are counted from the start of the instruction before, leaving out the exits of the junction where that starts. None are counted within a ride. Two on one side of a junction count as two.
 - A slight turn may look like the way ahead, so it's never "the second right". Its count is a sentence of the instruction before.
-- The count is left out where none was passed on that side, where the way ends, and after more than four if the turn's name is one that no passage had. It's left out at a fork too, unless a passage led off at less than 75°, which looks like one.
+- The count is left out where none was passed on that side, where the way ends, and after more than four if the turn's name is one that no passage had, and isn't the last name that the instruction before has been on. It's left out at a fork too, unless a passage led off at less than 75°, which looks like one.
 - A bend is a swing of 45° or more, at once or little by little. Swings to the same side in a row are one bend, and a stretch with more than two is just said to wind.
 - A corner is a swing of more than 20° with no other way out, or any bend, however gradual. One on the side of the next turn is warned of, even if it's also mentioned as a bend, unless that turn's words speak of several ways. Corners are never counted. One within a ride, or at either end of it, is neither mentioned nor warned of.
 - On a walk, a change of name doesn't start an instruction, and a segment with no name doesn't change it.

@@ -41,7 +41,7 @@ Turning back needs exactly the opposite heading. One that's a degree off is a sh
 | Type | Fields |
 |-|-|
 | `Segment` | A straight piece of the route: `length`, `heading`, and optionally `name`, `exits`, `landmarks` and `floor_change`. Give a curve as several segments. |
-| `Exit` | Another way out of the junction **where its segment starts**: the `heading` in which it leads away, and optionally `name`. List every way that a traveler would see, apart from the route and the way in, or the counts will be off. Name each one that has a name, since a long count is left out if no passage has the name of the turn. |
+| `Exit` | Another way out of the junction **where its segment starts**: the `heading` in which it leads away, and optionally `name`. List every way that a traveler would see, apart from the route and the way in, or the counts will be off. Name each one that has a name, since a long count is left out if the turn is onto a new name that no passage has. |
 | `Landmark` | `name`, how far `along` the segment it's nearest, and its compass `bearing` from there. The package works out the side. |
 | `FloorChange` | Its `means` (`:elevator`, `:stairs`, `:escalator` or `:ramp`), whether it's `going` `:up` or `:down`, the name of the `floor` that it leads to, and optionally `heading_off`. See [Changes of floor](#changes-of-floor). |
 

@@ -4,7 +4,7 @@ import ./bends { Curve }
 import ./counting { Count, is_exact, needs_no_count, openings }
 import ./junction { Choice, Way, fits, leads_onward, looks_ahead, looks_on }
 import ./names { is_named, is_same_name }
-import ./route { Segment }
+import ./route { Segment, name_followed }
 import ./ways { exits_seen, has_choice, is_plain, other_ways, route_seen }
 
 part proofs/approach
@@ -24,7 +24,9 @@ pub fn approach_to(segments: [Segment], first: Size, end: Size, choice: Choice) 
   claim if is_one_stretch and has_rival { finds_junction(result, choice, segments, first, end) }
 
   var passages = List<Way>(), curve = Curve(), has_misleading_corner = false
+  var followed = segments[first].name[..]
   for at in first + 1..end {
+    invariant followed == name_followed(segments, first, at)
     invariant passages == passages_between(segments, first, at)
     invariant if is_one_stretch {
       every passage in passages { looks_on(:left, passage) or looks_on(:right, passage) }
@@ -45,9 +47,10 @@ pub fn approach_to(segments: [Segment], first: Size, end: Size, choice: Choice) 
     is_corner = is_bend or (others.is_empty() and turn.abs() > straight_limit)
     if is_corner and junction.suits_corner(choice, side_of(turn)) { has_misleading_corner = true }
     passages.append(others)
+    if is_named(next.name) { followed = next.name }
   }
 
-  count = counting.count_before(choice, segments[end].name, passages)
+  count = counting.count_before(choice, segments[end].name, followed, passages)
   prove every at in first + 1..end {
     if is_one_stretch { not stops_at(count, choice, segments, first, at, end) }
   } by {
@@ -97,9 +100,11 @@ spec fn stops_at(
   all = exits_seen(previous, next) + [route_seen(previous, next)]
   if choice is :fork(_) and all.count(leads_onward) >= 2 { return true }
 
-  // They're expected to look for a name only in place of a count of more than four.
+  // They're expected to look for a name only in place of a count of more than four, and never for
+  // the one that they're on.
   goes_by_name = count is none
     and is_named(name)
+    and not is_same_name(name, name_followed(segments, first, end))
     and choice is :turn(side, _)
     and openings(passages_between(segments, first, end), side) > 4
   has_choice(previous, next) and any way in all {

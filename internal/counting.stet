@@ -9,23 +9,33 @@ pub data Count { side: Side, passed: Int }
 // People lose count beyond this, so a name is the better guide if there's one to go by.
 const easy_count = 4
 
-// Takes the choice ahead, the name of the way that it leads onto, and the side passages that come
-// before it, in travel order. Returns none if the traveler can't mistake the place anyway.
-pub fn count_before(choice: Choice, name: Str, passages: [Way]) -> Count? {
+// Takes the choice ahead, the name of the way that it leads onto, the name that the traveler is
+// following until then, and the side passages that come before it, in travel order. Returns none if
+// the traveler can't mistake the place anyway.
+pub fn count_before(choice: Choice, name: Str, followed: Str, passages: [Way]) -> Count? {
   spec are_beside = every passage in passages {
     looks_on(:left, passage) or looks_on(:right, passage)
   }
 
   claim if are_beside and result is some(count) { is_exact(count, choice, passages) }
-  claim if are_beside and result is none { needs_no_count(choice, name, passages) }
+  claim if are_beside and result is none { needs_no_count(choice, name, followed, passages) }
 
   side = try side_to_count(choice, passages)
   passed = passages.count(passage => side_of(passage.angle) == side)
   if passed == 0 { return none }
 
-  is_known_by_name = is_named(name) and not passages.any(other => is_same_name(name, other.name))
-  if choice is :turn(_, _) and passed > easy_count and is_known_by_name { return none }
+  if choice is :turn(_, _) and passed > easy_count and is_new_name(name, followed, passages) {
+    return none
+  }
+
   Count { side, passed }
+}
+
+// The name that's being followed marks no junction, since any passage might carry it on.
+fn is_new_name(name: Str, followed: Str, passages: [Way]) -> Bool {
+  is_named(name)
+    and not is_same_name(name, followed)
+    and not passages.any(other => is_same_name(name, other.name))
 }
 
 fn side_to_count(choice: Choice, passages: [Way]) -> Side? {
@@ -53,11 +63,12 @@ pub spec fn is_exact(count: Count, choice: Choice, passages: [Way]) -> Bool {
   is_right_side and count.passed > 0 and count.passed == openings(passages, count.side)
 }
 
-pub spec fn needs_no_count(choice: Choice, name: Str, passages: [Way]) -> Bool {
+pub spec fn needs_no_count(choice: Choice, name: Str, followed: Str, passages: [Way]) -> Bool {
   match choice {
     :turn_at_end(_) => true
     :fork(_) => every passage in passages { not leads_onward(passage) }
     :turn(side, _) if openings(passages, side) > 4 => is_named(name)
+      and not is_same_name(name, followed)
       and every passage in passages { not is_same_name(name, passage.name) }
     :turn(side, _) | :gentler(side) | :sharper(side) | :named_turn(side, _) =>
       openings(passages, side) == 0

@@ -8,7 +8,7 @@ import ./junction { Choice }
 import ./names { is_named, is_same_name }
 import ./points { Walk }
 import ./rides { are_alike, are_on_foot, is_one_ride }
-import ./route { RouteError, Segment, is_indistinguishable }
+import ./route { RouteError, Segment, is_indistinguishable, name_followed }
 import ./ways { exits_seen, has_choice, is_plain, other_ways, route_seen, swing, way_on }
 
 // What the traveler does at the start of a stretch. They just carry on where they get on or off a
@@ -208,14 +208,6 @@ spec fn needs_word(segments: [Segment], first: Int, at: Int) -> Bool {
   (previous, next) = (segments[at - 1], segments[at])
   if not are_on_foot(previous, next) { return not is_one_ride(previous, next) }
   not is_plain(previous, next) or turns_off(name_followed(segments, first, at), previous, next)
-}
-
-// The last name on the segments from `first` up to `end`. It's blank if they have none.
-spec fn name_followed(segments: [Segment], first: Int, end: Int) -> Str {
-  require 0 <= first < end <= segments.size
-
-  name = segments[end - 1].name[..]
-  if is_named(name) or end - 1 == first { name } else { name_followed(segments, first, end - 1) }
 }
 
 // Says that a name leaves the route here, by an exit other than the way in.

@@ -72,7 +72,7 @@ fn has_gone_past(text: Str, passed: Passed) -> Bool {
 }
 
 // Returns each way that an instruction could mean here. There are none if this isn't the place.
-fn candidates(text: Str, ways: [Way], passed: Passed, followed: Str) -> List<Way> {
+fn candidates(text: Str, ways: [Way], passed: Passed, arriving_on: Str) -> List<Way> {
   (action, _) = text.cut_text(" and go ")
   is_left = action.contains("left")
   side = ways.filter(way => if is_left { way.angle < -20 } else { 20 < way.angle < 180 })
@@ -116,8 +116,8 @@ fn candidates(text: Str, ways: [Way], passed: Passed, followed: Str) -> List<Way
 
   name = action.cut_text(" onto ").1 else action.cut_text(" to stay on ").1 else return fitting
 
-  // Any lone opening might carry on the name that they're following.
-  if name == followed and fitting.size == 1 { return fitting }
+  // Any lone opening might carry on the name that leads up to the turn.
+  if name == arriving_on and fitting.size == 1 { return fitting }
   fitting.filter(way => way.name == name)
 }
 
@@ -162,6 +162,10 @@ fn corner_seen(walked: [Segment]) -> Way {
 
   angle = if curve.abs() >= 45 { curve.clamp(-179, 179) } else { swing }
   Way { angle, name: walked[last].name, is_route: true }
+}
+
+fn last_name(walked: [Segment]) -> Text {
+  walked.last_where(segment => segment.name != "")?.name else ""
 }
 
 // Returns where a traveler goes with no instruction to follow. They keep to the last name that
@@ -367,7 +371,7 @@ fn follow(given: [Segment], options: Options) -> Text {
 
     // On foot, the way straight back is the one that they came by. Off a ride, it's another.
     has_choice = if is_off_ride { not route[at].exits.is_empty() } else { ways.size > 1 }
-    followed = route[first..at].last_where(segment => segment.name != "")?.name else ""
+    arriving_on = last_name(route[first..numbers.count(each => each < instructions[current].end)])
     is_ready = next != "" and has_gone_past(instructions[current].text, passed)
     meant = if not has_choice and ways[0].angle == 180 {
       ways.filter(_ => next.starts_with("Double back"))
@@ -375,16 +379,16 @@ fn follow(given: [Segment], options: Options) -> Text {
       expect next == ""
       ways
     } else if is_ready and has_choice {
-      candidates(next, ways, passed, followed)
+      candidates(next, ways, passed, arriving_on)
     } else if is_ready and tries_corner(instructions[current].text, next) {
-      candidates(next, [corner_seen(route[first..=at])], passed, followed)
+      candidates(next, [corner_seen(route[first..=at])], passed, arriving_on)
     } else {
       []
     }
 
     if meant.is_empty() {
       expect not is_at_ride
-      onward = by_default(ways, followed)
+      onward = by_default(ways, last_name(route[first..at]))
       expect onward.map(way => way.is_route) == [true]
       passed.left += ways.count(way => not way.is_route and way.angle < 0)
       passed.right += ways.count(way => not way.is_route and way.angle > 0)

@@ -10,11 +10,14 @@ proof fn no_early_stop(
   end: Int,
 ) {
   require 0 <= first < at < end < segments.size
-  require is_plain(segments[at - 1], segments[at])
+
+  spec followed = name_followed(segments, first, end)
+
+  require segments[at - 1].floor_change is none, is_plain(segments[at - 1], segments[at])
   require if count is some(told) {
     is_exact(told, choice, passages_between(segments, first, end))
   } else {
-    needs_no_count(choice, segments[end].name, passages_between(segments, first, end))
+    needs_no_count(choice, segments[end].name, followed, passages_between(segments, first, end))
   }
 
   claim not stops_at(count, choice, segments, first, at, end)
@@ -36,10 +39,11 @@ proof fn no_early_stop(
         and choice is :turn(side, _)
         and openings(all, side) > 4
         and is_named(name)
+        and not is_same_name(name, followed)
         and not is_same_name(name, way.name)
     }
   } by {
-    passed_way(count, choice, name, before, here, rest, onward, way)
+    passed_way(count, choice, name, followed, before, here, rest, onward, way)
   }
 }
 
@@ -54,6 +58,7 @@ proof fn passed_way(
   count: Count?,
   choice: Choice,
   name: Str,
+  followed: Str,
   before: [Way],
   here: [Way],
   rest: [Way],
@@ -62,7 +67,8 @@ proof fn passed_way(
 ) {
   spec all = before + here + rest
 
-  require name.size <= Size.max_items()  // Only a program that imports the package needs this.
+  // Only a program that imports the package needs this.
+  require name.size <= Size.max_items(), followed.size <= Size.max_items()
   require here.size > 0, -20 <= onward.angle <= 20
   require every passage in here { not looks_ahead(passage) }
   require way == onward or here.has(way)
@@ -70,12 +76,13 @@ proof fn passed_way(
   require if count is some(told) {
     is_exact(told, choice, all) and openings(here + rest, told.side) == 0
   } else {
-    needs_no_count(choice, name, all)
+    needs_no_count(choice, name, followed, all)
   }
 
   claim count is none
     and choice is :turn(side, _)
     and openings(all, side) > 4
     and is_named(name)
+    and not is_same_name(name, followed)
     and not is_same_name(name, way.name)
 }
