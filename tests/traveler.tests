@@ -2,6 +2,7 @@
 // have to keep them on the route, and they then check the distances and landmarks against what
 // they've walked. They use nothing of the package's.
 import random
+import unicode
 
 import directions {
   Destination, Exit, FloorChange, Instruction, Landmark, Means, Meters, Options, Phrases, Segment,
@@ -612,6 +613,44 @@ test "drift beside real steps does just what a longer step would" (seed: u64) {
   }
 
   expect directions.describe(drifting, Phrases.english(), options) == expected
+}
+
+// All of Unicode's white space.
+const spaces = "\t\n\u{b}\u{c}\r \u{85}\u{a0}\u{1680}\u{2000}\u{2001}\u{2002}\u{2003}\u{2004}"
+  + "\u{2005}\u{2006}\u{2007}\u{2008}\u{2009}\u{200a}\u{2028}\u{2029}\u{202f}\u{205f}\u{3000}"
+
+// Gives a name a second word, after one to three of some characters.
+fn respell(edit rng: random.Rng, edit name: Text, gaps: [Char]) {
+  if name == "" { return }
+
+  for _ in 0..=rng.below(min(gaps.size, 3)) { name.push_char(gaps[rng.below(gaps.size)]) }
+  name.add("Walk")
+}
+
+fn respelled(edit rng: random.Rng, take route: List<Segment>, gaps: [Char]) -> List<Segment> {
+  for edit segment in route {
+    respell(edit rng, edit segment.name, gaps)
+    for edit exit in segment.exits { respell(edit rng, edit exit.name, gaps) }
+    for edit landmark in segment.landmarks { respell(edit rng, edit landmark.name, gaps) }
+  }
+
+  route
+}
+
+test "the spaces within a name change nothing but how it's spelled" (seed: u64) {
+  var rng = random.new(seed)
+  level = random_route(edit rng)
+  options = Options {
+    ..random_options(edit rng),
+    characters_per_instruction: if rng.below(2) == 0 { 0 } else { none },
+  }
+
+  for route in [level, with_rides(edit rng, level)] {
+    plain = respelled(edit rng, route, [' '])
+    odd = respelled(edit rng, route, spaces.char_list())
+    expect wording(odd, options).map(texts => texts.map(text => unicode.words(text).join(" ")))
+      == wording(plain, options)
+  }
 }
 
 test "a traveler stays on a route whose corners are rounded off" {
