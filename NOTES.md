@@ -3,6 +3,7 @@
 ## Open questions
 - **May a shortened instruction lose a count, a corner's warning or its ride?** The ticket on small screens keeps only the first sentence and the arrival. But without "Go past the second opening on your left." or "The next turn is at a junction, not a corner.", the next turn's words can fit an earlier place, against rules 2 to 4. And "Turn left." without "Take the elevator up to floor 3." breaks rule 9. So those stay too, even if the text is then over the limit.
 - **Should a change of name stay where the old name turns off further on?** It's left out like any other, as the ticket says, since a traveler is taken to follow the last name that they've been on, and the route goes straight there. But someone who reads only "Head north on Ash", and doesn't notice that it has become Elm, might turn off with Ash.
+- **Should two phrases that differ only in the spaces within them have "the same words"?** The ticket on odd spaces speaks only of names, so a phrase set that loaded before still does, even with "Turn left" for one turn and "Turn  left" for the other. Refusing it would catch that slip, but could stop a caller's program from starting.
 
 ## Rules that must always hold
 1. No part of my route is left out, told twice or told out of order.
@@ -29,7 +30,7 @@
 - "The same side" means both at one junction, where exits are told apart by their angles, and along a corridor, where they're counted.
 - An exit with exactly the route's heading is told apart by name, or else the route is refused.
 - An exit that leads straight back is taken to be the way in, and ignored, unless the route leads straight back too or the traveler is getting off a ride.
-- Names are compared without regard to case or surrounding spaces. A blank name is no name.
+- A blank name is no name.
 - README.md says which segments are points, and what becomes of them. In a run of short segments that isn't drift, even a millimeter's heading counts. The other rules here are about the route without its points.
 - A point's landmarks are all seen from one spot, so they're mentioned in the order that they're listed, however far along it they are.
 - A complete phrase set has to supply `not_a_corner` and the phrases for rides, as it will any new phrase.

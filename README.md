@@ -36,6 +36,10 @@ Headings and bearings are whole degrees clockwise from north, and any number wil
 `Meters`, a decimal that's exact to the millimeter. From a float, write
 `Meters.from_float(x, :half_up)`, which is none if the number doesn't fit.
 
+Names are compared without regard to case or surrounding spaces, and any run of Unicode white space
+within one counts as one space. A text spells each name as you gave it. A zero-width character, or
+the Turkish dotless ı against I, still makes a different name.
+
 Turning back needs exactly the opposite heading. One that's a degree off is a sharp turn or a bend.
 
 | Type | Fields |

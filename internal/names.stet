@@ -3,7 +3,22 @@ import unicode
 
 pub fn is_named(name: Str) -> Bool { not unicode.trim(name).is_empty() }
 
-// Case and surrounding spaces are ignored, since they wouldn't tell two signs apart.
-pub fn is_same_name(a: Str, b: Str) -> Bool {
-  is_named(a) and (a == b or unicode.name_key(a) == unicode.name_key(b))
+pub fn is_same_name(a: Str, b: Str) -> Bool { is_named(a) and (a == b or key(a) == key(b)) }
+
+// Returns what a name is compared by. Case and surrounding spaces are ignored, and any white space
+// within it is one space, since those wouldn't tell two signs apart.
+fn key(name: Str) -> Text {
+  if is_plainly_spaced(name) { return unicode.name_key(name) }
+  unicode.name_key(unicode.words(name).join(" "))
+}
+
+// Says whether a name is ASCII with only single spaces. Most are, and taking them apart is slow.
+fn is_plainly_spaced(name: Str) -> Bool {
+  var previous: u8 = 0
+  for byte in name.bytes {
+    if byte is not ' '..='~' or (byte == ' ' and previous == ' ') { return false }
+    previous = byte
+  }
+
+  true
 }

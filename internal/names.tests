@@ -7,12 +7,16 @@ test is_named {
 }
 
 test is_same_name {
-  "Elm Walk", " elm WALK " => true
-  "École", "e\u{301}cole"  => true
-  "École", "Ecole"         => false
-  "Elm", "Elm Walk"        => false
-  "Elm", ""                => false
-  "", "Elm"                => false
-  "", ""                   => false
-  " ", " "                 => false
+  "Elm Walk", " elm WALK "       => true
+  "École", "e\u{301}cole"        => true
+  "Elm Walk", "Elm \u{a0}Walk"   => true
+  "Elm Walk", "ElmWalk"          => false
+  "Elm Walk", "Elm \u{200b}Walk" => false
+  "Işık", "IŞIK"                 => false
+  "École", "Ecole"               => false
+  "Elm", "Elm Walk"              => false
+  "Elm", ""                      => false
+  "", "Elm"                      => false
+  "", ""                         => false
+  " ", " "                       => false
 }

@@ -1,5 +1,7 @@
 // The words that directions are made of. No other module has any that a traveler reads.
-import ./names { is_named, is_same_name }
+import unicode
+
+import ./names { is_named }
 
 // The place that a phrase takes in the text. Two that can take the same place have to be worded
 // differently, or a traveler couldn't tell them apart. Glue only joins other phrases.
@@ -171,7 +173,7 @@ pub fn Phrases.reworded(self, changes: [(Phrase, Str)]) -> Phrases fails PhraseE
     if phrase != :separator and not is_named(template) { fail :blank(phrase) }
     if placeholders(template) != placeholders(phrase.english) { fail :wrong_placeholders(phrase) }
     for earlier in Phrase.all[..at] {
-      if must_differ(earlier, phrase) and is_same_name(templates[Int(earlier)], template) {
+      if must_differ(earlier, phrase) and have_same_words(templates[Int(earlier)], template) {
         fail :same_words(earlier, phrase)
       }
     }
@@ -183,6 +185,9 @@ pub fn Phrases.reworded(self, changes: [(Phrase, Str)]) -> Phrases fails PhraseE
 fn must_differ(a: Phrase, b: Phrase) -> Bool {
   a.role == b.role and a.role != :glue and (a, b) != (Phrase.turn_around, Phrase.double_back)
 }
+
+// A template isn't a name, so the spaces within it count.
+fn have_same_words(a: Str, b: Str) -> Bool { unicode.name_key(a) == unicode.name_key(b) }
 
 // Returns none if a brace isn't part of a placeholder.
 fn placeholders(template: Str) -> Set<Text>? {

@@ -30,6 +30,10 @@ test "two phrases that can take the same place can't have the same words" {
   )
 }
 
+test "templates aren't names, so the spaces within them tell them apart" {
+  _ = Phrases.english().reworded([(:under_a_foot, "less than 1\u{a0}m")])
+}
+
 test "up and down can't have the same words, and nor can two means" {
   english = Phrases.english()
   expect english.reworded([(:down, "up")]) fails :same_words(:up, :down)
