@@ -1,7 +1,7 @@
 // Instructions for small screens.
-import directions { Destination, Landmark, Options, Phrases, Segment }
+import directions { Destination, Exit, Landmark, Options, Phrases, Segment }
 
-import ./helpers { landmark, numbered, point_by, ride, segment }
+import ./helpers { landmark, numbered, point_by, ride, segment, texts }
 
 fn within(limit: Size?) -> Options { Options { characters_per_instruction: limit } }
 
@@ -129,4 +129,51 @@ test "a ride is always told, whether or not the way on comes before it" {
   expect numbered(route, within(full.size))[1] == "1..3 {full}"
   expect numbered(route, within(full.size - 1))[1] == "1..3 {told} {desk}"
   expect numbered(route, within(0))[1] == "1..3 {told}"
+}
+
+fn with_exit(name: Str, heading: Int, way: Segment) -> Segment {
+  Segment { ..way, exits: [Exit { name, heading }] }
+}
+
+const ash = segment("Ash", 100, 0)
+const elm = segment("Elm", 100, 0)
+
+test "a change of name stays where the old name turns off further on" {
+  (exit, middle) = each(("Ash", "On the way it becomes Elm. "), ("Fir", ""))
+  route = [ash, elm, with_exit(exit, 45, passing([landmark("the well", 50, 270)], elm))]
+  expect numbered(route, within(80))
+    == ["0..3 Head north on Ash and go 300 m. {middle}That brings you to your destination."]
+}
+
+test "all the changes of name stay, and the other sentences still go earliest first" {
+  route = [
+    passing([landmark("the hut", 10, 90)], ash),
+    segment("Mill Lane", 100, 0),
+    passing([landmark("the well", 50, 270)], elm),
+    with_exit(" mill\u{a0}lane", 90, elm),
+    segment("Oak", 100, 0),
+    segment("", 5, 90, [0]),
+  ]
+
+  start = "Head north on Ash and go 500 m. On the way it becomes Mill Lane. "
+    + "On the way it becomes Elm."
+  with_well = "{start} Look for the well on your left. On the way it becomes Oak."
+  expect texts(route, within(with_well.size))[0] == with_well
+  expect texts(route, within(with_well.size - 1))[0] == "{start} On the way it becomes Oak."
+}
+
+test "only an exit that's passed, with a name that the instruction has left, keeps them" {
+  (route, is_kept): (List<Segment>, Bool) = each(
+    ([ash, elm, segment("", 5, 0), with_exit("Ash", 90, elm)], true),
+    ([ash, elm, with_exit("Ash", 90, ash)], true),
+    ([ash, elm, ash, with_exit("Ash", 90, ash)], false),
+    ([ash, elm, with_exit("Elm", 90, elm)], false),
+    ([ash, with_exit("Elm", 90, ash), elm], false),
+    ([ash, elm, with_exit("Ash", 180, elm)], false),
+    ([ash, elm, with_exit("Ash", 0, segment("Oak", 5, 90))], false),
+    ([segment("", 5, 0), elm, with_exit("", 90, elm)], false),
+    ([segment("Ash", 5, 180), segment("Oak", 5, 0), elm, with_exit("Ash", 90, elm)], false),
+  )
+
+  expect texts(route, within(0)).join(" ").contains("it becomes Elm") == is_kept
 }
