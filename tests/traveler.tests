@@ -169,8 +169,15 @@ fn last_name(walked: [Segment]) -> Text {
   walked.last_where(segment => segment.name != "")?.name else ""
 }
 
-// Returns where a traveler goes with no instruction to follow. They keep to the last name that
-// they've been on, or else take the only way, or the only one ahead.
+// The same, for someone who notices only the names that their instruction tells them of.
+fn last_name_told(text: Str, walked: [Segment]) -> Text {
+  last_name(walked.filter(segment => {
+    segment.name == walked[0].name or text.contains("it becomes {segment.name}.")
+  }))
+}
+
+// Returns where a traveler goes with no instruction to follow. They keep to the name that they're
+// following, or else take the only way, or the only one ahead.
 fn by_default(ways: [Way], followed: Str) -> List<Way> {
   if ways.size == 1 { return ways }
 
@@ -389,8 +396,11 @@ fn follow(given: [Segment], options: Options) -> Text {
 
     if meant.is_empty() {
       expect not is_at_ride
-      onward = by_default(ways, last_name(route[first..at]))
-      expect onward.map(way => way.is_route) == [true]
+      so_far = route[first..at]
+      for followed in [last_name(so_far), last_name_told(instructions[current].text, so_far)] {
+        expect by_default(ways, followed).map(way => way.is_route) == [true]
+      }
+
       passed.left += ways.count(way => not way.is_route and way.angle < 0)
       passed.right += ways.count(way => not way.is_route and way.angle > 0)
     } else {
@@ -511,6 +521,17 @@ fn with_rides(edit rng: random.Rng, take route: List<Segment>) -> List<Segment> 
     segment.floor_change = change
     turned += facing_after(segment) - segment.heading
     last = segment
+  }
+
+  route
+}
+
+// Names some of the exits that have no name, as the side passages of a corridor don't.
+fn with_signs(edit rng: random.Rng, take route: List<Segment>) -> List<Segment> {
+  for edit segment in route {
+    for edit exit in segment.exits {
+      if exit.name == "" { exit.name = random_name(edit rng) }
+    }
   }
 
   route
@@ -738,13 +759,31 @@ test "a traveler stays on the route, however small their screen" {
     level = random_route(edit rng)
     route = if seed % 2 == 0 { level } else { with_rides(edit rng, level) }
     limit = pick(edit rng, [0, 60, 80, 120])
-    _ = follow(route, Options { ..random_options(edit rng), characters_per_instruction: limit })
+    options = Options { ..random_options(edit rng), characters_per_instruction: limit }
+    _ = follow(route, options)
+    _ = follow(with_signs(edit rng, route), options)
   }
 }
 
+// Says whether an instruction passes an exit with a name that it was on earlier and has left.
+fn passes_old_name(given: [Segment], instruction: Instruction) -> Bool {
+  numbers = numbers_walked(given)
+  first = numbers.count(at => at < instruction.first)
+  walked = on_the_ground(given, numbers)[first..numbers.count(at => at < instruction.end)]
+  for at in 1..walked.size {
+    for way in ways_out(facing_after(walked[at - 1]), walked[at]) {
+      if way.is_route or way.name == "" or way.name == last_name(walked[..at]) { continue }
+      if walked[..at].any(segment => segment.name == way.name) { return true }
+    }
+  }
+
+  false
+}
+
 // Shortens a text as a reader would, by striking out a sentence and counting again.
-fn struck_out(take sentences: List<Text>, separator: Str, limit: Int) -> Text {
-  spare = ["The way ", "On the way it becomes ", "Look for ", "Step out."]
+fn struck_out(take sentences: List<Text>, keeps_names: Bool, separator: Str, limit: Int) -> Text {
+  var spare: List<Str> = ["The way ", "Look for ", "Step out."]
+  if not keeps_names { spare.push("On the way it becomes ") }
   while sentences.join(separator).char_list().size > limit {
     at = sentences.find_where(text => spare.any(words => text.starts_with(words))) else break
     _ = sentences.remove(at)
@@ -760,7 +799,7 @@ test "a limit strikes out the earliest spare sentences, and changes nothing else
   separator = ["", " ", " • "][rng.below(3)]
   words = Phrases.english().reworded([(:separator, separator)])
   in_lines = Phrases.english().reworded([(:separator, "\n")])
-  for route in [level, with_rides(edit rng, level)] {
+  for route in [level, with_rides(edit rng, level), with_signs(edit rng, level)] {
     full = directions.describe(route, in_lines, options) catch e {
       limited = Options { ..options, characters_per_instruction: 0 }
       expect directions.describe(route, words, limited) fails e
@@ -769,14 +808,15 @@ test "a limit strikes out the earliest spare sentences, and changes nothing else
 
     // Each text is tried at just the size that it shrinks to, and at one less.
     sentences = full.map(instruction => instruction.text.lines().map(line => Text(line)))
-    for own in sentences {
-      size = struck_out(own, separator, rng.below(250)).char_count()
+    keeps_names = full.map(instruction => passes_old_name(route, instruction))
+    for own in 0..full.size {
+      size = struck_out(sentences[own], keeps_names[own], separator, rng.below(250)).char_count()
       for limit in [size, size - 1] {
         limited = Options { ..options, characters_per_instruction: limit }
         expect directions.describe(route, words, limited)
           == List.filled_by(full.size, at => Instruction {
             ..full[at],
-            text: struck_out(sentences[at], separator, limit),
+            text: struck_out(sentences[at], keeps_names[at], separator, limit),
           })
       }
     }
