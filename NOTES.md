@@ -1,8 +1,6 @@
 # Notes
 
 ## Open questions
-- **May a shortened instruction lose a count, a corner's warning or its ride?** The ticket on small screens keeps only the first sentence and the arrival. But without "Go past the second opening on your left." or "The next turn is at a junction, not a corner.", the next turn's words can fit an earlier place, against rules 2 to 4. And "Turn left." without "Take the elevator up to floor 3." breaks rule 9. So those stay too, even if the text is then over the limit.
-- **Should a change of name stay where the old name turns off further on?** It's left out like any other, as the ticket says, since a traveler is taken to follow the last name that they've been on, and the route goes straight there. But someone who reads only "Head north on Ash", and doesn't notice that it has become Elm, might turn off with Ash.
 - **Should two phrases that differ only in the spaces within them have "the same words"?** The ticket on odd spaces speaks only of names, so a phrase set that loaded before still does, even with "Turn left" for one turn and "Turn  left" for the other. Refusing it would catch that slip, but could stop a caller's program from starting.
 
 ## Rules that must always hold
@@ -21,6 +19,7 @@
 13. A shortened instruction is made of whole sentences of the full one, in the same order, and nothing more is left out once it fits.
 14. Rules 1 to 11 hold at any limit.
 15. Less than 0.25 m of drift beside real steps never changes my turns, counts or sides. My distances still include it.
+16. At any limit, the last name that an instruction told me never turns off without a word.
 
 ## Other rules
 - A way within 20° of straight ahead is straight. On a walk, it's passed without a word unless another way is less than 45° from straight ahead, or the name being followed turns off there. That's the last name that the instruction has been on.
@@ -49,4 +48,5 @@
 - A ride's name is spelled as on its first flight. It's what tells the ride from an exit with the same heading, and what stands in for a long count.
 - Every change of floor needs a floor's name, even a flight in the middle of a ride.
 - "Step out." may be left out of a text that's too long, as a bend, a change of name or a landmark may.
+- For keeping its changes of name, an instruction has left any name but the one that it's following as it reaches the junction. So one that it has come back to since doesn't count, and one that it comes back to at that very junction does.
 - A phrase counts as one sentence when a text is shortened, even if its template has several.

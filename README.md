@@ -150,6 +150,8 @@ Bends, changes of name, landmarks and "Step out." can go. These always stay:
 - The ride itself, such as "Take the elevator up to floor 3."
 - "Go past the second opening on your left." and "The next turn is at a junction, not a corner.",
   since a traveler could turn too soon without them.
+- All of a walk's changes of name, if it passes an exit with a name that the instruction was on
+  earlier and has left. A traveler could turn off with the old name without them.
 
 **So a text may still be over the limit,** and your screen should be ready to wrap or scroll it. No
 sentence is cut, and no route is refused for its text's length. Landmarks are chosen before the text

@@ -7,7 +7,7 @@ pub fn is_same_name(a: Str, b: Str) -> Bool { is_named(a) and (a == b or key(a) 
 
 // Returns what a name is compared by. Case and surrounding spaces are ignored, and any white space
 // within it is one space, since those wouldn't tell two signs apart.
-fn key(name: Str) -> Text {
+pub fn key(name: Str) -> Text {
   if is_plainly_spaced(name) { return unicode.name_key(name) }
   unicode.name_key(unicode.words(name).join(" "))
 }

@@ -10,13 +10,12 @@ import ./junction { Choice }
 import ./names { is_named, is_same_name }
 import ./phrases { Phrase, Phrases, say }
 import ./route { Destination, FloorChange, Segment, heading_off }
-import ./shortening { is_shortened }
-import ./stretches { Stretch }
+import ./shortening { Sentence, is_shortened, joined }
+import ./stretches { Stretch, meets_old_name }
 import ./wording { Options }
 
 // Says that a text tells a walk or a ride, and then all that a traveler needs in order to know
-// where it ends. It holds nothing else. A limit may cost it remarks and "Step out.", but never its
-// opening, its ride or its closing.
+// where it ends. It holds nothing else. A limit may cost it only the sentences that are spare.
 pub spec fn is_instruction(
   words: Phrases,
   text: Str,
@@ -30,29 +29,28 @@ pub spec fn is_instruction(
 
   last = segments[stretch.end - 1]
   separator = say(words, :separator)
-  needed = if last.floor_change is none { 1 } else { Int(stretch.action != :carry_on) + 1 }
-  any body: List<Text> {
+  any body: List<Sentence> {
     (match last.floor_change {
       some(change) => tells_ride(words, body, segments, stretch, change, options)
       none => tells_walk(words, body, segments, stretch, options)
     })
-      and any closing: List<Text> {
+      and any closing: List<Sentence> {
         is_closing(words, closing, last, all.get(at + 1), options)
           and match options.characters_per_instruction {
-            none => text == (body + closing).join(separator)
-            some(limit) => any kept: List<Text> {
-              is_shortened(kept, body + closing, needed, body.size, separator, limit)
-                and text == kept.join(separator)
+            none => text == joined(body + closing, separator)
+            some(limit) => any kept: List<Sentence> {
+              is_shortened(kept, body + closing, separator, limit)
+                and text == joined(kept, separator)
             }
           }
       }
   }
 }
 
-// Says that the sentences are an opening one, and then any remarks.
+// Says that the sentences are an opening one, which isn't spare, and then any remarks.
 pub spec fn tells_walk(
   words: Phrases,
-  sentences: [Text],
+  sentences: [Sentence],
   segments: [Segment],
   stretch: Stretch,
   options: Options,
@@ -60,16 +58,20 @@ pub spec fn tells_walk(
   require stretch.first < stretch.end <= segments.size
 
   walked = segments[stretch.first..stretch.end]
+  keeps_names = options.characters_per_instruction is not none
+    and meets_old_name(segments, stretch.first, stretch.end)
   sentences.size > 0
-    and is_opening(words, sentences[0], segments, stretch, options)
-    and every remark in sentences[1..] { is_remark(words, remark, walked) }
+    and is_opening(words, sentences[0].text, segments, stretch, options)
+    and not sentences[0].is_spare
+    and every remark in sentences[1..] { is_remark(words, remark, walked, keeps_names) }
 }
 
 // Says that the sentences are the way on if it's needed, the ride just once, and then landmarks
-// that are seen on getting off. `change` is that of its last flight.
+// that are seen on getting off. Just those after the ride are spare. `change` is that of its last
+// flight.
 pub spec fn tells_ride(
   words: Phrases,
-  sentences: [Text],
+  sentences: [Sentence],
   segments: [Segment],
   stretch: Stretch,
   change: FloorChange,
@@ -80,9 +82,10 @@ pub spec fn tells_ride(
   start = Int(stretch.action != :carry_on)
   end = start + if change.means == :elevator { 2 } else { 1 }
   end <= sentences.size <= end + options.landmarks_per_instruction
-    and (start == 0 or is_way_on(words, sentences[0], stretch, options))
-    and gives_ride(words, sentences[start], segments[stretch.first].name, change)
-    and (change.means != :elevator or sentences[start + 1] == say(words, :step_out))
+    and (start == 0 or is_way_on(words, sentences[0].text, stretch, options))
+    and gives_ride(words, sentences[start].text, segments[stretch.first].name, change)
+    and (change.means != :elevator or sentences[start + 1].text == say(words, :step_out))
+    and (every at, sentence in sentences { sentence.is_spare == (at > start) })
     and every sentence in sentences[end..] {
       is_landmark(words, sentence, segments[stretch.end - 1])
     }
@@ -123,24 +126,26 @@ pub spec fn gives_ride(words: Phrases, text: Str, name: Str, change: FloorChange
 }
 
 // Says that the sentences warn of a misleading corner, and give a count that isn't part of the next
-// turn. The last stretch ends with the arrival instead.
+// turn. The last stretch ends with the arrival instead. None of them is spare.
 pub spec fn is_closing(
   words: Phrases,
-  sentences: [Text],
+  sentences: [Sentence],
   last: Segment,
   next: read Stretch?,
   options: Options,
 ) -> Bool {
-  ahead = next
-    else return sentences is [arrival] and is_arrival(words, arrival, last, options.destination)
+  if any sentence in sentences { sentence.is_spare } { return false }
+  ahead = next else return sentences is [arrival]
+    and is_arrival(words, arrival.text, last, options.destination)
 
   warnings = Int(ahead.approach.has_misleading_corner)
-  if warnings == 1 and not (sentences is [warning, ..] and warning == say(words, :not_a_corner)) {
+  if warnings == 1
+      and not (sentences is [warning, ..] and warning.text == say(words, :not_a_corner)) {
     return false
   }
 
   if ahead.approach.count is some(count) and nth_turn(ahead) is none {
-    sentences.size == warnings + 1 and gives_count(words, sentences[warnings], count)
+    sentences.size == warnings + 1 and gives_count(words, sentences[warnings].text, count)
   } else {
     sentences.size == warnings
   }
@@ -313,20 +318,35 @@ pub spec fn gives_distance(words: Phrases, text: Str, distance: Distance, units:
 }
 
 // Says that a sentence places a landmark of one of the segments, as it's seen from that segment, or
-// else is about a bend or a name.
-pub spec fn is_remark(words: Phrases, text: Str, walked: [Segment]) -> Bool {
-  text == say(words, :bend_left)
-    or text == say(words, :bend_right)
-    or text == say(words, :winding)
-    or any segment in walked {
-      text == say(words, :new_name, [("name", unicode.trim(segment.name))])
-        or is_landmark(words, text, segment)
-    }
+// else is about a bend or a name. It's spare, unless it's a name and those are kept.
+pub spec fn is_remark(
+  words: Phrases,
+  sentence: Sentence,
+  walked: [Segment],
+  keeps_names: Bool,
+) -> Bool {
+  is_bend = sentence.text == say(words, :bend_left)
+    or sentence.text == say(words, :bend_right)
+    or sentence.text == say(words, :winding)
+  (is_bend and sentence.is_spare) or any segment in walked {
+    is_new_name(words, sentence, segment, keeps_names) or is_landmark(words, sentence, segment)
+  }
 }
 
-pub spec fn is_landmark(words: Phrases, text: Str, segment: Segment) -> Bool {
-  any landmark in segment.landmarks {
-    places(words, text, :landmark, landmark.name, relative(heading_off(segment), landmark.bearing))
+spec fn is_new_name(words: Phrases, sentence: Sentence, segment: Segment, is_kept: Bool) -> Bool {
+  sentence.text == say(words, :new_name, [("name", unicode.trim(segment.name))])
+    and sentence.is_spare == not is_kept
+}
+
+pub spec fn is_landmark(words: Phrases, sentence: Sentence, segment: Segment) -> Bool {
+  sentence.is_spare and any landmark in segment.landmarks {
+    places(
+      words,
+      sentence.text,
+      :landmark,
+      landmark.name,
+      relative(heading_off(segment), landmark.bearing),
+    )
   }
 }
 

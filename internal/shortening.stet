@@ -2,49 +2,66 @@
 
 part proofs/shortening
 
-// Leaves out the sentences from `first` up to `end`, earliest first, until the text has at most
-// `limit` characters. The others stay, whether or not it then fits.
-pub fn shorten(edit sentences: List<Text>, first: Size, end: Size, separator: Str, limit: Size) {
-  require 0 < first <= end <= sentences.size
-  claim is_shortened(sentences, old sentences, first, end, separator, limit)
+// A spare sentence is only a help, and a traveler can find their way without it.
+pub data Sentence { text: Text, is_spare: Bool = false }
 
-  var characters = sentences.join(separator).char_count(), resume = first
-  while characters > limit and resume < end {
-    invariant characters == size_without(sentences, first, resume, separator)
-    invariant every earlier in first..resume {
-      size_without(sentences, first, earlier, separator) > limit
+pub fn join(sentences: [Sentence], separator: Str) -> Text {
+  claim result == joined(sentences, separator)
+
+  sentences.map(sentence => sentence.text[..]).join(separator)
+}
+
+// Leaves out spare sentences, earliest first, until the text has at most `limit` characters. The
+// others stay, whether or not it then fits.
+pub fn shorten(edit sentences: List<Sentence>, separator: Str, limit: Size) {
+  require sentences is [first, ..] and not first.is_spare
+  claim is_shortened(sentences, old sentences, separator, limit)
+
+  var characters = join(sentences, separator).char_count(), resume = 0
+  while characters > limit and resume < sentences.size {
+    invariant characters == size_without(sentences, resume, separator)
+    invariant every earlier in 0..resume { size_without(sentences, earlier, separator) > limit }
+
+    decreases sentences.size - resume
+
+    proof one_less(sentences, resume, separator)
+    if sentences[resume].is_spare {
+      characters -= separator.char_count() + sentences[resume].text.char_count()
     }
 
-    decreases end - resume
-
-    proof one_less(sentences, first, resume, separator)
-    characters -= separator.char_count() + sentences[resume].char_count()
     resume += 1
   }
 
-  sentences.remove_range(first, resume)
+  if resume == 0 { return }
+  rest = sentences.split_off(resume)
+  sentences.retain(sentence => not sentence.is_spare)
+  sentences.append(rest)
 }
 
-// Says that what's kept is the full list but for a run of sentences that starts at `first`. The run
-// stops as soon as the text fits, or else at `end`.
-pub spec fn is_shortened(
-  kept: [Text],
-  full: [Text],
-  first: Int,
-  end: Int,
-  separator: Str,
-  limit: Int,
-) -> Bool {
-  resume = first + full.size - kept.size
-  0 <= first <= resume <= end <= full.size
-    and kept == full[..first] + full[resume..]
-    and (resume == end or kept.join(separator).char_count() <= limit)
-    and every earlier in first..resume { size_without(full, first, earlier, separator) > limit }
+// Says that what's kept is the full list but for the spare sentences before some place. That's the
+// first place at which the text fits, or else the end.
+pub spec fn is_shortened(kept: [Sentence], full: [Sentence], separator: Str, limit: Int) -> Bool {
+  any resume in 0..=full.size {
+    kept == without(full, resume)
+      and (resume == full.size or size_without(full, resume, separator) <= limit)
+      and every earlier in 0..resume { size_without(full, earlier, separator) > limit }
+  }
 }
 
-// The code points in the text, if the sentences from `first` up to `end` are left out.
-spec fn size_without(sentences: [Text], first: Int, end: Int, separator: Str) -> Int {
-  require 0 <= first <= end <= sentences.size
+pub spec fn joined(sentences: [Sentence], separator: Str) -> Text {
+  sentences.map(sentence => sentence.text[..]).join(separator)
+}
 
-  (sentences[..first] + sentences[end..]).join(separator).char_count()
+// What's left if the spare sentences before `end` are left out.
+spec fn without(sentences: [Sentence], end: Int) -> [Sentence] {
+  require 0 <= end <= sentences.size
+
+  sentences[..end].filter(sentence => not sentence.is_spare) + sentences[end..]
+}
+
+// The code points in the text that's then left.
+spec fn size_without(sentences: [Sentence], end: Int, separator: Str) -> Int {
+  require 0 <= end <= sentences.size
+
+  joined(without(sentences, end), separator).char_count()
 }

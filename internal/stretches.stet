@@ -138,6 +138,30 @@ fn is_uneventful(followed: Str, previous: Segment, next: Segment) -> Bool {
     and not name_turns_off
 }
 
+// Says whether a walk passes an exit with a name that it was on earlier and has left. Someone who
+// missed the change of name would turn off there.
+pub fn passes_old_name(segments: [Segment], stretch: Stretch) -> Bool {
+  require stretch.first < stretch.end <= segments.size
+  claim result == meets_old_name(segments, stretch.first, stretch.end)
+
+  var left = Set<Text>(), followed = segments[stretch.first].name[..]
+  for at in stretch.first + 1..stretch.end {
+    (previous, next) = (segments[at - 1], segments[at])
+    if not left.is_empty() {
+      for way in other_ways(previous, next) {
+        if left.has(names.key(way.name)) and not is_same_name(followed, way.name) { return true }
+      }
+    }
+
+    if is_named(next.name) and next.name != followed {
+      if is_named(followed) { left.add(names.key(followed)) }
+      followed = next.name
+    }
+  }
+
+  false
+}
+
 // Says that the stretches follow each other from segment 0 up to `end`, and that none is empty.
 pub spec fn covers(stretches: [Stretch], end: Int) -> Bool {
   (stretches.last()?.end else 0) == end and every at, stretch in stretches {
@@ -214,6 +238,19 @@ spec fn needs_word(segments: [Segment], first: Int, at: Int) -> Bool {
 spec fn turns_off(name: Str, previous: Segment, next: Segment) -> Bool {
   not is_same_name(name, next.name) and any exit in next.exits {
     swing(previous, exit.heading) != 180 and is_same_name(name, exit.name)
+  }
+}
+
+// Says that between `first` and `end` there's an exit with the name of an earlier segment, other
+// than the name that's being followed there.
+pub spec fn meets_old_name(segments: [Segment], first: Int, end: Int) -> Bool {
+  require 0 <= first < end <= segments.size
+
+  any at in first + 1..end {
+    any way in exits_seen(segments[at - 1], segments[at]) {
+      not is_same_name(name_followed(segments, first, at), way.name)
+        and any earlier in first..at { is_same_name(segments[earlier].name, way.name) }
+    }
   }
 }
 

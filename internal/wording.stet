@@ -12,7 +12,7 @@ import ./phrases { Phrase, Phrases, say }
 import ./reading
 import ./remarks { Remark }
 import ./route { Destination, FloorChange, Means, Segment, heading_off }
-import ./shortening { shorten }
+import ./shortening { Sentence, shorten }
 import ./stretches { Action, Stretch }
 
 const ordinals: [Phrase; 5] = [:first, :second, :third, :fourth, :fifth]
@@ -70,18 +70,11 @@ pub fn text_for(
     none => walk_sentences(words, segments, stretch, options)
   }
 
-  // What follows the opening sentence, or a ride's own, is only a help. The closing ones aren't,
-  // since without them a traveler could turn too soon.
-  first_spare = if last.floor_change is not none and stretch.action != :carry_on { 2 } else { 1 }
-  end_spare = sentences.size
   sentences.append(closing(words, last, all.get(at + 1), options))
 
   separator = say(words, :separator)
-  if options.characters_per_instruction is some(limit) {
-    shorten(edit sentences, first_spare, end_spare, separator, limit)
-  }
-
-  sentences.join(separator)
+  if options.characters_per_instruction is some(limit) { shorten(edit sentences, separator, limit) }
+  shortening.join(sentences, separator)
 }
 
 fn walk_sentences(
@@ -89,13 +82,16 @@ fn walk_sentences(
   segments: [Segment],
   stretch: Stretch,
   options: Options,
-) -> List<Text> {
+) -> List<Sentence> {
   require stretch.first < stretch.end <= segments.size
   claim reading.tells_walk(words, result, segments, stretch, options)
 
+  // Without a limit nothing is left out, so there's no need to look.
+  keeps_names =
+    options.characters_per_instruction is not none and stretches.passes_old_name(segments, stretch)
   walked = segments[stretch.first..stretch.end]
-  var sentences: List<Text> = [opening(words, segments, stretch, options)]
-  sentences.append(remark_texts(words, walked, options.landmarks_per_instruction))
+  var sentences: List<Sentence> = [Sentence { text: opening(words, segments, stretch, options) }]
+  sentences.append(remark_sentences(words, walked, options.landmarks_per_instruction, keeps_names))
   sentences
 }
 
@@ -106,29 +102,35 @@ fn ride_sentences(
   stretch: Stretch,
   change: FloorChange,
   options: Options,
-) -> List<Text> {
+) -> List<Sentence> {
   require stretch.first < stretch.end <= segments.size
   claim reading.tells_ride(words, result, segments, stretch, change, options)
 
-  var sentences = List<Text>()
-  if way_onto_ride(words, stretch, options) is some(way) { sentences.push(way) }
-  sentences.push(ride_text(words, segments[stretch.first].name, change))
-  if change.means == :elevator { sentences.push(say(words, :step_out)) }
-  sentences.append(
-    landmark_texts(words, segments[stretch.end - 1..stretch.end], options.landmarks_per_instruction)
-  )
+  var sentences = List<Sentence>()
+  if way_onto_ride(words, stretch, options) is some(text) { sentences.push(Sentence { text }) }
+  sentences.push(Sentence { text: ride_text(words, segments[stretch.first].name, change) })
+  if change.means == :elevator {
+    sentences.push(Sentence { text: say(words, :step_out), is_spare: true })
+  }
+
+  last_flight = segments[stretch.end - 1..stretch.end]
+  sentences.append(landmark_sentences(words, last_flight, options.landmarks_per_instruction))
   sentences
 }
 
-// Returns the sentences that tell a traveler where a stretch ends.
-fn closing(words: Phrases, last: Segment, next: read Stretch?, options: Options) -> List<Text> {
+// Returns the sentences that tell a traveler where a stretch ends. None is spare, since without it
+// they could turn too soon.
+fn closing(words: Phrases, last: Segment, next: read Stretch?, options: Options) -> List<Sentence> {
   claim reading.is_closing(words, result, last, next, options)
 
-  ahead = next else return [arrival_text(words, last, options.destination)]
-  var sentences = List<Text>()
-  if ahead.approach.has_misleading_corner { sentences.push(say(words, :not_a_corner)) }
+  ahead = next else return [Sentence { text: arrival_text(words, last, options.destination) }]
+  var sentences = List<Sentence>()
+  if ahead.approach.has_misleading_corner {
+    sentences.push(Sentence { text: say(words, :not_a_corner) })
+  }
+
   if ahead.approach.count is some(count) and nth_turn(words, ahead.action, count) is none {
-    sentences.push(passing_text(words, count))
+    sentences.push(Sentence { text: passing_text(words, count) })
   }
 
   sentences
@@ -217,19 +219,28 @@ fn nth_turn(words: Phrases, action: Action, count: Count?) -> Text? {
   say(words, by_side(side, :nth_left, :nth_right), [("ordinal", say(words, ordinal))])
 }
 
-fn remark_texts(words: Phrases, walked: [Segment], most_landmarks: Size) -> List<Text> {
-  claim every text in result { reading.is_remark(words, text, walked) }
+fn remark_sentences(
+  words: Phrases,
+  walked: [Segment],
+  most_landmarks: Size,
+  keeps_names: Bool,
+) -> List<Sentence> {
+  claim every sentence in result { reading.is_remark(words, sentence, walked, keeps_names) }
 
-  remarks.along(walked, most_landmarks).map(remark => remark_text(words, remark))
+  remarks.along(walked, most_landmarks).map(remark => Sentence {
+    text: remark_text(words, remark),
+    is_spare: not (keeps_names and remark is :new_name(_)),
+  })
 }
 
-fn landmark_texts(words: Phrases, segments: [Segment], limit: Size) -> List<Text> {
+fn landmark_sentences(words: Phrases, segments: [Segment], limit: Size) -> List<Sentence> {
   claim result.size <= limit
-  claim every text in result {
-    any segment in segments { reading.is_landmark(words, text, segment) }
+  claim every sentence in result {
+    any segment in segments { reading.is_landmark(words, sentence, segment) }
   }
 
-  landmarks.sightings(segments, limit).map(sighting => remark_text(words, :landmark(sighting)))
+  landmarks.sightings(segments, limit)
+    .map(sighting => Sentence { text: remark_text(words, :landmark(sighting)), is_spare: true })
 }
 
 fn remark_text(words: Phrases, remark: Remark) -> Text {
