@@ -43,6 +43,11 @@ fn survey(given: [Segment]) -> (List<Size>, Bool) {
 
   var numbers = List<Size>(), has_ride = false, is_drifting = false
   for number, segment in given {
+    invariant are_lengths_before(numbers, given, number)
+    invariant if number > 0 and is_short(given[number - 1]) {
+      is_drifting == is_drift(given, run_start(given, number), run_end(given, number))
+    }
+
     if segment.floor_change is not none { has_ride = true }
     if is_short(segment) {
       if number == 0 or not is_short(given[number - 1]) { is_drifting = drifts_from(given, number) }
@@ -52,6 +57,7 @@ fn survey(given: [Segment]) -> (List<Size>, Bool) {
     numbers.push(number)
   }
 
+  prove if numbers.size > 0 { not is_point(given, numbers[0]) }
   if numbers.is_empty() and not given.is_empty() { numbers.push(0) }
   (numbers, has_ride)
 }
@@ -111,6 +117,7 @@ pub fn Walk.boundary(self, count: Size) -> Size {
 
 // Returns the length of the segments from `first` up to `end`, with that of their points.
 pub fn Walk.length_between(self, first: Size, end: Size) -> Meters fails RouteError {
+  require first < end <= @numbers.size, @boundary(first) <= @boundary(end) <= @given.size
   claim if succeeds {
     result == @given[@boundary(first)..@boundary(end)].sum(each => each.length)
   }

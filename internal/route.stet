@@ -43,6 +43,7 @@ pub fn heading_off(segment: Segment) -> Heading {
 // The last name on the segments from `first` up to `end`. It's blank if they have none.
 pub spec fn name_followed(segments: [Segment], first: Int, end: Int) -> Str {
   require 0 <= first < end <= segments.size
+  claim result.size <= Size.max_items()
 
   name = segments[end - 1].name[..]
   if is_named(name) or end - 1 == first { name } else { name_followed(segments, first, end - 1) }

@@ -140,12 +140,26 @@ fn is_uneventful(followed: Str, previous: Segment, next: Segment) -> Bool {
 
 // Says whether a walk passes an exit with a name that it was on earlier and has left. Someone who
 // missed the change of name would turn off there.
-pub fn passes_old_name(segments: [Segment], stretch: Stretch) -> Bool {
-  require stretch.first < stretch.end <= segments.size
-  claim result == meets_old_name(segments, stretch.first, stretch.end)
+pub fn passes_old_name(segments: [Segment], first: Size, end: Size) -> Bool {
+  require first < end <= segments.size
+  claim result == meets_old_name(segments, first, end)
 
-  var left = Set<Text>(), followed = segments[stretch.first].name[..]
-  for at in stretch.first + 1..stretch.end {
+  var left = Set<Text>(), followed = segments[first].name[..]
+  for at in first + 1..end {
+    invariant followed == name_followed(segments, first, at)
+    invariant not meets_old_name(segments, first, at)
+    invariant any earlier in first..at { segments[earlier].name == followed }
+    invariant every key in left {
+      any earlier in first..at {
+        is_named(segments[earlier].name) and names.key(segments[earlier].name) == key
+      }
+    }
+
+    invariant every earlier in first..at {
+      name = segments[earlier].name
+      not is_named(name) or name == followed or left.has(names.key(name))
+    }
+
     (previous, next) = (segments[at - 1], segments[at])
     if not left.is_empty() {
       for way in other_ways(previous, next) {
@@ -173,11 +187,13 @@ pub spec fn covers(stretches: [Stretch], end: Int) -> Bool {
 // exact length of its segments and their points. It's all walked, or all the same kind of ride.
 pub spec fn is_sound(stretch: Stretch, walk: Walk, facing: Heading?) -> Bool {
   (segments, first, end) = (walk.segments(), stretch.first, stretch.end)
-  if not (first < end <= segments.size) { return false }
+  if not (first < end <= segments.size and end <= walk.numbers.size) { return false }
+
+  (from, to) = (walk.boundary(first), walk.boundary(end))
+  if not (from <= to <= walk.given.size) { return false }
 
   leads_onto(stretch.action, segments, first, facing)
-    and stretch.length
-      == walk.given[walk.boundary(first)..walk.boundary(end)].sum(each => each.length)
+    and stretch.length == walk.given[from..to].sum(each => each.length)
     and runs_until_needed(segments, first, end)
     and every at in first..end { are_alike(segments[first], segments[at]) }
 }
@@ -241,16 +257,26 @@ spec fn turns_off(name: Str, previous: Segment, next: Segment) -> Bool {
   }
 }
 
-// Says that between `first` and `end` there's an exit with the name of an earlier segment, other
-// than the name that's being followed there.
+// Says that a name that's been left leads off from a junction between `first` and `end`.
 pub spec fn meets_old_name(segments: [Segment], first: Int, end: Int) -> Bool {
   require 0 <= first < end <= segments.size
 
   any at in first + 1..end {
     any way in exits_seen(segments[at - 1], segments[at]) {
-      not is_same_name(name_followed(segments, first, at), way.name)
-        and any earlier in first..at { is_same_name(segments[earlier].name, way.name) }
+      has_left(way.name, segments, first, at)
     }
+  }
+}
+
+// Says that one of the segments from `first` up to `end` has a name, and that it isn't the last
+// one.
+spec fn has_left(name: Str, segments: [Segment], first: Int, end: Int) -> Bool {
+  require 0 <= first < end <= segments.size
+
+  followed = name_followed(segments, first, end)
+  not is_same_name(followed, name) and any at in first..end {
+    own = segments[at].name
+    is_named(own) and own != followed and names.key(own) == names.key(name)
   }
 }
 

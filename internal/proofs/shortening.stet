@@ -11,14 +11,14 @@ proof fn one_less(sentences: [Sentence], at: Int, separator: Str) {
         0
       }
 
-  joined_size(without(sentences, at), separator)
-  joined_size(without(sentences, at + 1), separator)
+  joined_size(without(sentences, at).map(sentence => sentence.text[..]), separator)
+  joined_size(without(sentences, at + 1).map(sentence => sentence.text[..]), separator)
 }
 
-proof fn joined_size(sentences: [Sentence], separator: Str) {
+proof fn joined_size(sentences: [Str], separator: Str) {
   require sentences.size > 0
-  claim joined(sentences, separator).char_count() + separator.char_count()
-    == sentences.sum(sentence => sentence.text.char_count() + separator.char_count())
+  claim sentences.join(separator).char_count() + separator.char_count()
+    == sentences.sum(sentence => sentence.char_count() + separator.char_count())
 
   last = sentences.size - 1
   if last > 0 { joined_size(sentences[..last], separator) }
