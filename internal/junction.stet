@@ -32,6 +32,12 @@ pub const clear_gap = 30
 // Returns none if nothing tells the way apart from one of the others.
 pub fn choose(way: Way, others: [Way]) -> Choice? {
   claim if result is some(choice) { singles_out(choice, way, others) }
+
+  // The words for any other way never fit one that leads straight back, even if it isn't listed.
+  claim if result is some(choice) and way.angle != 180 and others.all(other => other.angle != 180) {
+    not fits(choice, way.name, Way { ..way, angle: 180 }, others + [way])
+  }
+
   claim if result is none {
     any other in others { other.angle == way.angle }
   }

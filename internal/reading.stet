@@ -9,6 +9,7 @@ import ./distance { Distance, Meters, Units, is_nearest }
 import ./junction { Choice }
 import ./names { is_named, is_same_name }
 import ./phrases { Phrase, Phrases, say }
+import ./remarks { changes_name }
 import ./route { Destination, FloorChange, Segment, heading_off }
 import ./shortening { Sentence, is_shortened, joined }
 import ./stretches { Stretch, meets_old_name }
@@ -47,7 +48,8 @@ pub spec fn is_instruction(
   }
 }
 
-// Says that the sentences are an opening one, which isn't spare, and then any remarks.
+// Says that the sentences are an opening one, which isn't spare, and then any remarks. Those take
+// in each change of name.
 pub spec fn tells_walk(
   words: Phrases,
   sentences: [Sentence],
@@ -63,7 +65,21 @@ pub spec fn tells_walk(
   sentences.size > 0
     and is_opening(words, sentences[0].text, segments, stretch, options)
     and not sentences[0].is_spare
+    and tells_names(words, sentences[1..], walked, keeps_names)
     and every remark in sentences[1..] { is_remark(words, remark, walked, keeps_names) }
+}
+
+pub spec fn tells_names(
+  words: Phrases,
+  sentences: [Sentence],
+  walked: [Segment],
+  are_kept: Bool,
+) -> Bool {
+  every at in 1..walked.size {
+    if changes_name(walked, at) {
+      any sentence in sentences { is_new_name(words, sentence, walked[at], are_kept) }
+    }
+  }
 }
 
 // Says that the sentences are the way on if it's needed, the ride just once, and then landmarks

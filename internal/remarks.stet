@@ -3,7 +3,7 @@ import ./angles { Side, angle_between }
 import ./bends { Curve }
 import ./landmarks { Sighting }
 import ./names { is_named, is_same_name }
-import ./route { Segment }
+import ./route { Segment, name_followed }
 
 pub type Remark = bend(Side) | winding | new_name(Text) | landmark(Sighting)
 
@@ -14,18 +14,26 @@ const most_bends = 2
 pub fn along(segments: [Segment], most_landmarks: Size) -> List<Remark> {
   claim every remark in result { is_true(remark, segments) }
   claim result.count(remark => remark is :bend(_)) <= 2
+  claim every at in 1..segments.size {
+    if changes_name(segments, at) { result.has(:new_name(segments[at].name)) }
+  }
 
   sightings = landmarks.sightings(segments, most_landmarks)
   var remarks = List<Remark>(), curve = Curve(), name: Str = "", mentioned = 0
   for at, segment in segments {
+    invariant if at > 0 { name == name_followed(segments, 0, at) }
+    invariant every done in 1..at {
+      if changes_name(segments, done) { remarks.has(:new_name(segments[done].name)) }
+    }
+
     if at > 0
         and curve.follow(angle_between(segments[at - 1].heading, segment.heading)) is some(side) {
       remarks.push(:bend(side))
     }
 
     // A segment with no name, such as a bridge, doesn't interrupt the name around it.
-    if is_named(segment.name) and not is_same_name(name, segment.name) {
-      if at > 0 { remarks.push(:new_name(segment.name)) }
+    if at == 0 or is_named(segment.name) {
+      if at > 0 and not is_same_name(name, segment.name) { remarks.push(:new_name(segment.name)) }
       name = segment.name
     }
 
@@ -47,6 +55,14 @@ fn sum_up_bends(edit remarks: List<Remark>) {
   first = remarks.find_where(remark => remark is :bend(_)) else panic("there are bends")
   remarks[first] = :winding
   remarks.retain(remark => remark is not :bend(_))
+}
+
+// Says that a segment has a name, and that it isn't the last one before it.
+pub spec fn changes_name(segments: [Segment], at: Int) -> Bool {
+  require 0 < at < segments.size
+
+  is_named(segments[at].name)
+    and not is_same_name(name_followed(segments, 0, at), segments[at].name)
 }
 
 // Says that a landmark is where it's said to be, and that a name is that of one of the segments.

@@ -226,6 +226,7 @@ fn remark_sentences(
   keeps_names: Bool,
 ) -> List<Sentence> {
   claim every sentence in result { reading.is_remark(words, sentence, walked, keeps_names) }
+  claim reading.tells_names(words, result, walked, keeps_names)
 
   remarks.along(walked, most_landmarks).map(remark => Sentence {
     text: remark_text(words, remark),
