@@ -1,6 +1,7 @@
 # Notes
 
 ## Open questions
+- **Should a long count also stay for a name that the instruction before was on earlier, but not last?** As the ticket says, only its last name keeps the count. So after five unnamed lefts along Elm and then a few meters of Oak, it's just "Turn left onto Elm". A short text may not mention Oak, and any of those lefts could then pass for Elm.
 - **Should two phrases that differ only in the spaces within them have "the same words"?** The ticket on odd spaces speaks only of names, so a phrase set that loaded before still does, even with "Turn left" for one turn and "Turn  left" for the other. Refusing it would catch that slip, but could stop a caller's program from starting.
 
 ## Rules that must always hold

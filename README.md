@@ -129,8 +129,8 @@ the end, turn left", and likewise for right. Otherwise a walk opens with "Follow
 
 On getting off, every exit that you list is another way out, so don't list the ride itself. One that
 leads straight back, such as a gallery beside the stairs, is on neither side. Unless the route
-reverses too, the words are chosen from the route and the remaining exits, and "Of the 3 ways" leaves
-it out. To tell which side it's on, give it a degree off.
+reverses too, the words are chosen from the route and the remaining exits, and "Of the 3 ways"
+leaves it out. To tell which side it's on, give it a degree off.
 
 ## Small screens
 
@@ -204,17 +204,18 @@ options and any phrase set, in every call that doesn't panic. Here a way is *ahe
 than 45° from straight on. [Two kinds of exit](#where-the-proofs-stop) are left out of them all.
 
 - **Coverage.** Every segment belongs to exactly one instruction, in travel order.
-- **Points.** A point's heading and name are ignored, and its exits and landmarks are placed as
-  described above. The rules below are about the route that's left. Ranges and errors have your own
-  numbers, and no instruction but the first starts at a point.
+- **Points.** Just the segments described above are points, drift included. A point's heading and
+  name are ignored, and its exits and landmarks are placed as described there. The rules below are
+  about the route that's left. Ranges and errors have your own numbers, and no instruction but the
+  first starts at a point.
 - **Merging.** A new instruction starts at either end of a ride, and where a walk reverses. One also
   starts at a junction where the route turns by more than 20°, where another way is ahead too, or
   where the name that the traveler is on turns off. None starts anywhere else.
 - **Rides.** An instruction is either a walk with no change of floor in it, or one whole ride. A
   ride is told once, with its true means and direction and the floor where it ends. Only an elevator
   has "Step out." The traveler is told which way to go, getting on or off, just where there's
-  another way out, or the route starts or reverses. On getting off, that's judged from the heading
-  off, and is never "at the end".
+  another way out, or the route starts or reverses. On getting off, any listed exit is another way
+  out, and the turn is judged from the heading off and is never "at the end".
 - **The exit.** The words for a turn fit the route and no other exit of that junction, though it may
   take the way's name to tell. What they say of the junction is true: "at the end" has no way ahead,
   "the fork" has two, and "the two lefts" are two. The first instruction names the nearest
@@ -223,17 +224,21 @@ than 45° from straight on. [Two kinds of exit](#where-the-proofs-stop) are left
 - **Counting.** A count is the exact number of side passages on its side since the instruction
   before, and there's none after a ride. Someone who counts as they're told to finds that the words
   fit no earlier junction, even if they take any two ways under 75° for a fork. After more than four
-  passages, or where a turn is told by its name, they may have to look for that name. A slight turn
-  is never "the second right".
+  passages, they may have to look for the turn's name instead, but never if it's the last one that
+  the instruction before has been on. They may need a name too where it's what tells a turn from
+  another exit. A slight turn is never "the second right".
 - **Corners.** If a left or a right could be taken too soon, at a corner between two segments, the
   traveler is warned. The warning for a gradual curve is only tested.
-- **Distances.** An instruction's length is the exact sum of its segments' lengths. The distance in
-  a walk's text is that sum, rounded to the nearest step, in the units that were asked for.
+- **Distances.** An instruction's length is the exact sum of its segments' lengths, drift included.
+  The distance in a walk's text is that sum, rounded to the nearest step, in the units that were
+  asked for.
 - **Sides.** A landmark that's mentioned belongs to one of the instruction's segments, and the text
   puts it where it is for that segment's heading. In a ride, it belongs to a point just after the
   last flight, and is placed by the heading off. The destination is placed likewise.
+- **Names.** With no limit, a walk's text tells each change of name.
 - **Shortening.** A text is made of whole sentences. At any limit it keeps its first one, and any
-  ride, count, warning or arrival. It's over the limit only if nothing else is left.
+  ride, count, warning or arrival. A walk that passes an exit with a name that it has left keeps
+  each change of name too. It's over the limit only if nothing else is left.
 - **Refusals.** A route is refused only for a fault that it has, in the segment that the error
   names. A negative length, a misplaced landmark, or a landmark, floor or destination with no
   name is always refused.
@@ -250,14 +255,15 @@ Two more rules are proved only of one step on the way to the text:
 ### Where the proofs stop
 
 - They ignore two kinds of exit, as the code does, so a traveler is told nothing of them. One leads
-  exactly straight back where the route doesn't, and is taken for the way in even if it's really a
-  gallery beside the stairs. The other is between two flights of one ride.
+  exactly straight back from a walk where the route doesn't, and is taken for the way in. The other
+  is between two flights of one ride. A way straight back from a ride makes it a choice, but isn't
+  among the ways that the words speak of.
 - Their traveler sees all the other exits that you list and no more, and judges angles exactly, as
   `fits` in [internal/junction.stet](internal/junction.stet) defines. So they don't take a hairpin
   of 179° for "Double back" or "Turn around", or any corner for "Continue straight". A real one
   might.
-- That traveler also notices each change of name, even one that a shortened text leaves out. A real
-  one might turn off with the old name.
+- That traveler also notices each change of name, even one that a shortened text leaves out. That
+  one who knows only the names in their text never turns off with an old one is only tested.
 - They show which phrases a text is made of, in what order and with what values
   ([internal/reading.stet](internal/reading.stet)). Filling in a template is only tested, and so is
   what the English ones say. Nothing checks that your own `turn_left` means left.
@@ -268,8 +274,11 @@ Two more rules are proved only of one step on the way to the text:
 
 ## What's only tested
 
-- Which landmarks are mentioned, and in what order. Bends and changes of name.
+- Which landmarks are mentioned, and in what order. Bends. That changes of name are told in order,
+  and only where there's one.
 - That a repeated point changes no word. One is tried at every place in random routes.
+- That drift changes nothing but lengths and distances. The points of random routes are given some.
+- That the white space within names changes nothing but their spelling.
 - Leaving out a doubled period.
 - That a limit changes nothing but which sentences are left out. Random routes are described with
   and without one, and compared by a slow model that strikes out a sentence at a time.
@@ -278,6 +287,6 @@ Two more rules are proved only of one step on the way to the text:
 - The English text as a whole. A simulated traveler who has nothing else follows 1,500 random routes
   from the start, and tries each turn at corners too. They then check every distance, landmark, bend
   and name against what they've walked. They follow 500 more whose corners are rounded off. One in
-  five of the segments that are drawn is a point. Another 1,500 routes have rides, and 1,500 more
+  five of the segments that are drawn is a point. Another 1,500 routes have rides, and 3,000 more
   have shortened texts.
 - That a program which imports the package, and relies on a claim, can be proved.

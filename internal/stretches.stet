@@ -268,8 +268,8 @@ pub spec fn meets_old_name(segments: [Segment], first: Int, end: Int) -> Bool {
   }
 }
 
-// Says that one of the segments from `first` up to `end` has a name, and that it isn't the last
-// one.
+// Says that someone who has walked from `first` up to `end` was on a name, and is now following
+// another.
 spec fn has_left(name: Str, segments: [Segment], first: Int, end: Int) -> Bool {
   require 0 <= first < end <= segments.size
 

@@ -27,6 +27,7 @@ pub proof fn span_carries_over(walk: Walk, first: Int, end: Int) {
   require walk.is_faithful(), 0 <= first < end <= walk.numbers.size
   claim walk.is_same_span(first, end)
 
+  // Both ends are in the same place.
   boundary_is_counted(walk, first)
   boundary_is_counted(walk, end)
 }
