@@ -174,6 +174,12 @@ is shortened, so one that's left out isn't replaced. Ranges and lengths don't ch
 | A corner that the next turn's words would fit too | The next turn is at a junction, not a corner. |
 | The route reverses | Turn around, or Double back if there's no other way |
 
+After more than four side passages, a turn onto a name that none of them has is told by that name,
+with no count. The count stays if the name is the last one that the instruction before was on, but
+**an earlier name doesn't keep it.** So after five unnamed lefts along Elm and then a few meters of
+Oak, it's just "Turn left onto Elm". A short text may not mention Oak, and any of those lefts could
+then pass for Elm.
+
 Distances are rounded to the nearest 1 meter or foot below 20, to the nearest 5 below 100, and to
 the nearest 10 from there. What would round to 1,000 or more is in tenths of a kilometer or a mile.
 
@@ -193,6 +199,9 @@ Both fail with a `PhraseError` if a phrase is missing or blank, if its placehold
 English ones, or if two that a traveler has to tell apart have the same words. To load a set from a
 file of your own, `Phrase.from_name("turn_left")` finds a phrase by its key, and `text[..]` lends a
 `Text` as a template.
+
+A template isn't a name, so **the spaces within it count.** A set with "Turn left" for one turn and
+`Turn  left`, with two spaces, for another is accepted, though a traveler can't tell them apart.
 
 Where what fills a placeholder ends in a period, and the template has a period straight after it,
 the template's is left out, as in "On the way it becomes Oak Ave." No other punctuation changes.
