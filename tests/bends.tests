@@ -1,6 +1,6 @@
 import directions { Heading }
 
-import ./helpers { segment, texts }
+import ./support/helpers { segment, texts }
 
 // Returns what's said after the first sentence, about a path with no junctions.
 fn remarks(headings: [Heading]) -> Text {

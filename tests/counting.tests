@@ -1,6 +1,6 @@
 import directions { Exit, Heading, Segment }
 
-import ./helpers { numbered, ride, segment, texts }
+import ./support/helpers { numbered, ride, segment, texts }
 
 // Returns a corridor that runs north, past a junction for each list of exits.
 fn corridor(junctions: [List<Heading>]) -> List<Segment> {

@@ -1,6 +1,6 @@
 import directions { Options }
 
-import ./helpers { segment, texts }
+import ./support/helpers { segment, texts }
 
 test "a traveler who faces a known way is told no compass points" {
   ways = [

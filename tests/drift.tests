@@ -1,7 +1,7 @@
 // A recorded track drifts while someone stands still. Less than 0.25 m of that is just points.
 import directions { Destination, Meters, Options, Phrases, Segment }
 
-import ./helpers { landmark, numbered, ride, segment, texts }
+import ./support/helpers { landmark, numbered, ride, segment, texts }
 
 fn room_on(bearing: Int) -> Options {
   Options { destination: Destination { name: "Room 12", bearing } }

@@ -1,6 +1,6 @@
 import directions { Destination, Heading, Landmark, Meters, Options, Segment }
 
-import ./helpers { texts }
+import ./support/helpers { texts }
 
 fn path(heading: Heading, landmarks: [(Str, Meters, Heading)]) -> Segment {
   Segment {

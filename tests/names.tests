@@ -1,7 +1,7 @@
 // Map data mixes plain, doubled and no-break spaces.
 import directions { Exit, Segment }
 
-import ./helpers { numbered, segment, texts }
+import ./support/helpers { numbered, segment, texts }
 
 test "a name turns off, whichever space it's spelled with" {
   exits: List<Exit> = [Exit { name: "Mill\u{a0}Lane", heading: 50 }]

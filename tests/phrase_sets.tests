@@ -1,6 +1,6 @@
 import directions { Landmark, Options, Phrase, Phrases }
 
-import ./helpers { segment }
+import ./support/helpers { segment }
 
 // Returns a template such as "go({action},{distance})", which shows what a text was made from.
 fn label(phrase: Phrase) -> Text {

@@ -1,7 +1,7 @@
 // A segment of no length is just a point.
 import directions { Destination, Exit, Meters, Options, Segment }
 
-import ./helpers { landmark, numbered, point_by, segment, texts }
+import ./support/helpers { landmark, numbered, point_by, segment, texts }
 
 test "a repeated point doesn't turn the traveler around" {
   expect numbered([segment("Ash", 80, 180), segment("Ash", 0, 0), segment("Ash", 50, 180)])

@@ -4,7 +4,7 @@ import directions {
   Vertical,
 }
 
-import ./helpers { landmark, numbered, point_by, ride, segment, texts }
+import ./support/helpers { landmark, numbered, point_by, ride, segment, texts }
 
 fn leaving(heading_off: Heading, flight: Segment) -> Segment {
   change = flight.floor_change else panic("it's a change of floor")

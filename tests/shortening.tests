@@ -1,7 +1,7 @@
 // Instructions for small screens.
 import directions { Destination, Exit, Landmark, Options, Phrases, Segment }
 
-import ./helpers { landmark, numbered, point_by, ride, segment, texts }
+import ./support/helpers { landmark, numbered, point_by, ride, segment, texts }
 
 fn within(limit: Size?) -> Options { Options { characters_per_instruction: limit } }
 

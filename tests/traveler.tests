@@ -4,11 +4,15 @@
 import random
 import unicode
 
-import directions {
-  Destination, Exit, FloorChange, Instruction, Landmark, Means, Meters, Options, Phrases, Segment,
-}
+import directions { Exit, FloorChange, Instruction, Means, Meters, Options, Phrases, Segment }
 
-data Way { angle: Int, name: Text, is_route: Bool }
+import ./support/ground {
+  Way, facing_after, is_step, join_flights, last_name, numbers_walked, on_the_ground, relative,
+  ways_out,
+}
+import ./support/random_routes {
+  pick, random_options, random_route, round_off, with_rides, with_signs,
+}
 
 // The side passages that have gone by since the last instruction.
 data Passed { left: Int = 0, right: Int = 0 }
@@ -20,25 +24,6 @@ const compass = "north,northeast,east,southeast,south,southwest,west,northwest"
 
 const around_you = "straight ahead,ahead and to your right,to your right,back and to your right,"
   + "straight back,back and to your left,to your left,ahead and to your left"
-
-// Returns the ways out of a junction from left to right. One that leads straight back is neither,
-// unless the route does too.
-fn ways_out(facing: Int, next: Segment) -> List<Way> {
-  route = Way { angle: relative(facing, next.heading), name: next.name, is_route: true }
-  var ways = next.exits
-    .map(exit => Way { angle: relative(facing, exit.heading), name: exit.name, is_route: false })
-    .filter(way => way.angle != 180 or route.angle == 180)
-  ways.push(route)
-  ways.sorted_by(way => way.angle)
-}
-
-fn relative(facing: Int, heading: Int) -> Int { 180 - (180 + facing - heading).floor_mod(360) }
-
-// Returns the way that someone faces at the end of a segment.
-fn facing_after(segment: Segment) -> Int {
-  change = segment.floor_change else return segment.heading
-  change.heading_off else (segment.heading + if change.means == :elevator { 180 } else { 0 })
-}
 
 // Returns where a text's sentence about a ride starts.
 fn find_ride(text: Str) -> Int? {
@@ -163,10 +148,6 @@ fn corner_seen(walked: [Segment]) -> Way {
 
   angle = if curve.abs() >= 45 { curve.clamp(-179, 179) } else { swing }
   Way { angle, name: walked[last].name, is_route: true }
-}
-
-fn last_name(walked: [Segment]) -> Text {
-  walked.last_where(segment => segment.name != "")?.name else ""
 }
 
 // The same, for someone who notices only the names that their instruction tells them of.
@@ -298,63 +279,6 @@ fn check_arrival(text: Str, last: Segment, options: Options) {
   })
 }
 
-fn is_step(segment: Segment) -> Bool { segment.length >= 0.25 or segment.floor_change is not none }
-
-// Says whether all that lies between the steps around a segment is too little to be a step itself.
-fn is_drift(given: [Segment], at: Int) -> Bool {
-  if is_step(given[at]) or not given.any(is_step) { return false }
-
-  first = given[..at].find_last_where(is_step).map(step => step + 1) else 0
-  end = given[at..].find_where(is_step).map(step => at + step) else given.size
-  given[first..end].sum(segment => segment.length) < 0.25
-}
-
-// Returns the numbers of the segments that are really walked. The others are just points on a map.
-fn numbers_walked(given: [Segment]) -> List<Int> {
-  numbers = List
-    .filled_by(given.size, at => Int(at))
-    .filter(at => given[at].length > 0 or given[at].floor_change is not none)
-    .filter(at => not is_drift(given, at))
-  if numbers.is_empty() { [0] } else { numbers }
-}
-
-// Returns those segments as they are on the ground. A point's exits are where the next one starts,
-// and its landmarks are where the one before ends, or else where the first starts. Nobody looks
-// for one until they're off a change of floor.
-fn on_the_ground(given: [Segment], numbers: [Int]) -> List<Segment> {
-  var route = numbers.map(at => Segment { ..given[at], exits: [], landmarks: [] })
-  for at, segment in given {
-    if numbers.find_where(number => number >= at) is some(next) {
-      route[next].exits.extend(segment.exits)
-    }
-
-    from = numbers.find_last_where(number => number <= at) else 0
-    if route[from].floor_change is not none and at <= numbers[from] { continue }
-    spot = if numbers[from] < at { route[from].length } else { 0 }
-    for landmark in segment.landmarks {
-      along = if numbers[from] == at { landmark.along } else { spot }
-      route[from].landmarks.push(Landmark { ..landmark, along })
-    }
-  }
-
-  route
-}
-
-// Makes one segment of each ride, which is got on at its first flight and left at its last.
-fn join_flights(edit route: List<Segment>, edit numbers: List<Int>) {
-  for at in reverse 1..route.size {
-    below = route[at - 1].floor_change else continue
-    above = route[at].floor_change else continue
-    if (below.means, below.going) != (above.means, above.going) { continue }
-    if route[at - 1].name != route[at].name { continue }
-
-    rest = route.remove(at)
-    _ = numbers.remove(at)
-    route[at - 1].landmarks = rest.landmarks
-    route[at - 1].floor_change = FloorChange { ..above, heading_off: facing_after(rest) }
-  }
-}
-
 // Walks the route, and returns all of its text.
 fn follow(given: [Segment], options: Options) -> Text {
   var numbers = numbers_walked(given)
@@ -439,130 +363,6 @@ fn follow(given: [Segment], options: Options) -> Text {
 
   check_arrival(instructions[current].text, route[route.size - 1], options)
   instructions.map(instruction => instruction.text).join(" ")
-}
-
-fn pick(edit rng: random.Rng, numbers: [Int]) -> Int { numbers[rng.below(numbers.size)] }
-
-// Favors right angles, and the angles at which the wording changes.
-fn random_angle(edit rng: random.Rng) -> Int {
-  size = pick(edit rng, [0, 20, 21, 44, 45, 60, 90, 90, 90, 120, 179, 180])
-  if rng.below(3) == 0 { rng.below(360) } else { size * pick(edit rng, [-1, 1]) }
-}
-
-fn random_name(edit rng: random.Rng) -> Str { ["", "", "Ash", "Elm", "Oak"][rng.below(5)] }
-
-// One in five is a point. The lake is seen again and again, and each statue only once.
-fn random_segment(edit rng: random.Rng, at: Int, heading: Int, take exits: List<Exit>) -> Segment {
-  millimeters = rng.below(pick(edit rng, [1, 900, 9_000, 90_000, 900_000]))
-  var landmarks = List<Landmark>()
-  for number in 0..pick(edit rng, [0, 0, 0, 1, 3]) {
-    landmarks.push(Landmark {
-      name: if rng.below(3) == 0 { "the lake" } else { "statue {at}-{number}" },
-      along: Meters.units(rng.below(millimeters + 1)),
-      bearing: heading + random_angle(edit rng),
-    })
-  }
-
-  Segment {
-    name: random_name(edit rng),
-    length: Meters.units(millimeters),
-    heading,
-    exits,
-    landmarks,
-  }
-}
-
-fn random_route(edit rng: random.Rng) -> List<Segment> {
-  var heading = rng.below(360), route = List<Segment>()
-  calm = pick(edit rng, [1, 3, 12])  // A calm route has long corridors.
-  for at in 0..1 + rng.below(30) {
-    is_corridor = rng.below(calm) > 0
-    var exits = List<Exit>()
-    for _ in 0..pick(edit rng, [0, 1, 1, 1, 2, 2, 3, if is_corridor { 1 } else { 7 }]) {
-      angle = if is_corridor { pick(edit rng, [-90, 90, -45, 130]) } else { random_angle(edit rng) }
-      exits.push(Exit {
-        name: if is_corridor { "" } else { random_name(edit rng) },
-        heading: heading + angle,
-      })
-    }
-
-    heading += if is_corridor { rng.below(41) - 20 } else { random_angle(edit rng) }
-    route.push(random_segment(edit rng, at, heading, exits))
-  }
-
-  route
-}
-
-// Makes some segments changes of floor, often as further flights of the last one. What follows is
-// turned with the traveler, so that each junction keeps its angles.
-fn with_rides(edit rng: random.Rng, take route: List<Segment>) -> List<Segment> {
-  var turned = 0, last: Segment? = none
-  one_in = pick(edit rng, [2, 4, 10])  // With few rides, there's more to count on the way to one.
-  for at in 0..route.size {
-    edit segment = route[at]
-    segment.heading += turned
-    for edit exit in segment.exits { exit.heading += turned }
-    for edit landmark in segment.landmarks { landmark.bearing += turned }
-    if rng.below(one_in) > 0 { continue }
-
-    var change = FloorChange {
-      means: Means.all[rng.below(4)],
-      going: if rng.below(2) == 0 { :up } else { :down },
-      floor: "floor {at}",
-      heading_off: if rng.below(2) == 0 { segment.heading + random_angle(edit rng) } else { none },
-    }
-
-    if last is some(flight) and flight.floor_change is some(before) {
-      if rng.below(5) > 0 { change.means = before.means }
-      if rng.below(5) > 0 { change.going = before.going }
-      if rng.below(5) > 0 { segment.name = flight.name }
-    }
-
-    segment.floor_change = change
-    turned += facing_after(segment) - segment.heading
-    last = segment
-  }
-
-  route
-}
-
-// Names some of the exits that have no name, as the side passages of a corridor don't.
-fn with_signs(edit rng: random.Rng, take route: List<Segment>) -> List<Segment> {
-  for edit segment in route {
-    for edit exit in segment.exits {
-      if exit.name == "" { exit.name = random_name(edit rng) }
-    }
-  }
-
-  route
-}
-
-// Draws each corner as a curve, in steps of a given number of degrees.
-fn round_off(route: [Segment], step: Int) -> List<Segment> {
-  var rounded = List<Segment>()
-  for at, segment in route {
-    if at > 0 and segment.exits.is_empty() {
-      swing = relative(route[at - 1].heading, segment.heading)
-      for done in 1..swing.abs().ceil_div(step) {
-        heading = route[at - 1].heading + swing.sign() * step * done
-        rounded.push(Segment { name: segment.name, length: 0.2, heading })
-      }
-    }
-
-    rounded.push(segment)
-  }
-
-  rounded
-}
-
-fn random_options(edit rng: random.Rng) -> Options {
-  room = Destination { name: "Room 12", bearing: rng.below(360) }
-  Options {
-    units: if rng.below(2) == 0 { :metric } else { :imperial },
-    landmarks_per_instruction: pick(edit rng, [0, 1, 2, 99]),
-    destination: if rng.below(2) == 0 { room } else { none },
-    facing: if rng.below(2) == 0 { rng.below(720) - 360 } else { none },
-  }
 }
 
 fn random_walk(seed: u64) -> Text {

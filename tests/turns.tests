@@ -1,6 +1,6 @@
 import directions { Exit, Heading, Instruction, Options, Phrases, RouteError, Segment }
 
-import ./helpers { segment, texts }
+import ./support/helpers { segment, texts }
 
 // Returns what's said at a junction that's entered from the south.
 fn turn(heading: Heading, exits: [Heading]) -> Text {
