@@ -1,7 +1,11 @@
 // A recorded track drifts while someone stands still. Less than 0.25 m of that is just points.
+import random
+
 import directions { Destination, Meters, Options, Phrases, Segment }
 
+import ./support/ground { is_step }
 import ./support/helpers { landmark, numbered, ride, segment, texts }
+import ./support/random_routes { random_options, random_route, with_rides }
 
 fn room_on(bearing: Int) -> Options {
   Options { destination: Destination { name: "Room 12", bearing } }
@@ -85,4 +89,39 @@ test "drift is checked for faults" {
   expect texts([ash, segment("", lowest, 0), segment("", lowest, 0)]) fails :negative_length(1)
   expect texts([segment("", longest, 180), drift, ash]) fails :too_long(1)
   expect texts([drift, segment("", longest, 180)]) fails :too_long(1)
+}
+
+test "drift beside real steps does just what a longer step would" (seed: u64) {
+  var rng = random.new(seed)
+  level = random_route(edit rng)
+  options = random_options(edit rng)
+  var still = with_rides(edit rng, level)
+  for edit segment in still {
+    if segment.length > 0 and not is_step(segment) { segment.length = 0.25 }
+  }
+
+  // Each point drifts, and in the other route its length goes to the step that it belongs with.
+  var drifting = copy still, step = still.find_where(is_step) else return, room = 249
+  for at in 0..still.size {
+    if is_step(still[at]) {
+      step = at
+      room = 249
+      continue
+    }
+
+    millimeters = if rng.below(3) == 0 { room } else { rng.below(room + 1) }
+    room -= millimeters
+    still[step].length += Meters.units(millimeters)
+    drifting[at].length = Meters.units(millimeters)
+    for edit landmark in drifting[at].landmarks {
+      landmark.along = Meters.units(rng.below(millimeters + 1))
+    }
+  }
+
+  expected = directions.describe(still, Phrases.english(), options) catch e {
+    expect directions.describe(drifting, Phrases.english(), options) fails e
+    return
+  }
+
+  expect directions.describe(drifting, Phrases.english(), options) == expected
 }

@@ -1,7 +1,11 @@
 // Map data mixes plain, doubled and no-break spaces.
-import directions { Exit, Segment }
+import random
+import unicode
 
-import ./support/helpers { numbered, segment, texts }
+import directions { Exit, Options, Segment }
+
+import ./support/helpers { numbered, segment, texts, wording }
+import ./support/random_routes { random_options, random_route, with_rides }
 
 test "a name turns off, whichever space it's spelled with" {
   exits: List<Exit> = [Exit { name: "Mill\u{a0}Lane", heading: 50 }]
@@ -27,4 +31,42 @@ test "a doubled space doesn't make a new name, but a space where there was none 
 test "a name is spelled as it was given" {
   expect texts([segment("Mill  Lane", 5, 0), segment("Mill\u{a0}Lane", 5, 90, [0])])
     == ["Head north on Mill  Lane and go 5 m.", "Turn right to stay on Mill\u{a0}Lane and go 5 m."]
+}
+
+// All of Unicode's white space.
+const spaces = "\t\n\u{b}\u{c}\r \u{85}\u{a0}\u{1680}\u{2000}\u{2001}\u{2002}\u{2003}\u{2004}"
+  + "\u{2005}\u{2006}\u{2007}\u{2008}\u{2009}\u{200a}\u{2028}\u{2029}\u{202f}\u{205f}\u{3000}"
+
+// Gives a name a second word, after one to three of some characters.
+fn respell(edit rng: random.Rng, edit name: Text, gaps: [Char]) {
+  if name == "" { return }
+
+  for _ in 0..=rng.below(min(gaps.size, 3)) { name.push_char(gaps[rng.below(gaps.size)]) }
+  name.add("Walk")
+}
+
+fn respelled(edit rng: random.Rng, take route: List<Segment>, gaps: [Char]) -> List<Segment> {
+  for edit segment in route {
+    respell(edit rng, edit segment.name, gaps)
+    for edit exit in segment.exits { respell(edit rng, edit exit.name, gaps) }
+    for edit landmark in segment.landmarks { respell(edit rng, edit landmark.name, gaps) }
+  }
+
+  route
+}
+
+test "the spaces within a name change nothing but how it's spelled" (seed: u64) {
+  var rng = random.new(seed)
+  level = random_route(edit rng)
+  options = Options {
+    ..random_options(edit rng),
+    characters_per_instruction: if rng.below(2) == 0 { 0 } else { none },
+  }
+
+  for route in [level, with_rides(edit rng, level)] {
+    plain = respelled(edit rng, route, [' '])
+    odd = respelled(edit rng, route, spaces.char_list())
+    expect wording(odd, options).map(texts => texts.map(text => unicode.words(text).join(" ")))
+      == wording(plain, options)
+  }
 }

@@ -1,7 +1,10 @@
 // A segment of no length is just a point.
+import random
+
 import directions { Destination, Exit, Meters, Options, Segment }
 
-import ./support/helpers { landmark, numbered, point_by, segment, texts }
+import ./support/helpers { landmark, numbered, point_by, segment, texts, wording }
+import ./support/random_routes { random_options, random_route, with_rides }
 
 test "a repeated point doesn't turn the traveler around" {
   expect numbered([segment("Ash", 80, 180), segment("Ash", 0, 0), segment("Ash", 50, 180)])
@@ -93,4 +96,17 @@ test "a point's landmarks are checked for faults" {
 
   route[1].landmarks = [landmark("the mill", 0.001, 90)]
   expect texts(route) fails :misplaced_landmark(1)
+}
+
+test "a repeated point never changes a word, wherever it is" (seed: u64, name: Str, heading: Int) {
+  var rng = random.new(seed)
+  level = random_route(edit rng)
+  options = random_options(edit rng)
+  point = Segment { name, length: 0, heading }
+  for route in [level, with_rides(edit rng, level)] {
+    if route.all(segment => segment.length == 0 and segment.floor_change is none) { continue }
+    for at in 0..=route.size {
+      expect wording(route[..at] + [point] + route[at..], options) == wording(route, options)
+    }
+  }
 }

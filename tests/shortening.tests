@@ -1,7 +1,11 @@
 // Instructions for small screens.
-import directions { Destination, Exit, Landmark, Options, Phrases, Segment }
+import random
 
+import directions { Destination, Exit, Instruction, Landmark, Options, Phrases, Segment }
+
+import ./support/ground { facing_after, last_name, numbers_walked, on_the_ground, ways_out }
 import ./support/helpers { landmark, numbered, point_by, ride, segment, texts }
+import ./support/random_routes { random_options, random_route, with_rides, with_signs }
 
 fn within(limit: Size?) -> Options { Options { characters_per_instruction: limit } }
 
@@ -176,4 +180,62 @@ test "only an exit that's passed, with a name that the instruction has left, kee
   )
 
   expect texts(route, within(0)).join(" ").contains("it becomes Elm") == is_kept
+}
+
+// Says whether an instruction passes an exit with a name that it was on earlier and has left.
+fn passes_old_name(given: [Segment], instruction: Instruction) -> Bool {
+  numbers = numbers_walked(given)
+  first = numbers.count(at => at < instruction.first)
+  walked = on_the_ground(given, numbers)[first..numbers.count(at => at < instruction.end)]
+  for at in 1..walked.size {
+    for way in ways_out(facing_after(walked[at - 1]), walked[at]) {
+      if way.is_route or way.name == "" or way.name == last_name(walked[..at]) { continue }
+      if walked[..at].any(segment => segment.name == way.name) { return true }
+    }
+  }
+
+  false
+}
+
+// Shortens a text as a reader would, by striking out a sentence and counting again.
+fn struck_out(take sentences: List<Text>, keeps_names: Bool, separator: Str, limit: Int) -> Text {
+  var spare: List<Str> = ["The way ", "Look for ", "Step out."]
+  if not keeps_names { spare.push("On the way it becomes ") }
+  while sentences.join(separator).char_list().size > limit {
+    at = sentences.find_where(text => spare.any(words => text.starts_with(words))) else break
+    _ = sentences.remove(at)
+  }
+
+  sentences.join(separator)
+}
+
+test "a limit strikes out the earliest spare sentences, and changes nothing else" (seed: u64) {
+  var rng = random.new(seed)
+  level = random_route(edit rng)
+  options = random_options(edit rng)
+  separator = ["", " ", " • "][rng.below(3)]
+  words = Phrases.english().reworded([(:separator, separator)])
+  in_lines = Phrases.english().reworded([(:separator, "\n")])
+  for route in [level, with_rides(edit rng, level), with_signs(edit rng, level)] {
+    full = directions.describe(route, in_lines, options) catch e {
+      limited = Options { ..options, characters_per_instruction: 0 }
+      expect directions.describe(route, words, limited) fails e
+      continue
+    }
+
+    // Each text is tried at just the size that it shrinks to, and at one less.
+    sentences = full.map(instruction => instruction.text.lines().map(line => Text(line)))
+    keeps_names = full.map(instruction => passes_old_name(route, instruction))
+    for own in 0..full.size {
+      size = struck_out(sentences[own], keeps_names[own], separator, rng.below(250)).char_count()
+      for limit in [size, size - 1] {
+        limited = Options { ..options, characters_per_instruction: limit }
+        expect directions.describe(route, words, limited)
+          == List.filled_by(full.size, at => Instruction {
+            ..full[at],
+            text: struck_out(sentences[at], keeps_names[at], separator, limit),
+          })
+      }
+    }
+  }
 }

@@ -2,13 +2,11 @@
 // have to keep them on the route, and they then check the distances and landmarks against what
 // they've walked. They use nothing of the package's.
 import random
-import unicode
 
-import directions { Exit, FloorChange, Instruction, Means, Meters, Options, Phrases, Segment }
+import directions { Exit, FloorChange, Means, Options, Phrases, Segment }
 
 import ./support/ground {
-  Way, facing_after, is_step, join_flights, last_name, numbers_walked, on_the_ground, relative,
-  ways_out,
+  Way, facing_after, join_flights, last_name, numbers_walked, on_the_ground, relative, ways_out,
 }
 import ./support/random_routes {
   pick, random_options, random_route, round_off, with_rides, with_signs,
@@ -382,98 +380,6 @@ fn random_trip(seed: u64) -> Text {
 
 test "a traveler stays on any route between floors" (seed: u64) { _ = random_trip(seed) }
 
-// Returns each instruction's text, or none if the route is refused.
-fn wording(route: [Segment], options: Options) -> List<Text>? {
-  instructions = directions.describe(route, Phrases.english(), options) catch _ { return none }
-  instructions.map(instruction => instruction.text)
-}
-
-test "a repeated point never changes a word, wherever it is" (seed: u64, name: Str, heading: Int) {
-  var rng = random.new(seed)
-  level = random_route(edit rng)
-  options = random_options(edit rng)
-  point = Segment { name, length: 0, heading }
-  for route in [level, with_rides(edit rng, level)] {
-    if route.all(segment => segment.length == 0 and segment.floor_change is none) { continue }
-    for at in 0..=route.size {
-      expect wording(route[..at] + [point] + route[at..], options) == wording(route, options)
-    }
-  }
-}
-
-test "drift beside real steps does just what a longer step would" (seed: u64) {
-  var rng = random.new(seed)
-  level = random_route(edit rng)
-  options = random_options(edit rng)
-  var still = with_rides(edit rng, level)
-  for edit segment in still {
-    if segment.length > 0 and not is_step(segment) { segment.length = 0.25 }
-  }
-
-  // Each point drifts, and in the other route its length goes to the step that it belongs with.
-  var drifting = copy still, step = still.find_where(is_step) else return, room = 249
-  for at in 0..still.size {
-    if is_step(still[at]) {
-      step = at
-      room = 249
-      continue
-    }
-
-    millimeters = if rng.below(3) == 0 { room } else { rng.below(room + 1) }
-    room -= millimeters
-    still[step].length += Meters.units(millimeters)
-    drifting[at].length = Meters.units(millimeters)
-    for edit landmark in drifting[at].landmarks {
-      landmark.along = Meters.units(rng.below(millimeters + 1))
-    }
-  }
-
-  expected = directions.describe(still, Phrases.english(), options) catch e {
-    expect directions.describe(drifting, Phrases.english(), options) fails e
-    return
-  }
-
-  expect directions.describe(drifting, Phrases.english(), options) == expected
-}
-
-// All of Unicode's white space.
-const spaces = "\t\n\u{b}\u{c}\r \u{85}\u{a0}\u{1680}\u{2000}\u{2001}\u{2002}\u{2003}\u{2004}"
-  + "\u{2005}\u{2006}\u{2007}\u{2008}\u{2009}\u{200a}\u{2028}\u{2029}\u{202f}\u{205f}\u{3000}"
-
-// Gives a name a second word, after one to three of some characters.
-fn respell(edit rng: random.Rng, edit name: Text, gaps: [Char]) {
-  if name == "" { return }
-
-  for _ in 0..=rng.below(min(gaps.size, 3)) { name.push_char(gaps[rng.below(gaps.size)]) }
-  name.add("Walk")
-}
-
-fn respelled(edit rng: random.Rng, take route: List<Segment>, gaps: [Char]) -> List<Segment> {
-  for edit segment in route {
-    respell(edit rng, edit segment.name, gaps)
-    for edit exit in segment.exits { respell(edit rng, edit exit.name, gaps) }
-    for edit landmark in segment.landmarks { respell(edit rng, edit landmark.name, gaps) }
-  }
-
-  route
-}
-
-test "the spaces within a name change nothing but how it's spelled" (seed: u64) {
-  var rng = random.new(seed)
-  level = random_route(edit rng)
-  options = Options {
-    ..random_options(edit rng),
-    characters_per_instruction: if rng.below(2) == 0 { 0 } else { none },
-  }
-
-  for route in [level, with_rides(edit rng, level)] {
-    plain = respelled(edit rng, route, [' '])
-    odd = respelled(edit rng, route, spaces.char_list())
-    expect wording(odd, options).map(texts => texts.map(text => unicode.words(text).join(" ")))
-      == wording(plain, options)
-  }
-}
-
 test "a traveler stays on a route whose corners are rounded off" {
   for seed in 0..500 {
     var rng = random.new(u64(seed))
@@ -562,63 +468,5 @@ test "a traveler stays on the route, however small their screen" {
     options = Options { ..random_options(edit rng), characters_per_instruction: limit }
     _ = follow(route, options)
     _ = follow(with_signs(edit rng, route), options)
-  }
-}
-
-// Says whether an instruction passes an exit with a name that it was on earlier and has left.
-fn passes_old_name(given: [Segment], instruction: Instruction) -> Bool {
-  numbers = numbers_walked(given)
-  first = numbers.count(at => at < instruction.first)
-  walked = on_the_ground(given, numbers)[first..numbers.count(at => at < instruction.end)]
-  for at in 1..walked.size {
-    for way in ways_out(facing_after(walked[at - 1]), walked[at]) {
-      if way.is_route or way.name == "" or way.name == last_name(walked[..at]) { continue }
-      if walked[..at].any(segment => segment.name == way.name) { return true }
-    }
-  }
-
-  false
-}
-
-// Shortens a text as a reader would, by striking out a sentence and counting again.
-fn struck_out(take sentences: List<Text>, keeps_names: Bool, separator: Str, limit: Int) -> Text {
-  var spare: List<Str> = ["The way ", "Look for ", "Step out."]
-  if not keeps_names { spare.push("On the way it becomes ") }
-  while sentences.join(separator).char_list().size > limit {
-    at = sentences.find_where(text => spare.any(words => text.starts_with(words))) else break
-    _ = sentences.remove(at)
-  }
-
-  sentences.join(separator)
-}
-
-test "a limit strikes out the earliest spare sentences, and changes nothing else" (seed: u64) {
-  var rng = random.new(seed)
-  level = random_route(edit rng)
-  options = random_options(edit rng)
-  separator = ["", " ", " • "][rng.below(3)]
-  words = Phrases.english().reworded([(:separator, separator)])
-  in_lines = Phrases.english().reworded([(:separator, "\n")])
-  for route in [level, with_rides(edit rng, level), with_signs(edit rng, level)] {
-    full = directions.describe(route, in_lines, options) catch e {
-      limited = Options { ..options, characters_per_instruction: 0 }
-      expect directions.describe(route, words, limited) fails e
-      continue
-    }
-
-    // Each text is tried at just the size that it shrinks to, and at one less.
-    sentences = full.map(instruction => instruction.text.lines().map(line => Text(line)))
-    keeps_names = full.map(instruction => passes_old_name(route, instruction))
-    for own in 0..full.size {
-      size = struck_out(sentences[own], keeps_names[own], separator, rng.below(250)).char_count()
-      for limit in [size, size - 1] {
-        limited = Options { ..options, characters_per_instruction: limit }
-        expect directions.describe(route, words, limited)
-          == List.filled_by(full.size, at => Instruction {
-            ..full[at],
-            text: struck_out(sentences[at], keeps_names[at], separator, limit),
-          })
-      }
-    }
   }
 }

@@ -29,3 +29,9 @@ pub fn landmark(name: Str, along: Meters, bearing: Heading) -> Landmark {
 pub fn point_by(name: Str, bearing: Heading) -> Segment {
   Segment { length: 0, heading: 0, landmarks: [landmark(name, 0, bearing)] }
 }
+
+// Returns each instruction's text, or none if the route is refused.
+pub fn wording(route: [Segment], options: Options) -> List<Text>? {
+  instructions = directions.describe(route, Phrases.english(), options) catch _ { return none }
+  instructions.map(instruction => instruction.text)
+}
