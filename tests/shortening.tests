@@ -3,7 +3,7 @@ import random
 
 import directions { Destination, Exit, Instruction, Landmark, Options, Phrases, Segment }
 
-import ./support/ground { facing_after, last_name, numbers_walked, on_the_ground, ways_out }
+import ./support/ground { Ground, facing_after, last_name, ways_out }
 import ./support/helpers { landmark, numbered, point_by, ride, segment, texts }
 import ./support/random_routes { random_options, random_route, with_rides, with_signs }
 
@@ -184,13 +184,12 @@ test "only an exit that's passed, with a name that the instruction has left, kee
 
 // Says whether an instruction passes an exit with a name that it was on earlier and has left.
 fn passes_old_name(given: [Segment], instruction: Instruction) -> Bool {
-  numbers = numbers_walked(given)
-  first = numbers.count(at => at < instruction.first)
-  walked = on_the_ground(given, numbers)[first..numbers.count(at => at < instruction.end)]
-  for at in 1..walked.size {
-    for way in ways_out(facing_after(walked[at - 1]), walked[at]) {
-      if way.is_route or way.name == "" or way.name == last_name(walked[..at]) { continue }
-      if walked[..at].any(segment => segment.name == way.name) { return true }
+  ground = Ground(given)
+  stretch = ground.stretch_of(instruction)
+  for at in 1..stretch.size {
+    for way in ways_out(facing_after(stretch[at - 1]), stretch[at]) {
+      if way.is_route or way.name == "" or way.name == last_name(stretch[..at]) { continue }
+      if stretch[..at].any(segment => segment.name == way.name) { return true }
     }
   }
 

@@ -1,6 +1,20 @@
 // A slow model of a route as it lies on the ground: its junctions, its points and its rides. It
 // uses none of the package's code, so that a slip there can't change it too.
-import directions { FloorChange, Landmark, Segment }
+import directions { FloorChange, Instruction, Landmark, Segment }
+
+// `route` has no points, and one segment for each ride. `numbers` has the caller's number for each.
+pub data Ground { route: List<Segment>, numbers: List<Int> }
+
+pub fn Ground.new(given: [Segment]) -> Ground {
+  var numbers = numbers_of_non_points(given)
+  var route = on_the_ground(given, numbers)
+  join_flights(edit route, edit numbers)
+  Ground { route, numbers }
+}
+
+pub fn Ground.stretch_of(self, instruction: Instruction) -> [Segment] {
+  @route[@numbers.count(at => at < instruction.first)..@numbers.count(at => at < instruction.end)]
+}
 
 pub data Way { angle: Int, name: Text, is_route: Bool }
 
@@ -23,8 +37,8 @@ pub fn facing_after(segment: Segment) -> Int {
   change.heading_off else (segment.heading + if change.means == :elevator { 180 } else { 0 })
 }
 
-pub fn last_name(walked: [Segment]) -> Text {
-  walked.last_where(segment => segment.name != "")?.name else ""
+pub fn last_name(segments: [Segment]) -> Text {
+  segments.last_where(segment => segment.name != "")?.name else ""
 }
 
 pub fn is_step(segment: Segment) -> Bool {
@@ -40,8 +54,8 @@ fn is_drift(given: [Segment], at: Int) -> Bool {
   given[first..end].sum(segment => segment.length) < 0.25
 }
 
-// Returns the numbers of the segments that are really walked. The others are just points on a map.
-pub fn numbers_walked(given: [Segment]) -> List<Int> {
+// Returns the numbers of the segments that are more than just points on a map.
+fn numbers_of_non_points(given: [Segment]) -> List<Int> {
   numbers = List
     .filled_by(given.size, at => Int(at))
     .filter(at => given[at].length > 0 or given[at].floor_change is not none)
@@ -52,7 +66,7 @@ pub fn numbers_walked(given: [Segment]) -> List<Int> {
 // Returns those segments as they are on the ground. A point's exits are where the next one starts,
 // and its landmarks are where the one before ends, or else where the first starts. Nobody looks
 // for one until they're off a change of floor.
-pub fn on_the_ground(given: [Segment], numbers: [Int]) -> List<Segment> {
+fn on_the_ground(given: [Segment], numbers: [Int]) -> List<Segment> {
   var route = numbers.map(at => Segment { ..given[at], exits: [], landmarks: [] })
   for at, segment in given {
     if numbers.find_where(number => number >= at) is some(next) {
@@ -72,7 +86,7 @@ pub fn on_the_ground(given: [Segment], numbers: [Int]) -> List<Segment> {
 }
 
 // Makes one segment of each ride, which is got on at its first flight and left at its last.
-pub fn join_flights(edit route: List<Segment>, edit numbers: List<Int>) {
+fn join_flights(edit route: List<Segment>, edit numbers: List<Int>) {
   for at in reverse 1..route.size {
     below = route[at - 1].floor_change else continue
     above = route[at].floor_change else continue
