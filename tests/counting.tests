@@ -1,6 +1,6 @@
-import directions { Exit, Heading, Segment }
+import directions { Heading, Segment }
 
-import ./support/helpers { numbered, ride, segment, texts }
+import ./support/helpers { numbered, ride, segment, texts, with_exit }
 
 // Returns a corridor that runs north, past a junction for each list of exits.
 fn corridor(junctions: [List<Heading>]) -> List<Segment> {
@@ -42,7 +42,7 @@ test "a long count gives way to a name, unless a passage has that name too" {
   expect texts(passed + [crescent])
     == ["Head north and go 8 m.", "Turn right onto Elm Crescent and go 1 m."]
 
-  passed[2].exits[0].name = "Elm Crescent"
+  passed[2] = with_exit("Elm Crescent", 90, segment("", 1, 0))
   expect texts(passed + [crescent])[0] == "Head north and go 8 m. Go past 7 openings on your right."
 }
 

@@ -1,6 +1,6 @@
 import directions { Options }
 
-import ./support/helpers { segment, texts }
+import ./support/helpers { segment, texts, with_exit }
 
 test "a traveler who faces a known way is told no compass points" {
   ways = [
@@ -41,10 +41,9 @@ test "a way that's nearer the named direction than one that's counted is counted
 }
 
 test "a first segment that shares its heading needs a name of its own" {
-  var ramp = segment("the ramp", 5, 0, [0])
-  expect texts([ramp]) == ["Head north on the ramp and go 5 m."]
+  expect texts([segment("the ramp", 5, 0, [0])]) == ["Head north on the ramp and go 5 m."]
   expect texts([segment("", 5, 0, [0])]) fails :indistinguishable_exit(0)
 
-  ramp.exits[0].name = "The Ramp"
+  ramp = with_exit("The Ramp", 0, segment("the ramp", 5, 0))
   expect texts([ramp]) fails :indistinguishable_exit(0)
 }

@@ -4,7 +4,7 @@ import random
 import directions { Destination, Meters, Options, Phrases, Segment }
 
 import ./support/ground { is_step }
-import ./support/helpers { landmark, numbered, ride, segment, texts }
+import ./support/helpers { numbered, ride, segment, texts, with_landmarks }
 import ./support/random_routes { random_options, random_route, with_rides }
 
 fn room_on(bearing: Int) -> Options {
@@ -69,8 +69,8 @@ test "drift doesn't split a ride, and a short change of floor is never drift" {
 
 test "the landmarks of drift that opens a route come before those of the first step" {
   route = [
-    Segment { length: 0.2, heading: 0, landmarks: [landmark("A", 0.2, 90)] },
-    Segment { length: 9, heading: 180, landmarks: [landmark("B", 0, 270)] },
+    with_landmarks([("A", 0.2, 90)], segment("", 0.2, 0)),
+    with_landmarks([("B", 0, 270)], segment("", 9, 180)),
   ]
 
   expect texts(route)
@@ -80,10 +80,7 @@ test "the landmarks of drift that opens a route come before those of the first s
 test "drift is checked for faults" {
   (ash, drift) = (segment("Ash", 80, 180), segment("", 0.05, 10))
   expect texts([ash, drift, segment("", -0.01, 0), ash]) fails :negative_length(2)
-  expect texts([
-    ash,
-    Segment { ..drift, landmarks: [landmark("A", 0.051, 90)] },
-  ]) fails :misplaced_landmark(1)
+  expect texts([ash, with_landmarks([("A", 0.051, 90)], drift)]) fails :misplaced_landmark(1)
 
   (longest, lowest) = (Meters.units(Int.max_value()), Meters.units(Int.min_value()))
   expect texts([ash, segment("", lowest, 0), segment("", lowest, 0)]) fails :negative_length(1)

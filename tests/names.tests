@@ -2,14 +2,14 @@
 import random
 import unicode
 
-import directions { Exit, Options, Segment }
+import directions { Options, Segment }
 
-import ./support/helpers { numbered, segment, texts, wording }
+import ./support/helpers { numbered, segment, texts, with_exit, wording }
 import ./support/random_routes { random_options, random_route, with_rides }
 
 test "a name turns off, whichever space it's spelled with" {
-  exits: List<Exit> = [Exit { name: "Mill\u{a0}Lane", heading: 50 }]
-  expect numbered([segment("Mill Lane", 100, 0), Segment { ..segment("Elm", 100, 0), exits }]) == [
+  elm = with_exit("Mill\u{a0}Lane", 50, segment("Elm", 100, 0))
+  expect numbered([segment("Mill Lane", 100, 0), elm]) == [
     "0..1 Head north on Mill Lane and go 100 m.",
     "1..2 Continue straight onto Elm and go 100 m. That brings you to your destination.",
   ]

@@ -1,6 +1,6 @@
-import directions { Landmark, Options, Phrase, Phrases }
+import directions { Options, Phrase, Phrases }
 
-import ./support/helpers { segment }
+import ./support/helpers { segment, with_landmarks }
 
 // Returns a template such as "go({action},{distance})", which shows what a text was made from.
 fn label(phrase: Phrase) -> Text {
@@ -12,8 +12,12 @@ test "every word comes from the supplied set or the route" {
   labels = Phrase.all.map(phrase => label(phrase))
   words = Phrases.of(Phrase.all.map(phrase => (phrase, labels[Int(phrase)][..])))
 
-  var route = [segment("A", 700, 0), segment("A", 500, 0, [270]), segment(`{name}`, 5, 270, [0])]
-  route[0].landmarks.push(Landmark { name: "B", along: 1, bearing: 90 })
+  route = [
+    with_landmarks([("B", 1, 90)], segment("A", 700, 0)),
+    segment("A", 500, 0, [270]),
+    segment(`{name}`, 5, 270, [0]),
+  ]
+
   texts = directions.describe(route, words).map(instruction => instruction.text)
   expect texts.map(text => text.replace("separator", " ")) == [
     "depart_on(north,A,kilometers(1,2)) landmark(B,on_right)",

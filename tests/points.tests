@@ -1,9 +1,9 @@
 // A segment of no length is just a point.
 import random
 
-import directions { Destination, Exit, Meters, Options, Segment }
+import directions { Destination, Meters, Options }
 
-import ./support/helpers { landmark, numbered, point_by, segment, texts, wording }
+import ./support/helpers { numbered, point_by, segment, texts, with_landmarks, wording }
 import ./support/random_routes { random_options, random_route, with_rides }
 
 test "a repeated point doesn't turn the traveler around" {
@@ -12,7 +12,7 @@ test "a repeated point doesn't turn the traveler around" {
 }
 
 test "a last point doesn't put a landmark or the destination on the wrong side" {
-  route = [segment("Ash", 80, 180), Segment { ..point_by("the fountain", 90), name: "Ash" }]
+  route = [segment("Ash", 80, 180), with_landmarks([("the fountain", 0, 90)], segment("Ash", 0, 0))]
   options = Options { destination: Destination { name: "Room 12", bearing: 90 } }
   expect numbered(route, options) == [
     "0..2 Head south on Ash and go 80 m. Look for the fountain on your left. "
@@ -49,10 +49,7 @@ test "a point that opens the route belongs to the first instruction" {
 test "with nothing but points, the first is treated as though it had a length" {
   expect numbered([segment("Ash", 0, 90), segment("Elm", 0, 0)])
     == ["0..2 Head east on Ash and go less than 1 m. That brings you to your destination."]
-  expect texts([
-    segment("", 0, 90, [100]),
-    Segment { ..point_by("A", 0), exits: [Exit { heading: 90 }] },
-  ])
+  expect texts([segment("", 0, 90, [100]), with_landmarks([("A", 0, 0)], segment("", 0, 0, [90]))])
     == [
       "Of the 2 ways leading east, take the first from the left and go less than 1 m. "
         + "Look for A on your left.",
@@ -65,12 +62,7 @@ test "a quarter of a meter is a length" {
 }
 
 test "a point's landmarks come before or after those of the segment that they're seen from" {
-  hall = Segment {
-    length: 9,
-    heading: 180,
-    landmarks: [landmark("D", 9, 90), landmark("C", 0, 90)],
-  }
-
+  hall = with_landmarks([("D", 9, 90), ("C", 0, 90)], segment("", 9, 180))
   route = [point_by("A", 90), point_by("B", 270), hall, point_by("E", 270), point_by("F", 180)]
   expect texts(route + [segment("", 5, 90, [180])], Options { landmarks_per_instruction: 9 }) == [
     "Head south and go 9 m. Look for A on your left. Look for B on your right. "
@@ -94,7 +86,7 @@ test "a point's landmarks are checked for faults" {
   var route = [segment("Ash", 80, 180), point_by(" ", 90)]
   expect texts(route) fails :unnamed_landmark(1)
 
-  route[1].landmarks = [landmark("the mill", 0.001, 90)]
+  route[1] = with_landmarks([("the mill", 0.001, 90)], segment("", 0, 0))
   expect texts(route) fails :misplaced_landmark(1)
 }
 
@@ -102,9 +94,9 @@ test "a repeated point never changes a word, wherever it is" (seed: u64, name: S
   var rng = random.new(seed)
   level = random_route(edit rng)
   options = random_options(edit rng)
-  point = Segment { name, length: 0, heading }
+  point = segment(name, 0, heading)
   for route in [level, with_rides(edit rng, level)] {
-    if route.all(segment => segment.length == 0 and segment.floor_change is none) { continue }
+    if route.all(way => way.length == 0 and way.floor_change is none) { continue }
     for at in 0..=route.size {
       expect wording(route[..at] + [point] + route[at..], options) == wording(route, options)
     }

@@ -1,10 +1,9 @@
 // Elevators, stairs and other changes of floor.
 import directions {
-  Destination, Exit, FloorChange, Heading, Means, Meters, Options, Phrases, RouteError, Segment,
-  Vertical,
+  Destination, FloorChange, Heading, Means, Meters, Options, Phrases, RouteError, Segment, Vertical,
 }
 
-import ./support/helpers { landmark, numbered, point_by, ride, segment, texts }
+import ./support/helpers { numbered, point_by, ride, segment, texts, with_exit, with_landmarks }
 
 fn leaving(heading_off: Heading, flight: Segment) -> Segment {
   change = flight.floor_change else panic("it's a change of floor")
@@ -72,8 +71,7 @@ test "one ride may follow another, and a corner at either end of one isn't menti
 }
 
 test "two elevators side by side are told apart by name, or not at all" {
-  exits: List<Exit> = [Exit { name: "Car A", heading: 90 }, Exit { heading: 0 }]
-  car = ride(:elevator, :up, "floor 9", Segment { name: "Car B", length: 2, heading: 90, exits })
+  car = ride(:elevator, :up, "floor 9", with_exit("Car A", 90, segment("Car B", 2, 90, [0])))
   var route = [segment("", 10, 0), car, segment("the foyer", 5, 270)]
   expect numbered(route) == [
     "0..1 Head north and go 10 m.",
@@ -102,7 +100,7 @@ test "the way onto a ride may reverse, be at the end, or come after a corner" {
   expect texts([hall, ramp])[1] == "Double back. Take the ramp up to L2."
   expect texts([hall, ride(:ramp, :up, "L2", segment("", 5, 90, [270]))])[1]
     == "At the end, turn right. Take the ramp up to L2."
-  expect texts([hall, segment("", 5, 90), Segment { ..ramp, exits: [Exit { heading: 90 }] }]) == [
+  expect texts([hall, segment("", 5, 90), ride(:ramp, :up, "L2", segment("", 5, 180, [90]))]) == [
     "Head north and go 10 m. The way bends right. The next turn is at a junction, not a corner.",
     "Turn right. Take the ramp up to L2.",
   ]
@@ -122,7 +120,7 @@ test "the junction after a ride is judged from the heading off" {
 const stairs_north = ride(:stairs, :up, "floor 2", segment("", 4, 0))
 
 test "a way that leads straight back is a choice on getting off a ride, and only there" {
-  onward = Segment { length: 20, heading: 90, exits: [Exit { name: "the gallery", heading: 180 }] }
+  onward = with_exit("the gallery", 180, segment("", 20, 90))
   expect numbered([stairs_north, onward]) == [
     "0..1 Head north. Take the stairs up to floor 2.",
     "1..2 Turn right and go 20 m. That brings you to your destination.",
@@ -170,7 +168,7 @@ test "a stairwell's flights are one ride, to the floor of the last" {
   route = [
     segment("the hall", 20, 0),
     leaving(270, ride(:stairs, :up, "floor 2", flight)),
-    Segment { ..point_by("the mural", 0), exits: [Exit { heading: 180 }] },
+    with_landmarks([("the mural", 0, 0)], segment("", 0, 0, [180])),
     leaving(270, ride(:stairs, :up, "floor 3", flight)),
     segment("the gallery", 12, 0, [270]),
   ]
@@ -228,7 +226,7 @@ test "each flight of a ride is checked for faults" {
 }
 
 test "landmarks after a ride, and the destination, are placed from the heading off" {
-  inside = Segment { length: 0, heading: 0, landmarks: [landmark("the mirror", 0, 90)] }
+  inside = with_landmarks([("the mirror", 0, 90)], segment("", 0, 0))
   (car, desk) = (ride(:elevator, :down, "the basement", inside), point_by("the desk", 90))
   options = Options { destination: Destination { name: "Lab 2", bearing: 270 } }
   expect numbered([car, desk], options) == [
@@ -243,8 +241,7 @@ test "landmarks after a ride, and the destination, are placed from the heading o
 }
 
 test "a ride mentions only the last landmarks of the points just after it" {
-  flight =
-    ride(:stairs, :up, "L2", Segment { length: 3, heading: 0, landmarks: [landmark("X", 3, 90)] })
+  flight = ride(:stairs, :up, "L2", with_landmarks([("X", 3, 90)], segment("", 3, 0)))
   expect texts([flight]) == ["Head north. Take the stairs up to L2."]
 
   hidden = point_by("Y", 90)
@@ -263,7 +260,5 @@ test "a point just before a ride is seen from the walk that leads to it" {
 test "the landmarks that a ride doesn't mention are checked for faults" {
   flight = ride(:stairs, :up, "L2", segment("", 3, 0))
   expect texts([flight, point_by(" ", 0), flight]) fails :unnamed_landmark(1)
-  expect texts([Segment { ..flight, landmarks: [landmark("X", 4, 0)] }]) fails :misplaced_landmark(
-    0
-  )
+  expect texts([with_landmarks([("X", 4, 0)], flight)]) fails :misplaced_landmark(0)
 }

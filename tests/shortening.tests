@@ -1,20 +1,18 @@
 // Instructions for small screens.
 import random
 
-import directions { Destination, Exit, Instruction, Landmark, Options, Phrases, Segment }
+import directions { Destination, Instruction, Options, Phrases, Segment }
 
 import ./support/ground { Ground, facing_after, last_name, ways_out }
-import ./support/helpers { landmark, numbered, point_by, ride, segment, texts }
+import ./support/helpers { numbered, point_by, ride, segment, texts, with_exit, with_landmarks }
 import ./support/random_routes { random_options, random_route, with_rides, with_signs }
 
 fn within(limit: Size?) -> Options { Options { characters_per_instruction: limit } }
 
-fn passing(take landmarks: List<Landmark>, way: Segment) -> Segment { Segment { ..way, landmarks } }
-
 fn college_walk() -> List<Segment> {
   [
-    passing(
-      [landmark("the old gymnasium", 20, 90), landmark("the well", 199, 270)],
+    with_landmarks(
+      [("the old gymnasium", 20, 90), ("the well", 199, 270)],
       segment("College Walk", 200, 0),
     ),
     segment("Mill Lane", 50, 270, [0]),
@@ -49,8 +47,8 @@ test "separators are counted, in code points" {
 
 test "the first sentence and the arrival stay, even if they don't fit" {
   route = [
-    passing(
-      [landmark("the hut", 10, 90), landmark("the old fire tower", 250, 270)],
+    with_landmarks(
+      [("the hut", 10, 90), ("the old fire tower", 250, 270)],
       segment("Ridge Trail", 300, 0),
     ),
     segment("Fox Path", 100, 60),
@@ -70,7 +68,7 @@ test "the first sentence and the arrival stay, even if they don't fit" {
 
 test "a period in a name doesn't end a sentence" {
   route = [
-    passing([landmark("St. Anne's Hall", 30, 90)], segment("St. Mary's Walk", 60, 0)),
+    with_landmarks([("St. Anne's Hall", 30, 90)], segment("St. Mary's Walk", 60, 0)),
     segment("Oak Ave.", 40, 0),
     segment("", 10, 90, [0]),
   ]
@@ -81,7 +79,7 @@ test "a period in a name doesn't end a sentence" {
 
 test "an accented letter is one character" {
   route = [
-    passing([landmark("the café", 10, 0)], segment("Allée Émile", 30, 90)),
+    with_landmarks([("the café", 10, 0)], segment("Allée Émile", 30, 90)),
     segment("", 10, 180, [90]),
   ]
 
@@ -92,10 +90,7 @@ test "an accented letter is one character" {
 
 test "a landmark that's left out isn't replaced by one that would fit" {
   route = [
-    passing(
-      [landmark("the gym", 10, 90), landmark("the old observatory", 80, 270)],
-      segment("", 90, 0),
-    ),
+    with_landmarks([("the gym", 10, 90), ("the old observatory", 80, 270)], segment("", 90, 0)),
     segment("", 50, 270, [0]),
   ]
 
@@ -135,25 +130,21 @@ test "a ride is always told, whether or not the way on comes before it" {
   expect numbered(route, within(0))[1] == "1..3 {told}"
 }
 
-fn with_exit(name: Str, heading: Int, way: Segment) -> Segment {
-  Segment { ..way, exits: [Exit { name, heading }] }
-}
-
 const ash = segment("Ash", 100, 0)
 const elm = segment("Elm", 100, 0)
 
 test "a change of name stays where the old name turns off further on" {
   (exit, middle) = each(("Ash", "On the way it becomes Elm. "), ("Fir", ""))
-  route = [ash, elm, with_exit(exit, 45, passing([landmark("the well", 50, 270)], elm))]
+  route = [ash, elm, with_exit(exit, 45, with_landmarks([("the well", 50, 270)], elm))]
   expect numbered(route, within(80))
     == ["0..3 Head north on Ash and go 300 m. {middle}That brings you to your destination."]
 }
 
 test "all the changes of name stay, and the other sentences still go earliest first" {
   route = [
-    passing([landmark("the hut", 10, 90)], ash),
+    with_landmarks([("the hut", 10, 90)], ash),
     segment("Mill Lane", 100, 0),
-    passing([landmark("the well", 50, 270)], elm),
+    with_landmarks([("the well", 50, 270)], elm),
     with_exit(" mill\u{a0}lane", 90, elm),
     segment("Oak", 100, 0),
     segment("", 5, 90, [0]),

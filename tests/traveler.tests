@@ -2,9 +2,10 @@
 // on the route, and all else that the words say has to be true of it.
 import random
 
-import directions { Exit, Options, Phrases, RouteError, Segment }
+import directions { Options, Phrases, RouteError, Segment }
 
 import ./support/ground { Ground, relative }
+import ./support/helpers { segment }
 import ./support/random_routes {
   pick, random_options, random_route, round_off, with_rides, with_signs,
 }
@@ -28,8 +29,8 @@ fn follow(given: [Segment], options: Options) -> Text {
 // The only fault that these routes can have is an exit with the route's own heading.
 fn check_refusal(error: RouteError, ground: Ground) {
   :indistinguishable_exit(number) = error else panic("{error}")
-  segment = ground.route[ground.numbers.find(number) else panic("a point is refused: {error}")]
-  expect segment.exits.any(exit => relative(exit.heading, segment.heading) == 0)
+  refused = ground.route[ground.numbers.find(number) else panic("a point is refused: {error}")]
+  expect refused.exits.any(exit => relative(exit.heading, refused.heading) == 0)
 }
 
 fn random_walk(seed: u64) -> Text {
@@ -61,8 +62,7 @@ test "a traveler sets off the right way, however close the other ways are" {
   for heading in [-22, -10, 0, 10, 22] {
     for left in -55..=0 by 5 {
       for right in 1..=55 by 5 {
-        exits: List<Exit> = [Exit { heading: left - 1 }, Exit { heading: right }]
-        expect follow([Segment { name: "Ash", length: 3, heading, exits }], Options {}) != ""
+        expect follow([segment("Ash", 3, heading, [left - 1, right])], Options {}) != ""
       }
     }
   }

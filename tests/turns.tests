@@ -1,6 +1,6 @@
-import directions { Exit, Heading, Instruction, Options, Phrases, RouteError, Segment }
+import directions { Heading, Instruction, Options, Phrases, RouteError }
 
-import ./support/helpers { segment, texts }
+import ./support/helpers { segment, texts, with_exit }
 
 // Returns what's said at a junction that's entered from the south.
 fn turn(heading: Heading, exits: [Heading]) -> Text {
@@ -90,8 +90,8 @@ test "a negative length is refused, even if the total isn't negative" {
 }
 
 test "a name that turns off is left with a word, even after a bridge that has no name" {
-  var route = [segment("Mill Lane", 5, 0), segment("", 5, 0), segment("Oak Road", 5, 0, [90])]
-  route[2].exits[0].name = "Mill Lane"
+  oak_road = with_exit("Mill Lane", 90, segment("Oak Road", 5, 0))
+  var route = [segment("Mill Lane", 5, 0), segment("", 5, 0), oak_road]
   expect texts(route)
     == ["Head north on Mill Lane and go 10 m.", "Continue straight onto Oak Road and go 5 m."]
 

@@ -1,9 +1,26 @@
+// Short ways to write a route, and to read its directions.
 import directions {
   Exit, FloorChange, Heading, Landmark, Means, Meters, Options, Phrases, Segment, Vertical,
 }
 
 pub fn segment(name: Str, length: Meters, heading: Heading, exits: [Heading] = []) -> Segment {
   Segment { name, length, heading, exits: exits.map(exit => Exit { heading: exit }) }
+}
+
+// Adds an exit that has a name. Those that `segment` takes have none.
+pub fn with_exit(name: Str, heading: Heading, way: Segment) -> Segment {
+  Segment { ..way, exits: [Exit { name, heading }] + way.exits }
+}
+
+// Each landmark is given as its name, how far along it is, and its bearing.
+pub fn with_landmarks(landmarks: [(Str, Meters, Heading)], way: Segment) -> Segment {
+  added = landmarks.map(((name, along, bearing)) => Landmark { name, along, bearing })
+  Segment { ..way, landmarks: way.landmarks + added }
+}
+
+// Returns a point from which one landmark is seen.
+pub fn point_by(name: Str, bearing: Heading) -> Segment {
+  with_landmarks([(name, 0, bearing)], segment("", 0, 0))
 }
 
 pub fn ride(means: Means, going: Vertical, floor: Str, way: Segment) -> Segment {
@@ -20,14 +37,6 @@ pub fn texts(segments: [Segment], options: Options = Options {}) -> List<Text> {
 pub fn numbered(route: [Segment], options: Options = Options {}) -> List<Text> {
   directions.describe(route, Phrases.english(), options)
     .map(instruction => "{instruction.first}..{instruction.end} {instruction.text}")
-}
-
-pub fn landmark(name: Str, along: Meters, bearing: Heading) -> Landmark {
-  Landmark { name, along, bearing }
-}
-
-pub fn point_by(name: Str, bearing: Heading) -> Segment {
-  Segment { length: 0, heading: 0, landmarks: [landmark(name, 0, bearing)] }
 }
 
 // Returns each instruction's text, or none if the route is refused.
