@@ -33,18 +33,6 @@ test "three bends are enough for the way to wind" {
     == ["Head north and go 40 m. The way winds."]
 }
 
-test "a new name is mentioned, and isn't a turn" {
-  route = [segment("Mill Lane", 5, 0), segment("Oak Road", 5, 0, [90]), segment("Oak Road", 5, 90)]
-  expect texts(route)
-    == ["Head north on Mill Lane and go 15 m. On the way it becomes Oak Road. The way bends right."]
-}
-
-test "a segment with no name doesn't change the name" {
-  route = [segment("Mill Lane", 5, 0), segment("", 5, 0), segment("Mill Lane", 5, 0)]
-  expect texts(route) == ["Head north on Mill Lane and go 15 m."]
-  expect texts(route[1..]) == ["Head north and go 10 m. On the way it becomes Mill Lane."]
-}
-
 test "a corner isn't left to be taken for the next turn" {
   corners = [segment("", 5, 0), segment("", 5, 270), segment("", 5, 180)]
   expect texts(corners + [segment("", 5, 90, [270])]) == [

@@ -2,6 +2,15 @@ import directions { Options }
 
 import ./support/helpers { segment, texts, with_exit }
 
+test "a route sets off toward the nearest compass point" {
+  points = ["north", "northeast", "east", "southeast", "south", "southwest", "west", "northwest"]
+  for at, point in points {
+    for offset in [-22, 0, 22] {
+      expect texts([segment("", 5, at * 45 + offset)]) == ["Head {point} and go 5 m."]
+    }
+  }
+}
+
 test "a traveler who faces a known way is told no compass points" {
   ways = [
     "straight ahead",

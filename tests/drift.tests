@@ -35,6 +35,11 @@ test "a quarter of a meter is a step, in one piece or several" {
   ]
 }
 
+test "a quarter of a meter is enough to double back" {
+  expect texts([segment("", 5, 180), segment("", 0.25, 0)])
+    == ["Head south and go 5 m.", "Double back and go less than 1 m."]
+}
+
 test "drift at either end of a route adds only to its length" {
   route = [
     segment("Ash", 0.03, 0),

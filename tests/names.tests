@@ -1,4 +1,4 @@
-// Map data mixes plain, doubled and no-break spaces.
+// Changes of name, and what counts as the same name.
 import random
 import unicode
 
@@ -7,6 +7,35 @@ import directions { Options, Segment }
 import ./support/helpers { numbered, segment, texts, with_exit, wording }
 import ./support/random_routes { random_options, random_route, with_rides }
 
+test "a new name is mentioned, and isn't a turn" {
+  route = [segment("Mill Lane", 5, 0), segment("Oak Road", 5, 0, [90]), segment("Oak Road", 5, 90)]
+  expect texts(route)
+    == ["Head north on Mill Lane and go 15 m. On the way it becomes Oak Road. The way bends right."]
+}
+
+test "a segment with no name doesn't change the name" {
+  route = [segment("Mill Lane", 5, 0), segment("", 5, 0), segment("Mill Lane", 5, 0)]
+  expect texts(route) == ["Head north on Mill Lane and go 15 m."]
+  expect texts(route[1..]) == ["Head north and go 10 m. On the way it becomes Mill Lane."]
+}
+
+test "a turn says whether the name changes" {
+  route = [segment("Oak Road", 5, 0), segment("oak road ", 5, 90, [0]), segment(" ", 5, 270)]
+  expect texts(route)[1..]
+    == ["Turn right to stay on oak road and go 5 m.", "Double back and go 5 m."]
+}
+
+test "a name that turns off is left with a word, even after a bridge that has no name" {
+  oak_road = with_exit("Mill Lane", 90, segment("Oak Road", 5, 0))
+  var route = [segment("Mill Lane", 5, 0), segment("", 5, 0), oak_road]
+  expect texts(route)
+    == ["Head north on Mill Lane and go 10 m.", "Continue straight onto Oak Road and go 5 m."]
+
+  route[2].name = "Mill Lane"
+  expect texts(route) == ["Head north on Mill Lane and go 15 m."]
+}
+
+// Map data mixes plain, doubled and no-break spaces.
 test "a name turns off, whichever space it's spelled with" {
   elm = with_exit("Mill\u{a0}Lane", 50, segment("Elm", 100, 0))
   expect numbered([segment("Mill Lane", 100, 0), elm]) == [

@@ -56,11 +56,6 @@ test "with nothing but points, the first is treated as though it had a length" {
     ]
 }
 
-test "a quarter of a meter is a length" {
-  expect texts([segment("", 5, 180), segment("", 0.25, 0)])
-    == ["Head south and go 5 m.", "Double back and go less than 1 m."]
-}
-
 test "a point's landmarks come before or after those of the segment that they're seen from" {
   hall = with_landmarks([("D", 9, 90), ("C", 0, 90)], segment("", 9, 180))
   route = [point_by("A", 90), point_by("B", 270), hall, point_by("E", 270), point_by("F", 180)]

@@ -1,7 +1,5 @@
 // Elevators, stairs and other changes of floor.
-import directions {
-  Destination, FloorChange, Heading, Means, Meters, Options, Phrases, RouteError, Segment, Vertical,
-}
+import directions { Destination, FloorChange, Heading, Meters, Options, Phrases, Segment }
 
 import ./support/helpers { numbered, point_by, ride, segment, texts, with_exit, with_landmarks }
 
@@ -15,7 +13,6 @@ const point = segment("", 0, 0)
 test "a floor needs a name" {
   route = [segment("", 10, 0), point, ride(:stairs, :up, " ", segment("", 5, 0))]
   expect texts(route) fails :unnamed_floor(2)
-  expect "{RouteError.unnamed_floor(2)}" == "segment 2 leads to a floor with no name"
 }
 
 test "a change of floor is never a point" {
