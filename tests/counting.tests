@@ -1,4 +1,4 @@
-import directions { Heading, Segment }
+import directions { Heading, Options, Segment }
 
 import ./support/helpers { numbered, ride, segment, texts, with_exit }
 
@@ -76,6 +76,26 @@ test "a long count still gives way to any name but the last one of the instructi
 
   unnamed = [segment("", 1, 0, [90])] + List.filled(5, segment("", 1, 0, [270]))
   expect texts([segment("Fox Path", 100, 90)] + unnamed + [fox_path])[1] == "Turn left and go 6 m."
+}
+
+test "an earlier name doesn't keep a long count, even if the text leaves out the last one" {
+  elm = [segment("Elm", 100, 0)] + List.filled(5, segment("Elm", 100, 0, [270]))
+  route = elm + [segment("Oak", 10, 0), segment("Elm", 100, 270, [0])]
+  expect numbered(route, Options { characters_per_instruction: 40 }) == [
+    "0..7 Head north on Elm and go 610 m.",
+    "7..8 Turn left onto Elm and go 100 m. That brings you to your destination.",
+  ]
+}
+
+test "a long count gives way to a ride's name, if it has one" {
+  hall = [segment("the hall", 10, 0)] + List.filled(5, segment("the hall", 10, 0, [270]))
+  expect numbered(hall + [ride(:stairs, :up, "floor 2", segment("Stair B", 4, 270, [0]))]) == [
+    "0..6 Head north on the hall and go 60 m.",
+    "6..7 Turn left. Take the stairs (Stair B) up to floor 2. That brings you to your destination.",
+  ]
+
+  expect numbered(hall + [ride(:stairs, :up, "floor 2", segment("", 4, 270, [0]))])[0]
+    == "0..6 Head north on the hall and go 60 m. Go past the fifth opening on your left."
 }
 
 test "the fifth turn is the last that's counted in the turn itself" {

@@ -82,6 +82,23 @@ test "the landmarks of drift that opens a route come before those of the first s
     == ["Head south and go 9 m. Look for A on your left. Look for B on your right."]
 }
 
+test "the exits and landmarks of drift count, but its name and heading don't" {
+  route = [
+    segment("Ash", 40, 0),
+    segment("Fir", 0.1, 200, [270]),
+    segment("Ash", 40, 0),
+    with_landmarks([("the gate", 0.1, 90)], segment("", 0.2, 100, [0])),
+    segment("Elm", 50, 270),
+  ]
+
+  expect numbered(route) == [
+    "0..4 Head north on Ash and go 80 m. Look for the gate on your right.",
+    "4..5 Take the second left onto Elm and go 50 m. That brings you to your destination.",
+  ]
+
+  expect lengths(route) == [80.3, 50]
+}
+
 test "drift is checked for faults" {
   (ash, drift) = (segment("Ash", 80, 180), segment("", 0.05, 10))
   expect texts([ash, drift, segment("", -0.01, 0), ash]) fails :negative_length(2)

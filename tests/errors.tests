@@ -1,11 +1,25 @@
 // Routes that are refused, and the messages for them. A fault that belongs to one subject, such as
 // a misplaced landmark, is tried in that subject's file.
-import directions { RouteError }
+import directions { Destination, Options, RouteError }
 
-import ./support/helpers { segment, texts }
+import ./support/helpers { segment, texts, with_landmarks }
 
 test "a negative length is refused, even if the total isn't negative" {
   expect texts([segment("", 5, 0), segment("", -1, 0)]) fails :negative_length(1)
+}
+
+test "of several faults, the destination's comes first, then a segment's, and then an exit's" {
+  route = [
+    segment("", 10, 0),
+    segment("", 10, 90, [90]),
+    with_landmarks([("the hut", 11, 0)], segment("", 10, 90)),
+    segment("", -1, 90),
+  ]
+
+  nowhere = Options { destination: Destination { name: " ", bearing: 0 } }
+  expect texts(route, nowhere) fails :unnamed_destination
+  expect texts(route) fails :misplaced_landmark(2)
+  expect texts(route[..2]) fails :indistinguishable_exit(1)
 }
 
 test "an error says what's wrong, and where" {

@@ -151,6 +151,18 @@ test "a way straight back from a ride is on neither side, unless it's a degree o
   expect texts([stairs_north, segment("", 20, heading, exits)])[1] == "{action} and go 20 m."
 }
 
+test "a ride's name isn't followed after it, though a turn may stay on it" {
+  stairs = ride(:stairs, :up, "floor 2", segment("Stair B", 4, 0))
+  landing = segment("", 10, 0)
+  expect numbered([stairs, landing, with_exit("Stair B", 90, landing)]) == [
+    "0..1 Head north. Take the stairs (Stair B) up to floor 2.",
+    "1..3 Go 20 m. That brings you to your destination.",
+  ]
+
+  expect numbered([stairs, segment("Stair B", 3, 90, [270])])[1]
+    == "1..2 Turn right to stay on Stair B and go 3 m. That brings you to your destination."
+}
+
 test "an elevator may have any number as its heading" (heading: Int) {
   room = Destination { name: "Room 1", bearing: heading }
   [text] = texts([ride(:elevator, :up, "L2", segment("", 0, heading))], Options {

@@ -173,6 +173,38 @@ test "only an exit that's passed, with a name that the instruction has left, kee
   expect texts(route, within(0)).join(" ").contains("it becomes Elm") == is_kept
 }
 
+test "a name isn't left by being spelled in another case" {
+  route = [
+    ash,
+    segment("ASH", 100, 0),
+    segment("", 10, 0),
+    with_exit("Ash", 90, segment("ash", 100, 0)),
+    elm,
+  ]
+
+  expect numbered(route, within(0))
+    == ["0..5 Head north on Ash and go 410 m. That brings you to your destination."]
+  expect numbered(route + [with_exit("aSh", 90, elm)], within(0)) == [
+    "0..6 Head north on Ash and go 510 m. On the way it becomes Elm. "
+      + "That brings you to your destination.",
+  ]
+}
+
+test "a winding way is told at its first bend, and is left out from there" {
+  route = [
+    with_landmarks([("the hut", 5, 90)], segment("Ash", 10, 0)),
+    segment("Elm", 10, 90),
+    with_landmarks([("the well", 5, 270)], segment("Elm", 10, 0)),
+    segment("Elm", 10, 90),
+  ]
+
+  start = "0..4 Head north on Ash and go 40 m."
+  rest = "On the way it becomes Elm. Look for the well on your left. "
+    + "That brings you to your destination."
+  expect numbered(route) == ["{start} Look for the hut on your right. The way winds. {rest}"]
+  expect numbered(route, within(130)) == ["{start} {rest}"]
+}
+
 // Says whether an instruction passes an exit with a name that it was on earlier and has left.
 fn passes_old_name(given: [Segment], instruction: Instruction) -> Bool {
   ground = Ground(given)
