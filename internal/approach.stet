@@ -2,9 +2,10 @@
 import ./angles { angle_between, side_of, straight_limit }
 import ./bends { Curve }
 import ./counting { Count, is_exact, needs_no_count, openings }
+import ./following { Followed, name_followed }
 import ./junction { Choice, Way, fits, leads_onward, looks_ahead, looks_on }
 import ./names { is_named, is_same_name }
-import ./route { Segment, name_followed }
+import ./route { Segment }
 import ./ways { exits_seen, has_choice, is_plain, other_ways, route_seen }
 
 part proofs/approach
@@ -24,9 +25,9 @@ pub fn approach_to(segments: [Segment], first: Size, end: Size, choice: Choice) 
   claim if is_one_stretch and has_rival { finds_junction(result, choice, segments, first, end) }
 
   var passages = List<Way>(), curve = Curve(), has_misleading_corner = false
-  var followed = segments[first].name[..]
+  var followed = Followed(segments[first])
   for at in first + 1..end {
-    invariant followed == name_followed(segments, first, at)
+    invariant followed.name == name_followed(segments, first, at)
     invariant passages == passages_between(segments, first, at)
     invariant if is_one_stretch {
       every passage in passages { looks_on(:left, passage) or looks_on(:right, passage) }
@@ -47,10 +48,10 @@ pub fn approach_to(segments: [Segment], first: Size, end: Size, choice: Choice) 
     is_corner = is_bend or (others.is_empty() and turn.abs() > straight_limit)
     if is_corner and junction.suits_corner(choice, side_of(turn)) { has_misleading_corner = true }
     passages.append(others)
-    if is_named(next.name) { followed = next.name }
+    _ = followed.go_onto(next)
   }
 
-  count = counting.count_before(choice, segments[end].name, followed, passages)
+  count = counting.count_before(choice, segments[end].name, followed.name, passages)
   prove every at in first + 1..end {
     if is_one_stretch { not stops_at(count, choice, segments, first, at, end) }
   } by {

@@ -1,9 +1,10 @@
 // Finds what's worth mentioning along a stretch, where the traveler has nothing to decide.
 import ./angles { Side, angle_between }
 import ./bends { Curve }
+import ./following { Followed, name_followed }
 import ./landmarks { Sighting }
 import ./names { is_named, is_same_name }
-import ./route { Segment, name_followed }
+import ./route { Segment }
 
 pub type Remark = bend(Side) | winding | new_name(Text) | landmark(Sighting)
 
@@ -12,6 +13,7 @@ const most_bends = 2
 
 // Takes the segments of one stretch, and returns its remarks in travel order.
 pub fn along(segments: [Segment], most_landmarks: Size) -> List<Remark> {
+  require segments.size > 0
   claim every remark in result { is_true(remark, segments) }
   claim result.count(remark => remark is :bend(_)) <= 2
   claim every at in 1..segments.size {
@@ -19,22 +21,19 @@ pub fn along(segments: [Segment], most_landmarks: Size) -> List<Remark> {
   }
 
   sightings = landmarks.sightings(segments, most_landmarks)
-  var remarks = List<Remark>(), curve = Curve(), name: Str = "", mentioned = 0
+  var remarks = List<Remark>(), curve = Curve(), followed = Followed(segments[0]), mentioned = 0
   for at, segment in segments {
-    invariant if at > 0 { name == name_followed(segments, 0, at) }
+    invariant followed.name == name_followed(segments, 0, max(at, 1))
     invariant every done in 1..at {
       if changes_name(segments, done) { remarks.has(:new_name(segments[done].name)) }
     }
 
-    if at > 0
-        and curve.follow(angle_between(segments[at - 1].heading, segment.heading)) is some(side) {
-      remarks.push(:bend(side))
-    }
-
-    // A segment with no name, such as a bridge, doesn't interrupt the name around it.
-    if at == 0 or is_named(segment.name) {
-      if at > 0 and not is_same_name(name, segment.name) { remarks.push(:new_name(segment.name)) }
-      name = segment.name
+    if at > 0 {
+      turn = angle_between(segments[at - 1].heading, segment.heading)
+      if curve.follow(turn) is some(side) { remarks.push(:bend(side)) }
+      if followed.go_onto(segment) is some(before) and not is_same_name(before, segment.name) {
+        remarks.push(:new_name(segment.name))
+      }
     }
 
     while sightings.get(mentioned) is some(sighting) and sighting.at == at {

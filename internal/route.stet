@@ -40,15 +40,6 @@ pub fn heading_off(segment: Segment) -> Heading {
   if change.means == :elevator { segment.heading.floor_mod(360) + 180 } else { segment.heading }
 }
 
-// The last name on the segments from `first` up to `end`. It's blank if they have none.
-pub spec fn name_followed(segments: [Segment], first: Int, end: Int) -> Str {
-  require 0 <= first < end <= segments.size
-  claim result.size <= Size.max_items()
-
-  name = segments[end - 1].name[..]
-  if is_named(name) or end - 1 == first { name } else { name_followed(segments, first, end - 1) }
-}
-
 // The heading is the direction in which the exit leads away from the junction.
 pub data Exit { name: Text = "", heading: Heading }
 

@@ -4,11 +4,12 @@ import ./angles { Heading, straight_limit }
 import ./approach { Approach, approach_to, finds_junction }
 import ./departure { Departure, sets_off_along }
 import ./distance { Meters }
+import ./following { Followed, name_followed }
 import ./junction { Choice }
 import ./names { is_named, is_same_name }
 import ./points { Walk }
 import ./rides { are_alike, are_on_foot, is_one_ride }
-import ./route { RouteError, Segment, is_indistinguishable, name_followed }
+import ./route { RouteError, Segment, is_indistinguishable }
 import ./ways { exits_seen, has_choice, is_plain, other_ways, route_seen, swing, way_on }
 
 // What the traveler does at the start of a stretch. They just carry on where they get on or off a
@@ -74,12 +75,11 @@ fn stretch_from(walk: Walk, first: Size, facing: Heading?) -> Stretch fails Rout
 
   segments = walk.segments()
   action = action_at(segments, first, facing) else fail :indistinguishable_exit(walk.numbers[first])
-  var end = first + 1, followed = segments[first].name[..]
-  while end < segments.size and is_uneventful(followed, segments[end - 1], segments[end]) {
-    invariant followed == name_followed(segments, first, end)
+  var end = first + 1, followed = Followed(segments[first])
+  while end < segments.size and is_uneventful(followed.name, segments[end - 1], segments[end]) {
+    invariant followed.name == name_followed(segments, first, end)
 
-    // A segment with no name, such as a bridge, doesn't interrupt the name around it.
-    if is_named(segments[end].name) { followed = segments[end].name }
+    _ = followed.go_onto(segments[end])
     end += 1
   }
 
@@ -144,11 +144,11 @@ pub fn passes_old_name(segments: [Segment], first: Size, end: Size) -> Bool {
   require first < end <= segments.size
   claim result == meets_old_name(segments, first, end)
 
-  var left = Set<Text>(), followed = segments[first].name[..]
+  var left = Set<Text>(), followed = Followed(segments[first])
   for at in first + 1..end {
-    invariant followed == name_followed(segments, first, at)
+    invariant followed.name == name_followed(segments, first, at)
     invariant not meets_old_name(segments, first, at)
-    invariant any earlier in first..at { segments[earlier].name == followed }
+    invariant any earlier in first..at { segments[earlier].name == followed.name }
     invariant every key in left {
       any earlier in first..at {
         is_named(segments[earlier].name) and names.key(segments[earlier].name) == key
@@ -157,19 +157,20 @@ pub fn passes_old_name(segments: [Segment], first: Size, end: Size) -> Bool {
 
     invariant every earlier in first..at {
       name = segments[earlier].name
-      not is_named(name) or name == followed or left.has(names.key(name))
+      not is_named(name) or name == followed.name or left.has(names.key(name))
     }
 
     (previous, next) = (segments[at - 1], segments[at])
     if not left.is_empty() {
       for way in other_ways(previous, next) {
-        if left.has(names.key(way.name)) and not is_same_name(followed, way.name) { return true }
+        if left.has(names.key(way.name)) and not is_same_name(followed.name, way.name) {
+          return true
+        }
       }
     }
 
-    if is_named(next.name) and next.name != followed {
-      if is_named(followed) { left.add(names.key(followed)) }
-      followed = next.name
+    if followed.go_onto(next) is some(before) and before != next.name and is_named(before) {
+      left.add(names.key(before))
     }
   }
 
