@@ -11,7 +11,7 @@ pub fn Followed.new(first: Segment) -> Followed { Followed { name: first.name } 
 
 // If the next segment has a name, that takes over, and the one that it replaces is returned. The
 // two may be the same name.
-pub inline fn Followed.go_onto(edit self, take next: read Segment) -> Str? {
+pub fn Followed.go_onto(edit self, take next: read Segment) -> Str? {
   if is_named(next.name) { replace(edit @name, next.name) } else { none }
 }
 

@@ -1,4 +1,4 @@
-// The claims call these two functions, so a slip here would change the claims too.
+// The claims call `is_named` and `is_same_name`, so a slip here would change the claims too.
 test is_named {
   "Elm"      => true
   ""         => false
@@ -19,4 +19,13 @@ test is_same_name {
   "", "Elm"                      => false
   "", ""                         => false
   " ", " "                       => false
+}
+
+test "a set has just the names that are the same as one that was added" {
+  spellings = ["", " ", "Elm Walk", " elm \u{a0}WALK", "ElmWalk"]
+  (added, sought) = (spellings[each(0..5)], spellings[each(0..5)])
+  var set = NameSet()
+  set.add(added)
+  expect set.has(sought) == is_same_name(added, sought)
+  expect set.is_empty() == not is_named(added)
 }

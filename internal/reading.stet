@@ -11,8 +11,8 @@ import ./names { is_named, is_same_name }
 import ./phrases { Phrase, Phrases, say }
 import ./remarks { changes_name }
 import ./route { Destination, FloorChange, Segment, heading_off }
-import ./shortening { Sentence, is_shortened, joined }
-import ./stretches { Stretch, meets_old_name }
+import ./shortening { Sentence, is_shortened, joined, meets_old_name }
+import ./stretches { Stretch }
 import ./wording { Options }
 
 // Says that a text tells a walk or a ride, and then all that a traveler needs in order to know
@@ -73,11 +73,11 @@ pub spec fn tells_names(
   words: Phrases,
   sentences: [Sentence],
   walked: [Segment],
-  are_kept: Bool,
+  keeps_names: Bool,
 ) -> Bool {
   every at in 1..walked.size {
     if changes_name(walked, at) {
-      any sentence in sentences { is_new_name(words, sentence, walked[at], are_kept) }
+      any sentence in sentences { is_new_name(words, sentence, walked[at], keeps_names) }
     }
   }
 }
@@ -349,9 +349,14 @@ pub spec fn is_remark(
   }
 }
 
-spec fn is_new_name(words: Phrases, sentence: Sentence, segment: Segment, is_kept: Bool) -> Bool {
+spec fn is_new_name(
+  words: Phrases,
+  sentence: Sentence,
+  segment: Segment,
+  keeps_names: Bool,
+) -> Bool {
   sentence.text == say(words, :new_name, [("name", unicode.trim(segment.name))])
-    and sentence.is_spare == not is_kept
+    and sentence.is_spare == not keeps_names
 }
 
 pub spec fn is_landmark(words: Phrases, sentence: Sentence, segment: Segment) -> Bool {

@@ -1,4 +1,8 @@
 // Fits an instruction's sentences onto a small screen.
+import ./following { Followed, name_followed }
+import ./names { NameSet, is_same_name }
+import ./route { Segment }
+import ./ways { exits_seen, other_ways }
 
 part proofs/shortening
 
@@ -38,6 +42,37 @@ pub fn shorten(edit sentences: List<Sentence>, separator: Str, limit: Size) {
   sentences.append(rest)
 }
 
+// Says whether a walk passes an exit with a name that it was on earlier and has left. Someone who
+// missed the change of name would turn off there, so none of that walk's changes of name is spare.
+pub fn passes_old_name(segments: [Segment], first: Size, end: Size) -> Bool {
+  require first < end <= segments.size
+  claim result == meets_old_name(segments, first, end)
+
+  var replaced = NameSet(), followed = Followed(segments[first])
+  for at in first + 1..end {
+    invariant followed.name == name_followed(segments, first, at)
+    invariant not meets_old_name(segments, first, at)
+    invariant any earlier in first..at { segments[earlier].name == followed.name }
+    invariant every name: Text {
+      (replaced.has(name) or is_same_name(followed.name, name))
+        == any earlier in first..at { is_same_name(segments[earlier].name, name) }
+    }
+
+    // A name that was replaced hasn't been left if the walk is on it again.
+    (previous, next) = (segments[at - 1], segments[at])
+    if not replaced.is_empty() {
+      for way in other_ways(previous, next) {
+        if replaced.has(way.name) and not is_same_name(followed.name, way.name) { return true }
+      }
+    }
+
+    // The spellings are compared just to save time, as most segments repeat the name exactly.
+    if followed.go_onto(next) is some(before) and before != next.name { replaced.add(before) }
+  }
+
+  false
+}
+
 // Says that what's kept is the full list but for the spare sentences before some place. That's the
 // first place at which the text fits, or else the end.
 pub spec fn is_shortened(kept: [Sentence], full: [Sentence], separator: Str, limit: Int) -> Bool {
@@ -64,4 +99,24 @@ spec fn size_without(sentences: [Sentence], end: Int, separator: Str) -> Int {
   require 0 <= end <= sentences.size
 
   joined(without(sentences, end), separator).char_count()
+}
+
+// Says that a name that's been left leads off from a junction between `first` and `end`.
+pub spec fn meets_old_name(segments: [Segment], first: Int, end: Int) -> Bool {
+  require 0 <= first < end <= segments.size
+
+  any at in first + 1..end {
+    any way in exits_seen(segments[at - 1], segments[at]) {
+      has_left(way.name, segments, first, at)
+    }
+  }
+}
+
+// Says that someone who has walked from `first` up to `end` was on a name, and is now following
+// another.
+spec fn has_left(name: Str, segments: [Segment], first: Int, end: Int) -> Bool {
+  require 0 <= first < end <= segments.size
+
+  not is_same_name(name_followed(segments, first, end), name)
+    and any at in first..end { is_same_name(segments[at].name, name) }
 }

@@ -6,7 +6,7 @@ import ./departure { Departure, sets_off_along }
 import ./distance { Meters }
 import ./following { Followed, name_followed }
 import ./junction { Choice }
-import ./names { is_named, is_same_name }
+import ./names { is_same_name }
 import ./points { Walk }
 import ./rides { are_alike, are_on_foot, is_one_ride }
 import ./route { RouteError, Segment, is_indistinguishable }
@@ -138,45 +138,6 @@ fn is_uneventful(followed: Str, previous: Segment, next: Segment) -> Bool {
     and not name_turns_off
 }
 
-// Says whether a walk passes an exit with a name that it was on earlier and has left. Someone who
-// missed the change of name would turn off there.
-pub fn passes_old_name(segments: [Segment], first: Size, end: Size) -> Bool {
-  require first < end <= segments.size
-  claim result == meets_old_name(segments, first, end)
-
-  var left = Set<Text>(), followed = Followed(segments[first])
-  for at in first + 1..end {
-    invariant followed.name == name_followed(segments, first, at)
-    invariant not meets_old_name(segments, first, at)
-    invariant any earlier in first..at { segments[earlier].name == followed.name }
-    invariant every key in left {
-      any earlier in first..at {
-        is_named(segments[earlier].name) and names.key(segments[earlier].name) == key
-      }
-    }
-
-    invariant every earlier in first..at {
-      name = segments[earlier].name
-      not is_named(name) or name == followed.name or left.has(names.key(name))
-    }
-
-    (previous, next) = (segments[at - 1], segments[at])
-    if not left.is_empty() {
-      for way in other_ways(previous, next) {
-        if left.has(names.key(way.name)) and not is_same_name(followed.name, way.name) {
-          return true
-        }
-      }
-    }
-
-    if followed.go_onto(next) is some(before) and before != next.name and is_named(before) {
-      left.add(names.key(before))
-    }
-  }
-
-  false
-}
-
 // Says that the stretches follow each other from segment 0 up to `end`, and that none is empty.
 pub spec fn covers(stretches: [Stretch], end: Int) -> Bool {
   (stretches.last()?.end else 0) == end and every at, stretch in stretches {
@@ -255,29 +216,6 @@ spec fn needs_word(segments: [Segment], first: Int, at: Int) -> Bool {
 spec fn turns_off(name: Str, previous: Segment, next: Segment) -> Bool {
   not is_same_name(name, next.name) and any exit in next.exits {
     swing(previous, exit.heading) != 180 and is_same_name(name, exit.name)
-  }
-}
-
-// Says that a name that's been left leads off from a junction between `first` and `end`.
-pub spec fn meets_old_name(segments: [Segment], first: Int, end: Int) -> Bool {
-  require 0 <= first < end <= segments.size
-
-  any at in first + 1..end {
-    any way in exits_seen(segments[at - 1], segments[at]) {
-      has_left(way.name, segments, first, at)
-    }
-  }
-}
-
-// Says that someone who has walked from `first` up to `end` was on a name, and is now following
-// another.
-spec fn has_left(name: Str, segments: [Segment], first: Int, end: Int) -> Bool {
-  require 0 <= first < end <= segments.size
-
-  followed = name_followed(segments, first, end)
-  not is_same_name(followed, name) and any at in first..end {
-    own = segments[at].name
-    is_named(own) and own != followed and names.key(own) == names.key(name)
   }
 }
 

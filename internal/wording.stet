@@ -88,7 +88,7 @@ fn walk_sentences(
 
   // Without a limit nothing is left out, so there's no need to look.
   keeps_names = options.characters_per_instruction is not none
-    and stretches.passes_old_name(segments, stretch.first, stretch.end)
+    and shortening.passes_old_name(segments, stretch.first, stretch.end)
   walked = segments[stretch.first..stretch.end]
   var sentences: List<Sentence> = [Sentence { text: opening(words, segments, stretch, options) }]
   sentences.append(remark_sentences(words, walked, options.landmarks_per_instruction, keeps_names))
