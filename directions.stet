@@ -6,7 +6,7 @@ pub module
 import ./internal/angles
 import ./internal/distance
 import ./internal/phrases
-import ./internal/points { Walk }
+import ./internal/points { Course }
 import ./internal/reading
 import ./internal/rides
 import ./internal/route
@@ -42,8 +42,7 @@ pub fn describe(
   options: Options = Options {},
 ) -> List<Instruction> fails RouteError {
   // The route without its points, whose exits and landmarks have gone to the segments around them.
-  spec ground = Walk(segments)
-  spec walked = ground.segments()
+  spec course_segments = Course(segments).segments()
 
   // Every segment belongs to exactly one instruction, in travel order.
   claim if succeeds {
@@ -70,20 +69,20 @@ pub fn describe(
   // A new instruction starts only at a choice, where the route reverses, or at one end of a ride.
   claim if succeeds {
     every instruction in result {
-      at = ground.count_before(instruction.first)
+      (at, _) = span_on_course(segments, instruction)
       at == 0
-        or ways.has_choice(walked[at - 1], walked[at])
-        or ways.swing(walked[at - 1], walked[at].heading) == 180
-        or rides.starts_or_ends(walked[at - 1], walked[at])
+        or ways.has_choice(course_segments[at - 1], course_segments[at])
+        or ways.swing(course_segments[at - 1], course_segments[at].heading) == 180
+        or rides.starts_or_ends(course_segments[at - 1], course_segments[at])
     }
   }
 
   // No junction is passed in silence unless the way on is plain, or it's within a ride.
   claim if succeeds {
     every instruction in result {
-      (first, end) = (ground.count_before(instruction.first), ground.count_before(instruction.end))
+      (first, end) = span_on_course(segments, instruction)
       every at in first + 1..end {
-        (previous, next) = (walked[at - 1], walked[at])
+        (previous, next) = (course_segments[at - 1], course_segments[at])
         rides.is_one_ride(previous, next)
           or (rides.are_on_foot(previous, next) and ways.is_plain(previous, next))
       }
@@ -93,16 +92,16 @@ pub fn describe(
   // Uneventful stretches are merged: an instruction ends at the first place that needs a word.
   claim if succeeds {
     every instruction in result {
-      (first, end) = (ground.count_before(instruction.first), ground.count_before(instruction.end))
-      stretches.runs_until_needed(walked, first, end)
+      (first, end) = span_on_course(segments, instruction)
+      stretches.runs_until_needed(course_segments, first, end)
     }
   }
 
   // No change of floor is hidden in a walk, or in a ride of another means or direction.
   claim if succeeds {
     every instruction in result {
-      (first, end) = (ground.count_before(instruction.first), ground.count_before(instruction.end))
-      every at in first..end { rides.are_alike(walked[first], walked[at]) }
+      (first, end) = span_on_course(segments, instruction)
+      every at in first..end { rides.are_alike(course_segments[first], course_segments[at]) }
     }
   }
 
@@ -111,56 +110,62 @@ pub fn describe(
   // and so are a ride's means, direction and floor. All that holds at any limit on its characters,
   // and it's over the limit only if nothing more can go.
   claim if succeeds {
-    any walk: Walk {
-      walk.given == segments
-        and walk.is_faithful()
-        and any plan: List<stretches.Stretch> { are_true_of(walk, plan, result, words, options) }
+    any course: Course {
+      course.given == segments
+        and course.is_faithful()
+        and any plan: List<stretches.Stretch> { are_true_of(course, plan, result, words, options) }
     }
   }
 
   // A route is refused only for a fault that it really has, and a bad one is never described.
-  claim if fails error { ground.has_fault(options.destination, error) }
+  claim if fails error { Course(segments).has_fault(options.destination, error) }
   claim if succeeds { route.is_well_formed(segments, options.destination) }
 
-  walk = Walk(segments)
+  course = Course(segments)
   route.check(segments, options.destination)
-  all = stretches.split(walk, options.facing)
-  prove every stretch in all { walk.is_same_span(stretch.first, stretch.end) } by {
-    points.span_carries_over(walk, stretch.first, stretch.end)
+  all = stretches.split(course, options.facing)
+  prove every stretch in all { course.is_same_span(stretch.first, stretch.end) } by {
+    points.span_carries_over(course, stretch.first, stretch.end)
   }
 
   // A stretch starts where the one before had to end. Without this, the prover searches at length.
   prove every at in 1..all.size {
     all[at].first == all[at - 1].end
-      and not rides.is_one_ride(walked[all[at].first - 1], walked[all[at].first])
+      and not rides.is_one_ride(course_segments[all[at].first - 1], course_segments[all[at].first])
   }
 
   instructions = List.filled_by(all.size, at => Instruction {
-    text: wording.text_for(words, walk.segments(), all, at, options),
-    first: walk.boundary(all[at].first),
-    end: walk.boundary(all[at].end),
+    text: wording.text_for(words, course.segments(), all, at, options),
+    first: course.boundary(all[at].first),
+    end: course.boundary(all[at].end),
     length: all[at].length,
   })
 
-  prove are_true_of(walk, all, instructions, words, options)
+  prove are_true_of(course, all, instructions, words, options)
   instructions
 }
 
-// Says that each instruction gives its stretch of a walk, and has the caller's numbers for it.
+// Where an instruction starts and ends among the segments of the route's course.
+spec fn span_on_course(segments: [Segment], instruction: Instruction) -> (Int, Int) {
+  course = Course(segments)
+  (course.count_before(instruction.first), course.count_before(instruction.end))
+}
+
+// Says that each instruction gives its stretch of a course, and has the caller's numbers for it.
 spec fn are_true_of(
-  walk: Walk,
+  course: Course,
   plan: [stretches.Stretch],
   instructions: [Instruction],
   words: Phrases,
   options: Options,
 ) -> Bool {
-  walked = walk.segments()
+  segments = course.segments()
   plan.size == instructions.size
-    and stretches.are_all_found(plan, walked)
+    and stretches.are_all_found(plan, segments)
     and every at, stretch in plan {
-      stretches.is_sound(stretch, walk, options.facing)
-        and instructions[at].first == walk.boundary(stretch.first)
-        and instructions[at].end == walk.boundary(stretch.end)
-        and reading.is_instruction(words, instructions[at].text, walked, plan, at, options)
+      stretches.is_sound(stretch, course, options.facing)
+        and instructions[at].first == course.boundary(stretch.first)
+        and instructions[at].end == course.boundary(stretch.end)
+        and reading.is_instruction(words, instructions[at].text, segments, plan, at, options)
     }
 }

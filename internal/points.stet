@@ -1,6 +1,7 @@
 // A segment of no length is just a point, and has no real heading or name, unless it's a change of
 // floor. So is the drift that a track records while someone stands still. This takes the points out
-// of a route, so that no other module has to know about them.
+// of a route, which leaves its course. Other modules choose their words from the course alone. They
+// come back here for the two things that take in points: lengths, and the caller's numbers.
 import ./distance { Meters }
 import ./route { Destination, Landmark, RouteError, Segment }
 
@@ -9,8 +10,8 @@ part proofs/points
 // Any less than this, in one segment or several in a row, is taken for drift.
 const shortest_step: Meters = 0.25
 
-// The segments that are really walked, out of those that the caller gave.
-pub type Walk {
+// The whole route without its points. It has both the walks and the rides.
+pub type Course {
   pub readonly given: [Segment],
 
   // The caller's number for each.
@@ -20,30 +21,30 @@ pub type Walk {
   gathered: List<Segment>? = none,
 }
 
-pub fn Walk.new(given: [Segment]) -> Walk {
+pub fn Course.new(given: [Segment]) -> Course {
   claim result.given == given and result.is_faithful()
 
   (numbers, has_ride) = survey(given)
-  var walk = Walk { given, numbers }
-  needs_change = walk.numbers.size < given.size or has_ride
-  proof if not needs_change { nothing_to_gather(walk) }
+  var course = Course { given, numbers }
+  needs_change = course.numbers.size < given.size or has_ride
+  proof if not needs_change { nothing_to_gather(course) }
   if needs_change {
-    walk.gathered = List.filled_by(walk.numbers.size, at => walk.gather(at))
+    course.gathered = List.filled_by(course.numbers.size, at => course.gather(at))
   }
 
-  walk
+  course
 }
 
-// Returns the numbers of the segments that are walked, and whether any is a change of floor. It's
-// one pass, since a second one slows a long route. With nothing but points, the first is treated as
-// though it had a length.
+// Returns the numbers of the course's segments, and whether any is a change of floor. It's one
+// pass, since a second one slows a long route. With nothing but points, the first is treated as
+// though it weren't one.
 fn survey(given: [Segment]) -> (List<Size>, Bool) {
-  claim are_walked(result.0, given)
+  claim are_course_numbers(result.0, given)
   claim result.1 == given.any(segment => segment.floor_change is not none)
 
   var numbers = List<Size>(), has_ride = false, is_drifting = false
   for number, segment in given {
-    invariant are_lengths_before(numbers, given, number)
+    invariant are_non_points_before(numbers, given, number)
     invariant if number > 0 and is_short(given[number - 1]) {
       is_drifting == is_drift(given, run_start(given, number), run_end(given, number))
     }
@@ -84,7 +85,7 @@ fn drifts_from(given: [Segment], first: Size) -> Bool {
 
 // Returns a segment with the exits of the points before it, and the landmarks of those that go with
 // it. A change of floor keeps only the landmarks that are seen on getting off.
-fn Walk.gather(self, at: Size) -> Segment {
+fn Course.gather(self, at: Size) -> Segment {
   number = @numbers[at]
   segment = @given[number]
   junction = @given[(if at == 0 { 0 } else { @numbers[at - 1] + 1 })..=number]
@@ -105,18 +106,18 @@ fn landmarks_at(along: Meters, points: [Segment]) -> List<Landmark> {
   points.flat_map(point => point.landmarks).map(landmark => Landmark { ..landmark, along })
 }
 
-pub fn Walk.segments(self) -> [Segment] {
+pub fn Course.segments(self) -> [Segment] {
   if @gathered is some(segments) { segments } else { @given }
 }
 
 // Returns the caller's number for the place where the first `count` segments end. A point goes with
 // the segment before it, or with the first if it opens the route.
-pub fn Walk.boundary(self, count: Size) -> Size {
+pub fn Course.boundary(self, count: Size) -> Size {
   if count == 0 { 0 } else if count == @numbers.size { @given.size } else { @numbers[count] }
 }
 
 // Returns the length of the segments from `first` up to `end`, with that of their points.
-pub fn Walk.length_between(self, first: Size, end: Size) -> Meters fails RouteError {
+pub fn Course.length_between(self, first: Size, end: Size) -> Meters fails RouteError {
   require first < end <= @numbers.size, @boundary(first) <= @boundary(end) <= @given.size
   claim if succeeds {
     result == @given[@boundary(first)..@boundary(end)].sum(each => each.length)
@@ -134,11 +135,11 @@ pub fn Walk.length_between(self, first: Size, end: Size) -> Meters fails RouteEr
   length
 }
 
-// Says that a walk has each segment that's walked, with all that the points around it bring.
-pub spec fn Walk.is_faithful(self) -> Bool {
+// Says that a course has each segment that isn't a point, with all that the points around it bring.
+pub spec fn Course.is_faithful(self) -> Bool {
   opaque
 
-  are_walked(@numbers, @given)
+  are_course_numbers(@numbers, @given)
     and @segments().size == @numbers.size
     and every at, segment in @segments() { @is_gathered(at, segment) }
 }
@@ -174,13 +175,13 @@ spec fn run_end(given: [Segment], at: Int) -> Int {
   if at < given.size and is_short(given[at]) { run_end(given, at + 1) } else { at }
 }
 
-spec fn are_walked(numbers: [Size], given: [Segment]) -> Bool {
+spec fn are_course_numbers(numbers: [Size], given: [Segment]) -> Bool {
   if given.size > 0 and every at in 0..given.size { is_point(given, at) } { return numbers == [0] }
-  are_lengths_before(numbers, given, given.size)
+  are_non_points_before(numbers, given, given.size)
 }
 
 // Says that the numbers are those of just the segments before `end` that aren't points, in order.
-spec fn are_lengths_before(numbers: [Size], given: [Segment], end: Int) -> Bool {
+spec fn are_non_points_before(numbers: [Size], given: [Segment], end: Int) -> Bool {
   require 0 <= end <= given.size
 
   (every at, number in numbers {
@@ -192,8 +193,8 @@ spec fn are_lengths_before(numbers: [Size], given: [Segment], end: Int) -> Bool 
 // those since the segment before. Its landmarks are those of its points and its own, in order. The
 // ones that come before it are seen from its start, and those after it from its end. A change of
 // floor has only the last.
-spec fn Walk.is_gathered(self, at: Int, segment: Segment) -> Bool {
-  require are_walked(@numbers, @given), 0 <= at < @numbers.size
+spec fn Course.is_gathered(self, at: Int, segment: Segment) -> Bool {
+  require are_course_numbers(@numbers, @given), 0 <= at < @numbers.size
 
   number = @numbers[at]
   own = @given[number]
@@ -218,12 +219,12 @@ spec fn Walk.is_gathered(self, at: Int, segment: Segment) -> Bool {
       == earlier + later.map(landmark => Landmark { ..landmark, along: own.length })
 }
 
-// How many of the walk's segments come before one of the caller's.
-pub spec fn Walk.count_before(self, number: Int) -> Int { @numbers.count(each => each < number) }
+// How many of the course's segments come before one of the caller's.
+pub spec fn Course.count_before(self, number: Int) -> Int { @numbers.count(each => each < number) }
 
 // Says that an error is true of the route, by the caller's numbers. A junction is judged with the
 // exits of its points.
-pub spec fn Walk.has_fault(self, destination: Destination?, error: RouteError) -> Bool {
+pub spec fn Course.has_fault(self, destination: Destination?, error: RouteError) -> Bool {
   :indistinguishable_exit(number) = error else return route.has_fault(@given, destination, error)
   any at, each in @numbers {
     each == number and route.is_indistinguishable(@segments(), at)

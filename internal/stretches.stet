@@ -1,5 +1,5 @@
-// Splits a route into stretches, each of which a traveler can follow without deciding anything.
-// A stretch is either a walk or a ride to another floor.
+// Splits a route's course into stretches, each of which a traveler can follow without deciding
+// anything. A stretch is either a walk or a ride to another floor.
 import ./angles { Heading, straight_limit }
 import ./approach { Approach, approach_to, finds_junction }
 import ./departure { Departure, sets_off_along }
@@ -7,7 +7,7 @@ import ./distance { Meters }
 import ./following { Followed, name_followed }
 import ./junction { Choice }
 import ./names { is_same_name }
-import ./points { Walk }
+import ./points { Course }
 import ./rides { are_alike, are_on_foot, is_one_ride }
 import ./route { RouteError, Segment, is_indistinguishable }
 import ./ways { exits_seen, has_choice, is_plain, other_ways, route_seen, swing, way_on }
@@ -16,8 +16,8 @@ import ./ways { exits_seen, has_choice, is_plain, other_ways, route_seen, swing,
 // ride with no other way to go.
 pub type Action = depart(Departure) | choose(Choice) | double_back | carry_on
 
-// Covers the segments from `first` up to `end`, which isn't included. Its length takes in their
-// points too.
+// Covers the course's segments from `first` up to `end`, which isn't included. Its length takes in
+// their points too.
 pub data Stretch {
   action: Action,
   first: Size,
@@ -26,28 +26,28 @@ pub data Stretch {
   approach: Approach = Approach {},
 }
 
-pub fn split(walk: Walk, facing: Heading? = none) -> List<Stretch> fails RouteError {
-  claim if fails error and walk.given.all(segment => segment.length >= 0) {
-    error is :too_long(_) | :indistinguishable_exit(_) and walk.has_fault(none, error)
+pub fn split(course: Course, facing: Heading? = none) -> List<Stretch> fails RouteError {
+  claim if fails error and course.given.all(segment => segment.length >= 0) {
+    error is :too_long(_) | :indistinguishable_exit(_) and course.has_fault(none, error)
   }
 
-  claim if succeeds { covers(result, walk.segments().size) }
+  claim if succeeds { covers(result, course.segments().size) }
   claim if succeeds {
-    every stretch in result { is_sound(stretch, walk, facing) }
+    every stretch in result { is_sound(stretch, course, facing) }
   }
 
-  claim if succeeds { are_all_found(result, walk.segments()) }
+  claim if succeeds { are_all_found(result, course.segments()) }
 
-  segments = walk.segments()
+  segments = course.segments()
   var stretches = List<Stretch>(), first = 0
   while first < segments.size {
     invariant covers(stretches, first) and first <= segments.size
-    invariant every done in stretches { is_sound(done, walk, facing) }
+    invariant every done in stretches { is_sound(done, course, facing) }
     invariant are_all_found(stretches, segments)
 
     decreases segments.size - first
 
-    var stretch = stretch_from(walk, first, facing)
+    var stretch = stretch_from(course, first, facing)
 
     // Nothing within a ride is counted or warned of.
     if stretch.action is :choose(choice)
@@ -63,18 +63,19 @@ pub fn split(walk: Walk, facing: Heading? = none) -> List<Stretch> fails RouteEr
   stretches
 }
 
-fn stretch_from(walk: Walk, first: Size, facing: Heading?) -> Stretch fails RouteError {
-  require first < walk.segments().size
-  claim if fails error and walk.given.all(segment => segment.length >= 0) {
-    error is :too_long(_) | :indistinguishable_exit(_) and walk.has_fault(none, error)
+fn stretch_from(course: Course, first: Size, facing: Heading?) -> Stretch fails RouteError {
+  require first < course.segments().size
+  claim if fails error and course.given.all(segment => segment.length >= 0) {
+    error is :too_long(_) | :indistinguishable_exit(_) and course.has_fault(none, error)
   }
 
   claim if succeeds { result.first == first and first < result.end }
-  claim if succeeds and can_start(walk.segments(), first) { is_sound(result, walk, facing) }
+  claim if succeeds and can_start(course.segments(), first) { is_sound(result, course, facing) }
   claim if succeeds { result.approach == Approach {} }
 
-  segments = walk.segments()
-  action = action_at(segments, first, facing) else fail :indistinguishable_exit(walk.numbers[first])
+  segments = course.segments()
+  action =
+    action_at(segments, first, facing) else fail :indistinguishable_exit(course.numbers[first])
   var end = first + 1, followed = Followed(segments[first])
   while end < segments.size and is_uneventful(followed.name, segments[end - 1], segments[end]) {
     invariant followed.name == name_followed(segments, first, end)
@@ -83,7 +84,7 @@ fn stretch_from(walk: Walk, first: Size, facing: Heading?) -> Stretch fails Rout
     end += 1
   }
 
-  Stretch { action, first, end, length: walk.length_between(first, end) }
+  Stretch { action, first, end, length: course.length_between(first, end) }
 }
 
 fn action_at(segments: [Segment], at: Size, facing: Heading?) -> Action? {
@@ -147,15 +148,15 @@ pub spec fn covers(stretches: [Stretch], end: Int) -> Bool {
 
 // Says that a stretch starts with the right action, runs just until a word is needed, and has the
 // exact length of its segments and their points. It's all walked, or all the same kind of ride.
-pub spec fn is_sound(stretch: Stretch, walk: Walk, facing: Heading?) -> Bool {
-  (segments, first, end) = (walk.segments(), stretch.first, stretch.end)
-  if not (first < end <= segments.size and end <= walk.numbers.size) { return false }
+pub spec fn is_sound(stretch: Stretch, course: Course, facing: Heading?) -> Bool {
+  (segments, first, end) = (course.segments(), stretch.first, stretch.end)
+  if not (first < end <= segments.size and end <= course.numbers.size) { return false }
 
-  (from, to) = (walk.boundary(first), walk.boundary(end))
-  if not (from <= to <= walk.given.size) { return false }
+  (from, to) = (course.boundary(first), course.boundary(end))
+  if not (from <= to <= course.given.size) { return false }
 
   leads_onto(stretch.action, segments, first, facing)
-    and stretch.length == walk.given[from..to].sum(each => each.length)
+    and stretch.length == course.given[from..to].sum(each => each.length)
     and runs_until_needed(segments, first, end)
     and every at in first..end { are_alike(segments[first], segments[at]) }
 }

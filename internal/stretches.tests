@@ -5,18 +5,18 @@ const north: Action = :depart(Departure { toward: 0 })
 fn unnamed(heading: Int, exits: [Int] = []) -> Segment { segment("", 10.4, heading, exits) }
 
 fn actions(segments: [Segment]) -> List<Action> {
-  split(Walk(segments)).map(stretch => stretch.action)
+  split(Course(segments)).map(stretch => stretch.action)
 }
 
-expect split(Walk([])).is_empty()
+expect split(Course([])).is_empty()
 
 test "bends and side passages are merged into one stretch" {
   segments = [unnamed(0), unnamed(90), unnamed(95, [0, 180]), unnamed(265)]
-  expect split(Walk(segments)) == [Stretch { action: north, first: 0, end: 4, length: 41.6 }]
+  expect split(Course(segments)) == [Stretch { action: north, first: 0, end: 4, length: 41.6 }]
 }
 
 test "the same corner is a turn if there's another way to go" {
-  expect split(Walk([unnamed(0), unnamed(0), unnamed(90, [0])])) == [
+  expect split(Course([unnamed(0), unnamed(0), unnamed(90, [0])])) == [
     Stretch { action: north, first: 0, end: 2, length: 20.8 },
     Stretch { action: :choose(:turn(:right, :square)), first: 2, end: 3, length: 10.4 },
   ]
@@ -40,11 +40,11 @@ test "a route that reverses starts a new stretch" {
 }
 
 test "an exit that can't be told from the route is refused" {
-  expect split(Walk([unnamed(0), unnamed(90, [450])])) fails :indistinguishable_exit(1)
-  expect split(Walk([unnamed(0), unnamed(180, [180])])) fails :indistinguishable_exit(1)
+  expect split(Course([unnamed(0), unnamed(90, [450])])) fails :indistinguishable_exit(1)
+  expect split(Course([unnamed(0), unnamed(180, [180])])) fails :indistinguishable_exit(1)
 }
 
 test "lengths that overflow are refused" {
   longest = Segment { length: Meters.units(Int.max_value()), heading: 0 }
-  expect split(Walk([longest, longest])) fails :too_long(1)
+  expect split(Course([longest, longest])) fails :too_long(1)
 }

@@ -20,7 +20,7 @@ test "a last point doesn't put a landmark or the destination on the wrong side" 
   ]
 }
 
-test "a point's exits join those of the next segment that has a length" {
+test "a point's exits join those of the next segment that isn't a point" {
   expect numbered([
     segment("Ash", 40, 180),
     segment("", 0, 0, [90]),
@@ -37,7 +37,7 @@ test "a point's exits join those of the next segment that has a length" {
     == ["Of the 4 ways leading north, take the third from the left and go 5 m."]
 }
 
-test "a point's exits are ignored if no length follows" {
+test "a point's exits are ignored if only points follow" {
   expect texts([segment("", 5, 0), segment("", 0, 90, [0, 90])]) == ["Head north and go 5 m."]
 }
 
@@ -46,7 +46,7 @@ test "a point that opens the route belongs to the first instruction" {
     == ["0..2 Head south on Ash and go 80 m. That brings you to your destination."]
 }
 
-test "with nothing but points, the first is treated as though it had a length" {
+test "with nothing but points, the first is treated as though it weren't one" {
   expect numbered([segment("Ash", 0, 90), segment("Elm", 0, 0)])
     == ["0..2 Head east on Ash and go less than 1 m. That brings you to your destination."]
   expect texts([segment("", 0, 90, [100]), with_landmarks([("A", 0, 0)], segment("", 0, 0, [90]))])
