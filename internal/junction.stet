@@ -29,9 +29,11 @@ pub const ahead_limit = 45
 // Two ways that are less than this far apart are easily confused.
 pub const clear_gap = 30
 
-// Returns none if nothing tells the way apart from one of the others.
-pub fn choose(way: Way, others: [Way]) -> Choice? {
+// Returns none if nothing tells the way apart from one of the others. Without `may_say_end`, a turn
+// with no way ahead is a plain one.
+pub fn choose(way: Way, others: [Way], may_say_end: Bool = true) -> Choice? {
   claim if result is some(choice) { singles_out(choice, way, others) }
+  claim if result is some(:turn_at_end(_)) { may_say_end }
 
   // The words for any other way never fit one that leads straight back, even if it isn't listed.
   claim if result is some(choice) and way.angle != 180 and others.all(other => other.angle != 180) {
@@ -52,7 +54,12 @@ pub fn choose(way: Way, others: [Way]) -> Choice? {
   if way.angle == 180 { return :around }
 
   is_contested_ahead = is_ahead(way) and others.any(other => is_ahead(other))
-  choice = if is_contested_ahead { choose_at_fork(way, others) } else { choose_turn(way, others) }
+  choice = if is_contested_ahead {
+    choose_at_fork(way, others)
+  } else {
+    choose_turn(way, others, may_say_end)
+  }
+
   choice else :ranked(rank(way, others))
 }
 
@@ -80,7 +87,7 @@ fn choose_at_fork(way: Way, others: [Way]) -> Choice? {
   :fork(if way.angle < rival.angle { :left } else { :right })
 }
 
-fn choose_turn(way: Way, others: [Way]) -> Choice? {
+fn choose_turn(way: Way, others: [Way], may_say_end: Bool) -> Choice? {
   :beside(side) = position(way) else return :straight
   if others.any(other => not is_on(other, side) and is_close(other, way)) { return none }
 
@@ -91,7 +98,7 @@ fn choose_turn(way: Way, others: [Way]) -> Choice? {
 
   sharpness = sharpness_of(way.angle)
   is_end = sharpness == :square and others.all(other => sharpness_of(other.angle) != :slight)
-  if is_end { :turn_at_end(side) } else { :turn(side, sharpness) }
+  if is_end and may_say_end { :turn_at_end(side) } else { :turn(side, sharpness) }
 }
 
 fn choose_by_name(way: Way, others: [Way]) -> Choice? {

@@ -15,6 +15,8 @@ test "the only way on its side is a plain turn" {
 
 test "a junction with no way ahead is the end" {
   expect choice_at(-90, [90]) == :turn_at_end(:left)
+  expect choose(Way { angle: -90 }, [Way { angle: 90 }], may_say_end: false)
+    == :turn(:left, :square)
   expect choice_at(-90, [59]) == :turn(:left, :square)
 }
 

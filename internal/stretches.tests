@@ -1,10 +1,11 @@
 import /tests/support/helpers { segment, with_exit }
+import ./departure { Departure }
 
 const north: Action = :depart(Departure { toward: 0 })
 
 fn unnamed(heading: Int, exits: [Int] = []) -> Segment { segment("", 10.4, heading, exits) }
 
-fn actions(segments: [Segment]) -> List<Action> {
+fn actions_of(segments: [Segment]) -> List<Action> {
   split(Course(segments)).map(stretch => stretch.action)
 }
 
@@ -23,20 +24,21 @@ test "the same corner is a turn if there's another way to go" {
 }
 
 test "listing the way in as an exit doesn't make a bend a turn" {
-  expect actions([unnamed(0), unnamed(90, [180])]) == [north]
+  expect actions_of([unnamed(0), unnamed(90, [180])]) == [north]
 }
 
 test "going straight is mentioned at a fork, and where the named way turns off" {
-  expect actions([unnamed(0), unnamed(0, [30])]) == [north, :choose(:fork(:left))]
+  expect actions_of([unnamed(0), unnamed(0, [30])]) == [north, :choose(:fork(:left))]
 
   mill_lane = segment("Mill Lane", 10.4, 0)
-  expect actions([mill_lane, with_exit("Mill Lane", 90, unnamed(0))]) == [north, :choose(:straight)]
-  expect actions([mill_lane, with_exit("Mill Lane", 90, mill_lane)]) == [north]
+  expect actions_of([mill_lane, with_exit("Mill Lane", 90, unnamed(0))])
+    == [north, :choose(:straight)]
+  expect actions_of([mill_lane, with_exit("Mill Lane", 90, mill_lane)]) == [north]
 }
 
 test "a route that reverses starts a new stretch" {
-  expect actions([unnamed(0), unnamed(180)]) == [north, :double_back]
-  expect actions([unnamed(0), unnamed(180, [0])]) == [north, :choose(:around)]
+  expect actions_of([unnamed(0), unnamed(180)]) == [north, :double_back]
+  expect actions_of([unnamed(0), unnamed(180, [0])]) == [north, :choose(:around)]
 }
 
 test "an exit that can't be told from the route is refused" {

@@ -7,15 +7,30 @@ pub fn way_on(previous: Segment, next: Segment) -> Way {
   Way { angle: angle_between(heading_off(previous), next.heading), name: next.name }
 }
 
-// Returns the exits that the words for a turn have to allow for. One that leads straight back is on
-// neither side, so it's kept only if the route leads straight back too, as on a stair landing.
+pub fn listed_exits(previous: Segment, next: Segment) -> List<Way> {
+  claim result == all_exits_seen(previous, next)
+
+  next.exits.map(exit => Way {
+    angle: angle_between(heading_off(previous), exit.heading),
+    name: exit.name,
+  })
+}
+
+// Returns the exits that the words for a way have to allow for. One that leads straight back is on
+// neither side, so it's kept only if the way leads straight back too, as on a stair landing.
+pub fn rivals_of(way: Way, take exits: List<Way>) -> List<Way> {
+  exits.retain(exit => exit.angle != 180 or way.angle == 180)
+  exits
+}
+
+// Returns the other ways out for someone on a walk. Those are just the route's rivals, since any
+// other exit is the way that they came in by.
 pub fn other_ways(previous: Segment, next: Segment) -> List<Way> {
   claim result == exits_seen(previous, next)
 
-  is_reversing = way_on(previous, next).angle == 180
-  next.exits
-    .map(exit => Way { angle: angle_between(heading_off(previous), exit.heading), name: exit.name })
-    .filter(way => way.angle != 180 or is_reversing)
+  // Most segments have no exits, and this saves the work on each of them.
+  if next.exits.is_empty() { return [] }
+  rivals_of(way_on(previous, next), listed_exits(previous, next))
 }
 
 // How the route looks from the end of the segment before.
@@ -25,9 +40,15 @@ pub spec fn route_seen(previous: Segment, next: Segment) -> Way {
 
 // How the other exits look from there, leaving out any straight back unless the route is too.
 pub spec fn exits_seen(previous: Segment, next: Segment) -> [Way] {
-  next.exits
-    .map(exit => Way { angle: relative(heading_off(previous), exit.heading), name: exit.name })
+  all_exits_seen(previous, next)
     .filter(way => way.angle != 180 or swing(previous, next.heading) == 180)
+}
+
+spec fn all_exits_seen(previous: Segment, next: Segment) -> [Way] {
+  next.exits.map(exit => Way {
+    angle: relative(heading_off(previous), exit.heading),
+    name: exit.name,
+  })
 }
 
 // Says that there's a way out other than the route and the way in. Only on a walk is an exit that

@@ -1,6 +1,7 @@
 // Puts stretches into sentences.
 import unicode
 
+import ./actions { Action }
 import ./angles { Heading, Position, Side, position_of }
 import ./counting { Count }
 import ./departure { Departure }
@@ -13,7 +14,7 @@ import ./reading
 import ./remarks { Remark }
 import ./route { Destination, FloorChange, Means, Segment, heading_off }
 import ./shortening { Sentence, shorten }
-import ./stretches { Action, Stretch }
+import ./stretches { Stretch }
 
 const ordinals: [Phrase; 5] = [:first, :second, :third, :fourth, :fifth]
 
