@@ -6,15 +6,18 @@ import ./route { Landmark, Segment, heading_off }
 // `at` is the index of the segment that it's seen from.
 pub data Sighting { at: Size, name: Text, position: Position }
 
-// Returns up to `limit` sightings, in travel order. It keeps the last ones, since those tell the
-// traveler that the next instruction is near. Those of a change of floor are seen on getting off.
-pub fn sightings(segments: [Segment], limit: Size) -> List<Sighting> {
-  claim result.size <= limit
+// Returns up to `most_landmarks` sightings, in travel order. It keeps the last ones, since those
+// tell the traveler that the next instruction is near. Those of a change of floor are seen on
+// getting off.
+pub fn sightings(segments: [Segment], most_landmarks: Size) -> List<Sighting> {
+  claim result.size <= most_landmarks
   claim every sighting in result { is_true(sighting, segments) }
-  claim if limit > 0 and segments.any(segment => segment.landmarks.size > 0) { result.size > 0 }
+  claim if most_landmarks > 0 and segments.any(segment => segment.landmarks.size > 0) {
+    result.size > 0
+  }
 
   // While there's room, a landmark is mentioned in each position that it's seen in.
-  claim if result.size < limit { are_all_seen(result, segments) }
+  claim if result.size < most_landmarks { are_all_seen(result, segments) }
 
   var seen = List<Sighting>()
   for at, segment in segments {
@@ -34,7 +37,7 @@ pub fn sightings(segments: [Segment], limit: Size) -> List<Sighting> {
     }
   }
 
-  seen.last_items(limit)
+  seen.last_items(most_landmarks)
 }
 
 // Says that the segment has a landmark of that name, which is in that position for someone on it.

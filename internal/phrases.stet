@@ -1,8 +1,6 @@
 // The words that directions are made of. No other module has any that a traveler reads.
 import unicode
 
-import ./names { is_named }
-
 // The place that a phrase takes in the text. Two that can take the same place have to be worded
 // differently, or a traveler couldn't tell them apart. Glue only joins other phrases.
 pub type Role =
@@ -170,7 +168,7 @@ pub fn Phrases.reworded(self, changes: [(Phrase, Str)]) -> Phrases fails PhraseE
 
   for at, phrase in Phrase.all {
     template = templates[at]
-    if phrase != :separator and not is_named(template) { fail :blank(phrase) }
+    if phrase != :separator and is_blank(template) { fail :blank(phrase) }
     if placeholders(template) != placeholders(phrase.english) { fail :wrong_placeholders(phrase) }
     for earlier in Phrase.all[..at] {
       if must_differ(earlier, phrase) and have_same_words(templates[Int(earlier)], template) {
@@ -185,6 +183,9 @@ pub fn Phrases.reworded(self, changes: [(Phrase, Str)]) -> Phrases fails PhraseE
 fn must_differ(a: Phrase, b: Phrase) -> Bool {
   a.role == b.role and a.role != :glue and (a, b) != (Phrase.turn_around, Phrase.double_back)
 }
+
+// Unlike `Str.is_blank`, this doesn't take a zero-width character for a space.
+fn is_blank(template: Str) -> Bool { unicode.trim(template).is_empty() }
 
 // A template isn't a name, so the spaces within it count.
 fn have_same_words(a: Str, b: Str) -> Bool { unicode.name_key(a) == unicode.name_key(b) }

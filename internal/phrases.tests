@@ -24,6 +24,11 @@ test "only the separator may be blank" {
   expect say(Phrases.english().reworded([(:separator, "")]), :separator) == ""
 }
 
+test "a template is blank if it has only white space, which a zero-width character isn't" {
+  expect Phrases.english().reworded([(:turn_left, "\u{a0}\u{3000}")]) fails :blank(:turn_left)
+  expect say(Phrases.english().reworded([(:turn_left, "\u{200b}")]), :turn_left) == "\u{200b}"
+}
+
 test "two phrases that can take the same place can't have the same words" {
   expect Phrases.english().reworded([(:turn_right, "turn left")]) fails :same_words(
     :turn_left, :turn_right,

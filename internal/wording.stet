@@ -1,7 +1,6 @@
 // Puts stretches into sentences.
 import unicode
 
-import ./actions { Action }
 import ./angles { Heading, Position, Side, position_of }
 import ./counting { Count }
 import ./departure { Departure }
@@ -74,7 +73,10 @@ pub fn text_for(
   sentences.append(closing(words, last, all.get(at + 1), options))
 
   separator = say(words, :separator)
-  if options.characters_per_instruction is some(limit) { shorten(edit sentences, separator, limit) }
+  if options.characters_per_instruction is some(most_characters) {
+    shorten(edit sentences, separator, most_characters)
+  }
+
   shortening.join(sentences, separator)
 }
 
@@ -114,8 +116,10 @@ fn ride_sentences(
     sentences.push(Sentence { text: say(words, :step_out), is_spare: true })
   }
 
+  // A ride has no remarks but the landmarks that are seen on getting off.
   last_flight = segments[stretch.end - 1..stretch.end]
-  sentences.append(landmark_sentences(words, last_flight, options.landmarks_per_instruction))
+  seen = landmarks.sightings(last_flight, options.landmarks_per_instruction)
+  sentences.append(seen.map(sighting => remark_sentence(words, :landmark(sighting))))
   sentences
 }
 
@@ -130,7 +134,7 @@ fn closing(words: Phrases, last: Segment, next: read Stretch?, options: Options)
     sentences.push(Sentence { text: say(words, :not_a_corner) })
   }
 
-  if ahead.approach.count is some(count) and nth_turn(words, ahead.action, count) is none {
+  if ahead.approach.count is some(count) and turn_ordinal(ahead) is none {
     sentences.push(Sentence { text: passing_text(words, count) })
   }
 
@@ -199,8 +203,9 @@ fn action_text(words: Phrases, stretch: Stretch, options: Options) -> Text? {
       say_nth(words, rank.from_left, :depart_ranked, :depart_by_number, values)
     }
 
-    :choose(choice) =>
-      nth_turn(words, stretch.action, stretch.approach.count) else choice_text(words, choice)
+    :choose(:turn(side, _)) if turn_ordinal(stretch) is some(ordinal) =>
+      say(words, by_side(side, :nth_left, :nth_right), [("ordinal", say(words, ordinal))])
+    :choose(choice) => choice_text(words, choice)
     :double_back => say(words, :double_back)
     :carry_on => none
   }
@@ -211,13 +216,12 @@ fn direction_text(words: Phrases, start: Departure, options: Options) -> Text {
   say(words, points[start.toward])
 }
 
-// Returns words such as "Take the third left", if the count fits into the turn itself. Any other
+// Returns the "third" of "Take the third left", if the count fits into the turn itself. Any other
 // count is a sentence of the stretch before. A slight turn may look like the way ahead, which
 // nobody would count.
-fn nth_turn(words: Phrases, action: Action, count: Count?) -> Text? {
-  :choose(:turn(side, :square | :sharp)) = action else return none
-  ordinal = try ordinals.get(try count?.passed)
-  say(words, by_side(side, :nth_left, :nth_right), [("ordinal", say(words, ordinal))])
+fn turn_ordinal(stretch: Stretch) -> Phrase? {
+  if stretch.action is not :choose(:turn(_, :square | :sharp)) { return none }
+  ordinals.get(try stretch.approach.count?.passed)
 }
 
 fn remark_sentences(
@@ -229,29 +233,18 @@ fn remark_sentences(
   claim every sentence in result { reading.is_remark(words, sentence, walked, keeps_names) }
   claim reading.tells_names(words, result, walked, keeps_names)
 
-  remarks.along(walked, most_landmarks).map(remark => Sentence {
-    text: remark_text(words, remark),
-    is_spare: not (keeps_names and remark is :new_name(_)),
-  })
+  remarks.along(walked, most_landmarks).map(remark => remark_sentence(words, remark, keeps_names))
 }
 
-fn landmark_sentences(words: Phrases, segments: [Segment], limit: Size) -> List<Sentence> {
-  claim result.size <= limit
-  claim every sentence in result {
-    any segment in segments { reading.is_landmark(words, sentence, segment) }
-  }
-
-  landmarks.sightings(segments, limit)
-    .map(sighting => Sentence { text: remark_text(words, :landmark(sighting)), is_spare: true })
-}
-
-fn remark_text(words: Phrases, remark: Remark) -> Text {
-  match remark {
+fn remark_sentence(words: Phrases, remark: Remark, keeps_names: Bool = false) -> Sentence {
+  text = match remark {
     :bend(side) => say(words, by_side(side, :bend_left, :bend_right))
     :winding => say(words, :winding)
     :new_name(name) => say(words, :new_name, [("name", unicode.trim(name))])
     :landmark(sighting) => place_text(words, :landmark, sighting.name, sighting.position)
   }
+
+  Sentence { text, is_spare: not (keeps_names and remark is :new_name(_)) }
 }
 
 fn arrival_text(words: Phrases, last: Segment, destination: Destination?) -> Text {
