@@ -77,19 +77,8 @@ pub fn describe(
     }
   }
 
-  // No junction is passed in silence unless the way on is plain, or it's within a ride.
-  claim if succeeds {
-    every instruction in result {
-      (first, end) = span_on_course(segments, instruction)
-      every at in first + 1..end {
-        (previous, next) = (course_segments[at - 1], course_segments[at])
-        rides.is_one_ride(previous, next)
-          or (rides.are_on_foot(previous, next) and ways.is_plain(previous, next))
-      }
-    }
-  }
-
   // Uneventful stretches are merged: an instruction ends at the first place that needs a word.
+  // So no junction is passed in silence unless the way on is plain, or it's within a ride.
   claim if succeeds {
     every instruction in result {
       (first, end) = span_on_course(segments, instruction)

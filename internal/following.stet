@@ -18,6 +18,9 @@ pub fn Followed.go_onto(edit self, take next: read Segment) -> Str? {
 // The same name for claims, after the segments from `first` up to `end`.
 pub spec fn name_followed(segments: [Segment], first: Int, end: Int) -> Str {
   require 0 <= first < end <= segments.size
+
+  // `no_early_stop` passes this to `is_same_name`. That's ordinary code, which takes only a text of
+  // a size that could be stored, and a spec function's result has no such limit unless it says so.
   claim result.size <= Size.max_items()
 
   name = segments[end - 1].name[..]
