@@ -51,8 +51,12 @@ pub fn passes_old_name(segments: [Segment], first: Size, end: Size) -> Bool {
   var replaced = NameSet(), followed = Followed(segments[first])
   for at in first + 1..end {
     invariant followed.name == name_followed(segments, first, at)
-    invariant not meets_old_name(segments, first, at)
     invariant any earlier in first..at { segments[earlier].name == followed.name }
+
+    // No junction so far had such an exit.
+    invariant not meets_old_name(segments, first, at)
+
+    // Each name that the walk has been on is either replaced or being followed.
     invariant every name: Text {
       (replaced.has(name) or is_same_name(followed.name, name))
         == any earlier in first..at { is_same_name(segments[earlier].name, name) }

@@ -29,8 +29,10 @@ pub proof fn span_carries_over(course: Course, first: Int, end: Int) {
   require course.is_faithful(), 0 <= first < end <= course.numbers.size
   claim course.is_same_span(first, end)
 
-  // Both ends are in the same place.
+  // It starts in the same place.
   boundary_is_counted(course, first)
+
+  // It ends in the same place.
   boundary_is_counted(course, end)
 }
 
