@@ -1,8 +1,15 @@
 # directions
 
-A Stet package that turns a route and its surrounding junctions into short written directions. It
-mentions a turn only where the traveler has a real choice. Add it to your program with
-`stet add PATH/TO/directions local/directions`.
+This Stet package turns a route into short written directions, for a campus guide, a trail app or a
+building kiosk. Your program finds the route, and supplies its segments, the other exits at each
+junction, and any landmarks. The package returns sentences that mention a turn only where the
+traveler has a real choice, each tied to the segments that it covers.
+
+## Getting directions
+
+Add the package to your program with `stet add PATH/TO/directions local/directions`, and pass
+`describe` a route and a set of phrases. If you save this as src/main.stet, `stet run src/main.stet`
+prints the two lines below it.
 
 ```stet
 import local/directions { Exit, Landmark, Phrases, Segment }
@@ -30,46 +37,39 @@ Each `Instruction` has its `text`, the segments that it covers (from `first` up 
 including, `end`), and their exact `length`. [demo/main.stet](demo/main.stet) has a longer walk and
 a building kiosk.
 
-## Supplying a route
+## What the directions say
 
-Headings and bearings are whole degrees clockwise from north, and any number will do. Lengths are
-`Meters`, a decimal that's exact to the millimeter. From a float, write
-`Meters.from_float(x, :half_up)`, which is none if the number doesn't fit.
+On foot, an instruction says how to get onto a stretch of the route and how far to follow it. It
+then mentions the bends, changes of name and landmarks along the way. The last one ends with the
+arrival. Elevators and stairs are under [Changes of floor](#changes-of-floor).
 
-Names are compared without regard to case or surrounding spaces, and any run of Unicode white space
-within one counts as one space. A text spells each name as you gave it. A zero-width character, or
-the Turkish dotless ı against I, still makes a different name.
-
-Turning back needs exactly the opposite heading. One that's a degree off is a sharp turn or a bend.
-
-| Type | Fields |
+| Where | For example |
 |-|-|
-| `Segment` | A straight piece of the route: `length`, `heading`, and optionally `name`, `exits`, `landmarks` and `floor_change`. Give a curve as several segments. |
-| `Exit` | Another way out of the junction **where its segment starts**: the `heading` in which it leads away, and optionally `name`. List every way that a traveler would see, apart from the route and the way in, or the counts will be off. Name each one that has a name, since a long count is left out if the turn is onto a new name that no passage has. |
-| `Landmark` | `name`, how far `along` the segment it's nearest, and its compass `bearing` from there. The package works out the side. |
-| `FloorChange` | Its `means` (`:elevator`, `:stairs`, `:escalator` or `:ramp`), whether it's `going` `:up` or `:down`, the name of the `floor` that it leads to, and optionally `heading_off`. See [Changes of floor](#changes-of-floor). |
+| A corner with no other way out | The way bends left. |
+| Going straight past side passages | Nothing |
+| A new name | On the way it becomes Oak Road. |
+| The only exit on its side | Bear left, Turn left, Turn sharp left |
+| The same, after other passages on that side, unless it's slight | Take the third left |
+| No way ahead | At the end, turn left |
+| Two ways ahead | Keep left at the fork |
+| Two exits on one side | Take the gentler of the two lefts |
+| A crowded junction | Of the 5 ways, take the second from the left |
+| A count that doesn't fit into the turn | Go past the second opening on your left. |
+| A corner that the next turn's words would fit too | The next turn is at a junction, not a corner. |
+| The route reverses | Turn around, or Double back if there's no other way |
 
-A segment of no length is just a **point**, such as one that a recorded track repeats. So is each
-piece of **drift**, which is a longest run of segments that are each under 0.25 m, if together
-they're under 0.25 m too. A run that totals more, such as a finely sampled curve, isn't drift, and
-nor is one that's the whole route. **So a real step, such as through a door, needs 0.25 m, and you
-have to smooth out larger drift yourself.** A change of floor is never a point or part of a run,
-even at 0 m.
+After more than four passages on its side, a plain left or right onto a name that no passage has is
+told by that name, with no count. The count stays if the name is the last one that the instruction
+before was on, but **an earlier name doesn't keep it.** So after five unnamed lefts along Elm and
+then a few meters of Oak, it's just "Turn left onto Elm". A short text may not mention Oak, and any
+of those lefts could then pass for Elm.
 
-A point's heading and name are ignored, and the text is that of the same route without it, except as
-follows.
+Distances are rounded to the nearest 1 meter or foot below 20, to the nearest 5 below 100, and to
+the nearest 10 from there. What would round to 1,000 or more is in tenths of a kilometer or a mile.
 
-- Its exits join those of the next segment that isn't a point, as one junction, so list each exit at
-  one spot just once. If no such segment follows, they're ignored.
-- Its landmarks are seen from the end of the last segment before it that isn't a point, after that
-  segment's own. If there's none, they're seen from the start of the first such segment, before its
-  own. They're checked for faults like any others.
-- It belongs to the same instruction as the segment before it, or to the first instruction if it
-  opens the route. Any length that it has counts in that instruction's length and distance.
-  Instructions and errors use your own segment numbers.
-- If every segment is a point, the first is treated as though it weren't.
+## Options
 
-`describe` takes `Options` as a third argument:
+`describe` takes `Options` as a third argument, as in `Options { units: :imperial }`.
 
 | Option | Default | Meaning |
 |-|-|-|
@@ -79,20 +79,49 @@ follows.
 | `facing` | none | The traveler's heading at the start, for "Head to your left" in place of "Head west". |
 | `characters_per_instruction` | none | The most that a text should have, 0 or more. **A text may still be over it.** See [Small screens](#small-screens). |
 
-It fails with a `RouteError` if a length is negative, if lengths overflow, if a landmark is off its
-segment, or if a landmark, a floor or the destination has no name. It also fails if an exit has
-exactly the route's heading and the route has no name of its own to tell them apart. An empty route
-has no instructions.
+## Supplying a route
+
+A route is a list of segments in travel order, and is made of these types.
+
+| Type | Fields |
+|-|-|
+| `Segment` | A straight piece of the route: `length`, `heading`, and optionally `name`, `exits`, `landmarks` and `floor_change`. Give a curve as several segments. |
+| `Exit` | Another way out of the junction **where its segment starts**: the `heading` in which it leads away, and optionally `name`. List every way that a traveler would see, apart from the route and the way in, or the counts will be off. Name each one that has a name, since a long count is left out if the turn is onto a new name that no passage has. |
+| `Landmark` | `name`, how far `along` the segment it's nearest, and its compass `bearing` from there. The package works out the side. |
+| `FloorChange` | Its `means` (`:elevator`, `:stairs`, `:escalator` or `:ramp`), whether it's `going` `:up` or `:down`, the name of the `floor` that it leads to, and optionally `heading_off`. See [Changes of floor](#changes-of-floor). |
+
+Headings and bearings are whole degrees clockwise from north, and any number will do. Lengths are
+`Meters`, a decimal that's exact to the millimeter. From a float, write
+`Meters.from_float(x, :half_up)`, which is none if the number doesn't fit.
+
+Turning back needs exactly the opposite heading. One that's a degree off is a sharp turn or a bend.
+
+If your route is a recorded track, read [Points and drift](#points-and-drift) too.
+
+`describe` fails with a `RouteError` if a length is negative, if lengths overflow, if a landmark is
+off its segment, or if a landmark, a floor or the destination has no name. It also fails if an exit
+has exactly the route's heading and the route has no name of its own to tell them apart. An empty
+route has no instructions.
 
 ## Changes of floor
 
+A segment with a `floor_change` is an elevator, stairs, an escalator or a ramp.
+
 ```stet
-up = FloorChange { means: :elevator, going: :up, floor: "floor 3" }
-route = [
-  Segment { name: "the lobby", length: 14, heading: 0 },
-  Segment { length: 0, heading: 270, exits: [Exit { heading: 0 }], floor_change: up },
-  Segment { name: "the east wing", length: 30, heading: 90 },
-]
+import local/directions { Exit, FloorChange, Phrases, Segment }
+
+fn main() {
+  up = FloorChange { means: :elevator, going: :up, floor: "floor 3" }
+  route = [
+    Segment { name: "the lobby", length: 14, heading: 0 },
+    Segment { length: 0, heading: 270, exits: [Exit { heading: 0 }], floor_change: up },
+    Segment { name: "the east wing", length: 30, heading: 90 },
+  ]
+
+  for instruction in directions.describe(route, Phrases.english()) {
+    Console.print("{instruction.first}..{instruction.end}  {instruction.text}")
+  }
+}
 ```
 ```text
 0..1  Head north on the lobby and go 14 m.
@@ -104,14 +133,14 @@ The segment's `heading` is the way that the traveler faces on getting on, and `h
 way they face on getting off. By default that's the opposite for an elevator, and otherwise the
 same, so give it for a rear door or for stairs that turn.
 
-Changes of floor in a row, points aside, are one **ride** if they have the same means, all go up or
-all go down, and all have the same name or none. Its floor and heading off are those of the last.
-Exits between them are taken for doors to other floors, and ignored. So a landing is part of its
-flight, but give it as an ordinary segment where the staircase itself forks. Likewise, where a
-traveler changes elevators, name the two or give the walk between them.
+Changes of floor in a row, [points](#points-and-drift) aside, are one **ride** if they have the same
+means, all go up or all go down, and all have the same name or none. Its floor and heading off are
+those of the last. Exits between them are taken for doors to other floors, and ignored. So a landing
+is part of its flight, but give it as an ordinary segment where the staircase itself forks.
+Likewise, where a traveler changes elevators, name the two or give the walk between them.
 
 Each ride is an instruction of its own. It has its exact `length`, but its text gives no distance,
-bend or change of name. In order, the text has:
+bend or change of name. (Any other instruction is a **walk**.) In order, a ride's text has:
 
 1. The way on, such as "Head west." or "Take the second left." After the start of the route, that's
    given only if there's another way out or the route reverses.
@@ -157,32 +186,6 @@ Bends, changes of name, landmarks and "Step out." can go. These always stay:
 sentence is cut, and no route is refused for its text's length. Landmarks are chosen before the text
 is shortened, so one that's left out isn't replaced. Ranges and lengths don't change.
 
-## What it says
-
-| Where | For example |
-|-|-|
-| A corner with no other way out | The way bends left. |
-| Going straight past side passages | Nothing |
-| A new name | On the way it becomes Oak Road. |
-| The only exit on its side | Bear left, Turn left, Turn sharp left |
-| The same, after other passages on that side, unless it's slight | Take the third left |
-| No way ahead | At the end, turn left |
-| Two ways ahead | Keep left at the fork |
-| Two exits on one side | Take the gentler of the two lefts |
-| A crowded junction | Of the 5 ways, take the second from the left |
-| A count that doesn't fit into the turn | Go past the second opening on your left. |
-| A corner that the next turn's words would fit too | The next turn is at a junction, not a corner. |
-| The route reverses | Turn around, or Double back if there's no other way |
-
-After more than four side passages, a turn onto a name that none of them has is told by that name,
-with no count. The count stays if the name is the last one that the instruction before was on, but
-**an earlier name doesn't keep it.** So after five unnamed lefts along Elm and then a few meters of
-Oak, it's just "Turn left onto Elm". A short text may not mention Oak, and any of those lefts could
-then pass for Elm.
-
-Distances are rounded to the nearest 1 meter or foot below 20, to the nearest 5 below 100, and to
-the nearest 10 from there. What would round to 1,000 or more is in tenths of a kilometer or a mile.
-
 ## Phrase sets
 
 The table in [internal/phrases.stet](internal/phrases.stet) lists each `Phrase` with its English
@@ -205,6 +208,36 @@ A template isn't a name, so **the spaces within it count.** A set with "Turn lef
 
 Where what fills a placeholder ends in a period, and the template has a period straight after it,
 the template's is left out, as in "On the way it becomes Oak Ave." No other punctuation changes.
+
+## The fine print
+
+### Names
+
+Names are compared without regard to case or surrounding spaces, and any run of Unicode white space
+within one counts as one space. A text spells each name as you gave it. A zero-width character, or
+the Turkish dotless ı against I, still makes a different name.
+
+### Points and drift
+
+A segment of no length is just a **point**, such as one that a recorded track repeats. So is each
+piece of **drift**, which is a longest run of segments that are each under 0.25 m, if together
+they're under 0.25 m too. A run that totals more, such as a finely sampled curve, isn't drift, and
+nor is one that's the whole route. **So a real step, such as through a door, needs 0.25 m, and you
+have to smooth out larger drift yourself.** A change of floor is never a point or part of a run,
+even at 0 m.
+
+A point's heading and name are ignored, and the text is that of the same route without it, except as
+follows.
+
+- Its exits join those of the next segment that isn't a point, as one junction, so list each exit at
+  one spot just once. If no such segment follows, they're ignored.
+- Its landmarks are seen from the end of the last segment before it that isn't a point, after that
+  segment's own. If there's none, they're seen from the start of the first such segment, before its
+  own. They're checked for faults like any others.
+- It belongs to the same instruction as the segment before it, or to the first instruction if it
+  opens the route. Any length that it has counts in that instruction's length and distance.
+  Instructions and errors use your own segment numbers.
+- If every segment is a point, the first is treated as though it weren't.
 
 ## What's proved
 
@@ -283,19 +316,35 @@ Two more rules are proved only of one step on the way to the text:
 
 ## What's only tested
 
-- Which landmarks are mentioned, and in what order. Bends. That changes of name are told in order,
-  and only where there's one.
-- That a repeated point changes no word. One is tried at every place in random routes.
-- That drift changes nothing but lengths and distances. The points of random routes are given some.
-- That the white space within names changes nothing but their spelling.
-- Leaving out a doubled period.
-- That a limit changes nothing but which sentences are left out. Random routes are described with
-  and without one, and compared by a slow model that strikes out a sentence at a time.
-- That the shortest wording is chosen, and that a count or a warning is left out if it isn't needed.
-- The checks on phrase sets, and the messages of errors.
-- The English text as a whole. A simulated traveler who has nothing else follows 1,500 random routes
-  from the start, and tries each turn at corners too. They then check every distance, landmark, bend
-  and name against what they've walked. They follow 500 more whose corners are rounded off. One in
-  five of the segments that are drawn is a point. Another 1,500 routes have rides, and 3,000 more
-  have shortened texts.
-- That a program which imports the package, and relies on a claim, can be proved.
+Tests check these rules on examples and on random routes, but no proof covers them.
+
+- A text mentions the right landmarks, in travel order.
+- Bends are mentioned where the way has them, with their true sides.
+- Changes of name are told in order, and only where there's one.
+- A repeated point changes no word. The tests try one at every place in random routes.
+- Drift changes nothing but lengths and distances. The tests give some to the points of random
+  routes.
+- The white space within names changes nothing but their spelling.
+- A period that would be doubled is left out.
+- A limit changes nothing but which sentences are left out. Random routes are described with and
+  without one, and compared by a slow model that strikes out a sentence at a time.
+- The shortest wording is chosen, and a count or a warning is left out if it isn't needed.
+- A faulty phrase set is refused, and each error's message says what's wrong.
+- The English text as a whole gets a traveler there. A simulated traveler who has nothing else
+  follows 1,500 random routes from the start, and tries each turn at corners too. They then check
+  every distance, landmark, bend and name against what they've walked. They follow 500 more whose
+  corners are rounded off. One in five of the segments that are drawn is a point. Another 1,500
+  routes have rides, and 3,000 more have shortened texts.
+- A program that imports the package, and relies on a claim, can be proved.
+- The two programs on this page print what's shown.
+
+## Working on the package
+
+`describe` works in three steps. [internal/points.stet](internal/points.stet) takes the points out
+of the route, which leaves its *course*. [internal/stretches.stet](internal/stretches.stet) splits
+that into *stretches*, each of which is a walk or a ride.
+[internal/wording.stet](internal/wording.stet) then makes an instruction's text from each one.
+
+The folder tests/ has a file for each subject. Their helpers, the random routes and the simulated
+traveler are in tests/support/. [NOTES.md](NOTES.md) has the rules that this page doesn't give. To
+check a change, run `stet prove --thorough` and then `stet test --thorough --scripts`.
